@@ -1,0 +1,3 @@
+# Sensor event reorder relay
+
+A UDP relay for greenhouse sensors. SPEC.md describes it.
