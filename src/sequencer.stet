@@ -1,0 +1,156 @@
+// Puts one sensor's events in counter order.
+import ./counter { between, is_newer }
+import ./event { Event }
+
+// An event that waits for earlier counters, until `due` at the latest.
+pub data Held { event: Event, due: MonotonicTime }
+
+// An event that may be forwarded, with the counters just before it that were given up on.
+pub data Release { event: Event, missing: List<u8> }
+
+// A duplicate is a copy of an event that's held or was released. A stale event is the first of its
+// kind, but came after the relay had moved on.
+pub type Refusal = duplicate | stale
+
+pub type Sequencer {
+  pub readonly last: u8? = none,  // the counter that was released last
+  pub readonly held: List<Held> = [],
+  was_released: [Bool; 256] = [false; 256],  // for each counter, the last time that it was passed
+}
+  claim every i in 0..@held.size { follows(@held[i].event.counter, @last) }
+  claim every i in 0..@held.size {
+    every j in i + 1..@held.size { is_newer(@held[j].event.counter, @held[i].event.counter) }
+  }
+
+pub fn follows(counter: u8, last: u8?) -> Bool {
+  last is not some(before) or is_newer(counter, before)
+}
+
+// The counter that was released last, once `releases` have come after `start`.
+pub spec fn last_of(start: u8?, releases: [Release]) -> u8? {
+  if releases.size == 0 { start } else { releases[releases.size - 1].event.counter }
+}
+
+// The release is newer than the one before it, and lists exactly the counters between the two.
+pub spec fn is_step(last: u8?, release: Release) -> Bool {
+  match last {
+    some(before) => is_newer(release.event.counter, before)
+      and release.missing == between(before, release.event.counter)
+    none => release.missing.size == 0
+  }
+}
+
+// All that happened is that the first held events became `releases`, in counter order.
+pub spec fn released(before: Sequencer, releases: [Release], after: Sequencer) -> Bool {
+  releases.size <= before.held.size
+    and after.held == before.held[releases.size..]
+    and after.last == last_of(before.last, releases)
+    and every i in 0..releases.size {
+      releases[i].event == before.held[i].event
+        and is_step(last_of(before.last, releases[..i]), releases[i])
+    }
+}
+
+// Holds the event, or says why it's dropped.
+pub fn Sequencer.admit(edit self, take event: Event, due: MonotonicTime) -> Refusal? {
+  require @has_room_for(event.counter)
+  claim (result is none)
+    == (follows(old event.counter, old @last)
+      and every held in old @held { held.event.counter != old event.counter })
+  claim if result is not none { identical(self, old self) }
+  claim if result is none {
+    any at in 0..=old @held.size {
+      @held == (old @held)[..at] + [Held { event: old event, due }] + (old @held)[at..]
+    }
+  }
+
+  claim @last == old @last
+
+  counter = event.counter
+  if not follows(counter, @last) {
+    return if @was_released[counter] { :duplicate } else { :stale }
+  }
+
+  if @held.any(held => held.event.counter == counter) { return :duplicate }
+  at = @held.find_where(held => is_newer(held.event.counter, counter)) else @held.size
+  @held.insert(at, Held { event, due })
+  none
+}
+
+// Until a sensor's first release, its held events can only be ordered among themselves, which needs
+// them all to be within 127 counters of each other.
+pub fn Sequencer.has_room_for(self, counter: u8) -> Bool {
+  if @last is not none or @held.is_empty() { return true }
+  oldest = @held[0].event.counter
+  newest = @held[@held.size - 1].event.counter
+  counter == oldest or is_newer(counter, oldest) or is_newer(newest, counter)
+}
+
+// Releases a new sensor's first event early if that's the only way to judge this counter.
+pub fn Sequencer.make_room_for(edit self, counter: u8) -> List<Release> {
+  claim released(old self, result, self)
+  claim @has_room_for(counter)
+  claim if (old self).has_room_for(counter) { result.is_empty() }
+
+  if @has_room_for(counter) { [] } else { @release_at_least(1) }
+}
+
+// Releases each event that's due, all that are older, and all that then have no gap before them. A
+// sensor's first event waits out its hold time, since an earlier one may be on its way.
+pub fn Sequencer.release(edit self, now: MonotonicTime) -> List<Release> {
+  claim released(old self, result, self)
+  claim every held in @held { held.due > now }
+
+  // Nothing waits without a gap, and a gap is only given up on for an event that's due.
+  claim not @is_next_held()
+  claim every i in 0..result.size {
+    result[i].missing.is_empty() or any j in i..result.size { (old @held)[j].due <= now }
+  }
+
+  last_due = @held.find_last_where(held => held.due <= now)
+  @release_at_least(if last_due is some(at) { at + 1 } else { 0 })
+}
+
+pub fn Sequencer.is_next_held(self) -> Bool {
+  @last is some(last) and @held.first() is some(first) and first.event.counter == last +% 1
+}
+
+fn Sequencer.release_at_least(edit self, count: Size) -> List<Release> {
+  require count <= @held.size
+  claim released(old self, result, self)
+  claim result.size >= count and not @is_next_held()
+  claim every i in count..result.size { result[i].missing.is_empty() }
+
+  var releases = List<Release>()
+  while releases.size < count or @is_next_held() {
+    invariant released(old self, releases, self)
+    invariant every i in count..releases.size { releases[i].missing.is_empty() }
+
+    releases.push(@release_first())
+  }
+
+  releases
+}
+
+fn Sequencer.release_first(edit self) -> Release {
+  require not @held.is_empty()
+  claim result.event == (old @held)[0].event and @held == (old @held)[1..]
+  claim is_step(old @last, result) and @last == result.event.counter
+
+  event = @held.remove(0).event
+  missing = if @last is some(last) { between(last, event.counter) } else { List<u8>() }
+  for counter in missing { @was_released[counter] = false }
+  @was_released[event.counter] = true
+  @last = event.counter
+  Release { event, missing }
+}
+
+// Only for its claim: a copy can't slip in just because its original has left the hold.
+pub fn refuses_copy(take sequencer: Sequencer, held: Held, now: MonotonicTime) -> Bool {
+  require sequencer.held.has(held)
+  claim result
+
+  var later = sequencer
+  _ = later.release(now)
+  later.admit(held.event, now) is not none
+}
