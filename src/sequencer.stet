@@ -22,6 +22,8 @@ pub type Sequencer {
     every j in i + 1..@held.size { is_newer(@held[j].event.counter, @held[i].event.counter) }
   }
 
+pub fn Sequencer.new() -> Sequencer { Sequencer {} }
+
 pub fn follows(counter: u8, last: u8?) -> Bool {
   last is not some(before) or is_newer(counter, before)
 }
