@@ -1,5 +1,5 @@
 // These tests run the real main on a simulated network and clock.
-import server/scenarios { checkpoint, send_sigterm, udp_connect_to, write_bytes }
+import server/scenarios { Checkpoint, checkpoint, send_sigterm, udp_connect_to, wait, write_bytes }
 
 with scenarios
 
@@ -16,11 +16,33 @@ fn send(datagrams: [Str]) {
   }
 }
 
-test "each datagram is read as an event" {
+// The record's lines, without their times or their senders' ports.
+fn records(since: Checkpoint) -> List<Text> {
+  since.output().lines().map(line => copy (line.cut(' ').1 else "").cut_last(':').0)
+}
+
+test "a gap is recorded when the hold time ends, and its event is stale if it turns up" {
   with_relay(() => {
     since = checkpoint()
-    send(["fern 7 21.5\n", "hello"])
-    expect since.output() == "fern 7 21.5\nmalformed\n"
+    send(["fern 253 a", "fern 1 e"])
+    wait(1800ms)
+    expect records(since).is_empty()
+    wait(400ms)
+    expect records(since) == ["missing fern 254,255,0 gap"]
+    send(["fern 255 c"])
+    expect records(since)[1..] == ["dropped fern 255 stale from 127.0.0.1"]
+  })
+}
+
+test "copies and malformed datagrams are recorded with their sender" {
+  with_relay(() => {
+    since = checkpoint()
+    send(["fern 7 a", "fern 7 a", "hello", "fern 8 {"x".repeat(60_000)}"])
+    expect records(since) == [
+      "dropped fern 7 duplicate from 127.0.0.1",
+      "malformed from 127.0.0.1",
+      "malformed from 127.0.0.1",
+    ]
   })
 }
 

@@ -1,0 +1,22 @@
+// The growers' record, on standard output: a line for each thing that didn't reach the collector.
+import net
+import ./event { Event, SensorName }
+
+pub type Cause = gap  // it didn't arrive within the hold time
+
+pub fn missing(sensor: SensorName, counters: [u8], cause: Cause) {
+  write("missing {sensor} {counters.map(counter => "{counter}").join(",")} {cause.name}")
+}
+
+// The sender is the last repeater that handled the datagram.
+pub fn dropped(event: Event, reason: Str, sender: net.Peer) {
+  write("dropped {event.sensor} {event.counter} {reason} from {address_of(sender)}")
+}
+
+pub fn malformed(sender: net.Peer) { write("malformed from {address_of(sender)}") }
+
+fn address_of(sender: net.Peer) -> Text {
+  "{sender.endpoint() else panic("a UDP sender has an address")}"
+}
+
+fn write(line: Str) { Console.print("{Clock.now()} {line}") }
