@@ -1,0 +1,39 @@
+fn Outbox.offer(edit self, sensor: SensorName, counter: u8) -> Bool {
+  @push(Event { sensor, counter, reading: "x" })
+}
+
+fn Outbox.drain(edit self) -> List<Text> {
+  var events = List<Text>()
+  while @pop() is some(event) { events.push("{event.sensor} {event.counter}") }
+  events
+}
+
+test "sensors take turns, and each one's events stay in order" {
+  var outbox = Outbox()
+  expect outbox.offer("fern", 1) and outbox.offer("fern", 2) and outbox.offer("fern", 3)
+  expect outbox.offer("moss", 8) and outbox.offer("moss", 9)
+  expect outbox.drain() == ["fern 1", "moss 8", "fern 2", "moss 9", "fern 3"]
+  expect outbox.offer("moss", 10) and outbox.drain() == ["moss 10"]
+}
+
+test "one sensor can't take all the room" {
+  var outbox = Outbox(Limits { max_events: 3, max_per_sensor: 2 })
+  expect outbox.offer("fern", 1) and outbox.offer("fern", 2) and not outbox.offer("fern", 3)
+  expect outbox.offer("moss", 1) and not outbox.offer("ivy", 1)
+  expect outbox.drain() == ["fern 1", "moss 1", "fern 2"]
+}
+
+// A step is a push for one of three sensors, or none for a pop.
+type Plant = fern | moss | ivy
+
+test "every event that's taken in comes out" (steps: List<Plant?>) {
+  var outbox = Outbox(Limits { max_events: 5, max_per_sensor: 3 }), inside = 0
+  for step in steps {
+    match step {
+      some(plant) => if outbox.offer(plant.name, 0) { inside += 1 }
+      none => if outbox.pop() is not none { inside -= 1 }
+    }
+  }
+
+  expect outbox.drain().size == inside
+}
