@@ -1,7 +1,7 @@
 // Receives the sensors' datagrams, and passes their events on in order. It never sends a reply.
-import error
 import net
 import tasks
+import ./backlog
 import ./event
 import ./record
 import ./sensors { Sensors }
@@ -10,23 +10,22 @@ import ./sequencer { Release }
 // Any datagram fits, so that one that's too long is recorded and not silently lost.
 const max_datagram_size = 65_536
 
-// Runs until it's canceled.
-pub fn run(socket: net.Socket, hold_time: Duration) {
+pub type End = canceled | socket_failed
+
+pub fn run(socket: net.Socket, hold_time: Duration) -> End {
   var sensors = Sensors(hold_time), datagram = List<u8>()
   while not tasks.is_canceled() {
     datagram.clear()
     wait = if sensors.next_due() is some(due) { due - Clock.monotonic() } else { forever }
     received = tasks.limit_waits(wait, () => Udp.receive(socket, edit datagram, max_datagram_size))
+    if received is :closed | :malformed { return :socket_failed }
     now = Clock.monotonic()
     var releases = sensors.release_due(now)
-    match received {
-      :ok(_, sender) => take_in(edit sensors, datagram, sender, now, edit releases)
-      :timed_out | :canceled | :refused => {}
-      :closed | :malformed => fail error.other("the sensors' socket failed")
-    }
-
+    if received is :ok(_, sender) { take_in(edit sensors, datagram, sender, now, edit releases) }
     pass_on(releases)
   }
+
+  :canceled
 }
 
 fn take_in(
@@ -45,11 +44,10 @@ fn take_in(
 }
 
 fn pass_on(releases: [Release]) {
-  for release in releases {
-    if not release.missing.is_empty() {
-      record.missing(release.event.sensor, release.missing, :gap)
+  for Release { event: released, missing } in releases {
+    if not missing.is_empty() { record.missing(released.sensor, missing, :gap) }
+    if not backlog.add(released) {
+      record.missing(released.sensor, [released.counter], :backlog)
     }
-
-    Log.line("released {release.event.line()}")
   }
 }

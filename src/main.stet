@@ -1,15 +1,22 @@
-// relay --listen HOST:PORT [--hold 2s]
+// relay --listen HOST:PORT --collector HOST:PORT --rate N [--hold 2s]
 
 import cli
+import error
 import net
 import serving
+import settings
 import tasks
+import ./backlog { Backlog }
+import ./collector { Pace }
 import ./intake
+import ./outbox { Outbox }
 
 // Relays sensors' events to a collector, in counter order and without duplicates.
 data Options is cli.Cli {
-  listen: net.Address,  // where the sensors send their datagrams
-  hold: Duration = 2s,  // how long an event may wait for earlier counters
+  listen: net.Address,       // where the sensors send their datagrams
+  collector: settings.Peer,  // where to forward the events
+  rate: collector.Rate,      // how many requests the collector allows each second
+  hold: Duration = 2s,       // how long an event may wait for earlier counters
 }
 
 // The exit code is 2 for a bad option, and 1 for any other failure.
@@ -19,5 +26,12 @@ fn main() {
   socket = net.listen_udp(options.listen.host, options.listen.port)
   port = LocalPort.of_socket(socket) else panic("a listening socket has a port")
   Console.line("listening on {options.listen.line_with_port(port)}")
-  tasks.cancel_when(() => intake.run(socket, options.hold), () => { _ = Signal.wait_for_term() })
+  with Backlog = Outbox(), Pace = collector.new_limiter(options.rate) {
+    (end, _, _) = tasks.race(
+      () => intake.run(socket, options.hold),
+      () => collector.run(options.collector),
+      () => { _ = Signal.wait_for_term() },
+    )
+    if end is :socket_failed { fail error.other("the sensors' socket failed") }
+  }
 }

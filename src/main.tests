@@ -1,10 +1,13 @@
 // These tests run the real main on a simulated network and clock.
-import server/scenarios { Checkpoint, checkpoint, send_sigterm, udp_connect_to, wait, write_bytes }
+import server/scenarios {
+  Checkpoint, checkpoint, close, listen_at, send_sigterm, udp_connect_to, wait, write_bytes,
+}
 
 with scenarios
 
 fn with_relay(scene: fn()) {
-  scenarios.run(main, settings: ["--listen", "127.0.0.1:8090"], () => {
+  settings = ["--listen", "127.0.0.1:8090", "--collector", "127.0.0.1:9000", "--rate", "5"]
+  scenarios.run(main, settings: settings, () => {
     udp_connect_to("repeater", 8090)
     scene()
   })
@@ -43,6 +46,83 @@ test "copies and malformed datagrams are recorded with their sender" {
       "malformed from 127.0.0.1",
       "malformed from 127.0.0.1",
     ]
+  })
+}
+
+// Sends the collector's answer, if there is one, and returns the next request.
+fn answer(text: Str, limit: Duration = 3s) -> Text {
+  write_bytes("collector", text, limit).bytes().utf8_lossy()
+}
+
+test "the collector gets each event once, in counter order" {
+  with_relay(() => {
+    listen_at("collector", 9000)
+    send(["fern 0 c", "fern 254 a", "fern 0 c", "fern 255 b"])
+    expect answer("") == "fern 254 a\n"
+    expect answer("ok\n") == "fern 255 b\n"
+    send(["fern 254 a", "fern 253 z"])
+    expect answer("ok\n") == "fern 0 c\n"
+    expect answer("ok\n") == ""
+  })
+}
+
+test "a busy collector gets the same event again after a pause" {
+  with_relay(() => {
+    listen_at("collector", 9000)
+    send(["fern 1 a", "fern 2 b"])
+    expect answer("") == "fern 1 a\n"
+    expect answer("busy\n", limit: 800ms) == ""
+    expect answer("") == "fern 1 a\n"
+    expect answer("ok\n") == "fern 2 b\n"
+  })
+}
+
+test "events wait out the collector's outage" {
+  with_relay(() => {
+    since = checkpoint()
+    send(["fern 1 a", "fern 2 b"])
+    wait(5m)
+    listen_at("collector", 9000)
+    expect answer("", limit: 11s) == "fern 1 a\n"
+    expect answer("ok\n") == "fern 2 b\n"
+    expect records(since).is_empty()
+  })
+}
+
+test "a collector may hang up on an idle relay" {
+  with_relay(() => {
+    since = checkpoint()
+    listen_at("collector", 9000)
+    send(["fern 1 a"])
+    expect answer("") == "fern 1 a\n" and answer("ok\n") == ""
+    close("collector")
+    listen_at("collector", 9000)
+    send(["fern 2 b"])
+    expect answer("") == "fern 2 b\n"
+    expect records(since).is_empty()
+  })
+}
+
+type Trouble = silence | hang_up | nonsense
+
+test "an event that isn't confirmed is reported missing, and isn't sent again" {
+  trouble = each(Trouble.all)
+  with_relay(() => {
+    since = checkpoint()
+    listen_at("collector", 9000)
+    send(["fern 1 a"])
+    expect answer("") == "fern 1 a\n"
+    match trouble {
+      :silence => wait(11s)
+      :hang_up => {}
+      :nonsense => expect answer("what?\n") == ""
+    }
+
+    close("collector")
+    listen_at("collector", 9000)
+    send(["fern 2 b"])
+    expect answer("") == "fern 2 b\n"
+    expect records(since) == ["missing fern 1 unconfirmed"]
   })
 }
 

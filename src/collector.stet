@@ -1,0 +1,121 @@
+// Forwards events to the collector over TCP, one at a time. A request is an event's line. The
+// collector answers `ok`, or `busy` if it didn't take the event and wants it again later.
+import backoff
+import net
+import rate_limit
+import settings
+import tasks
+import server/listener
+import ./backlog
+import ./event { Event }
+import ./record
+
+const answer_timeout = 10s
+const max_answer_size = 256
+const busy_pause = 1s
+
+pub type Rate = Int where 1 <= it <= 0x7fff_ffff  // The upper end is the limiter's.
+
+pub shared port Pace = rate_limit.Limiter
+
+pub fn new_limiter(rate: Rate) -> rate_limit.Limiter {
+  var limiter = rate_limit.Limiter.new(rate_limit.WindowLimit { n: rate, per: 1s })
+  limiter.pause(1s)  // A run that has just ended may have used up this second's turns.
+  limiter
+}
+
+type Answer = stored | busy | unknown
+
+type Link {
+  address: settings.Peer,
+  connection: net.Conn? = none,
+  failures: Size = 0,  // since the collector last answered
+}
+
+// Runs until it's canceled.
+pub fn run(address: settings.Peer) {
+  var link = Link { address }
+  while backlog.next() is some(event) {
+    if link.deliver(event) is some(cause) { record.missing(event.sensor, [event.counter], cause) }
+  }
+}
+
+// Returns none once the collector has stored the event, or else why it's missing.
+fn Link.deliver(edit self, event: Event) -> record.Cause? {
+  // Every request has a turn of its own.
+  claim before ask(_, _) {
+    ask.calls.size < take_turn.calls.size and last take_turn returned true
+  }
+
+  // An event is only sent again if the collector said that it didn't take it.
+  claim before ask(_, _) { not ask called or last ask returned :busy }
+  claim (result is none) == last ask returned :stored
+
+  loop {
+    // Connecting comes first, so that the request goes out as soon as it has its turn.
+    if not @connect() or not take_turn() { return :shutdown }
+    if @connection is not some(connection) or not is_usable(connection) { continue }
+    match ask(connection, event) {
+      :stored => {
+        @failures = 0
+        return none
+      }
+      :busy => {
+        @failures = 0
+        Pace.pause(busy_pause)
+      }
+      :unknown => {
+        // A reset discards what's unsent, which could otherwise arrive after later events.
+        Net.reset_on_close(connection)
+        @connection = none
+        @failures += 1
+        return :unconfirmed
+      }
+    }
+  }
+}
+
+// Returns false if the task is canceled first.
+fn take_turn() -> Bool {
+  claim result == rate_limit.wait_for_turn returned _
+
+  rate_limit.wait_for_turn(Pace) catch _ { return false }
+  true
+}
+
+// The collector only speaks when it's asked, so any input here is a hang-up or a stray answer.
+fn is_usable(connection: net.Conn) -> Bool { Net.peek(connection) is :quiet }
+
+// Keeps trying until there's a connection. Returns false if the task is canceled first.
+fn Link.connect(edit self) -> Bool {
+  if @connection is some(connection) and is_usable(connection) { return true }
+  @connection = none
+  while not tasks.is_canceled() {
+    if @failures > 0 { _ = tasks.sleep(backoff.delay_after(@failures, 100ms, 10s)) }
+    @connection = net.connect(@address.host, @address.port) catch e {
+      if not tasks.is_canceled() { Log.line("can't reach the collector: {e}") }
+      @failures += 1
+      continue
+    }
+
+    return true
+  }
+
+  false
+}
+
+fn ask(socket: net.Conn, event: Event) -> Answer {
+  line = tasks.limit_waits(answer_timeout, () => {
+    var connection = listener.wrap_outgoing(socket.id(), answer_timeout)
+    connection.send("{event.line()}\n")
+    connection.read_line(max_answer_size)
+  }) catch reason {
+    Log.line("the collector didn't answer: {reason}")
+    return :unknown
+  }
+
+  if line == "ok" { return :stored }
+  if line == "busy" { return :busy }
+  Log.line("the collector answered {line.utf8_lossy()}")
+  :unknown
+}
