@@ -5,16 +5,30 @@ import ./outbox { Outbox }
 
 const changed = tasks.Notify.new()
 
-pub shared port Backlog = Outbox { push, pop }
+pub shared port Backlog = Channel { push, pop, close, is_ready }
+
+pub type Channel { outbox: Outbox, is_closed: Bool = false }
+
+pub fn new() -> Channel { Channel { outbox: Outbox() } }
 
 // Returns false if there's no room for the event.
-pub fn add(event: Event) -> Bool {
-  was_added = Backlog.push(event)
+pub fn Channel.push(edit self, event: Event) -> Bool {
   changed.wake_all()
-  was_added
+  @outbox.push(event)
 }
 
-// Waits for an event, and returns none if the task is canceled.
+pub fn Channel.pop(edit self) -> Event? { @outbox.pop() }
+
+// Says that no more events will come.
+pub fn Channel.close(edit self) {
+  @is_closed = true
+  changed.wake_all()
+}
+
+pub fn Channel.is_ready(self) -> Bool { @outbox.size > 0 or @is_closed }
+
+// Waits for an event. Returns none once the backlog is closed and empty, or the task is canceled.
 pub fn next() -> Event? {
-  if changed.wait_for_item(() => Backlog.pop()) is :ok(event) { event } else { none }
+  _ = changed.wait_until(forever, () => Backlog.is_ready())
+  if tasks.is_canceled() { none } else { Backlog.pop() }
 }

@@ -32,7 +32,7 @@ type Link {
   failures: Size = 0,  // since the collector last answered
 }
 
-// Runs until it's canceled.
+// Runs until the backlog is closed and empty, or the task is canceled.
 pub fn run(address: settings.Peer) {
   var link = Link { address }
   while backlog.next() is some(event) {

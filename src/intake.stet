@@ -1,7 +1,7 @@
 // Receives the sensors' datagrams, and passes their events on in order. It never sends a reply.
 import net
 import tasks
-import ./backlog
+import ./backlog { Backlog }
 import ./event
 import ./record
 import ./sensors { Sensors }
@@ -12,20 +12,22 @@ const max_datagram_size = 65_536
 
 pub type End = canceled | socket_failed
 
+// However it ends, it first releases every event that's still held.
 pub fn run(socket: net.Socket, hold_time: Duration) -> End {
   var sensors = Sensors(hold_time), datagram = List<u8>()
   while not tasks.is_canceled() {
     datagram.clear()
     wait = if sensors.next_due() is some(due) { due - Clock.monotonic() } else { forever }
     received = tasks.limit_waits(wait, () => Udp.receive(socket, edit datagram, max_datagram_size))
-    if received is :closed | :malformed { return :socket_failed }
+    if received is :closed | :malformed { break }
     now = Clock.monotonic()
     var releases = sensors.release_due(now)
     if received is :ok(_, sender) { take_in(edit sensors, datagram, sender, now, edit releases) }
     pass_on(releases)
   }
 
-  :canceled
+  pass_on(sensors.release_due(MonotonicTime.distant_future()))
+  if tasks.is_canceled() { :canceled } else { :socket_failed }
 }
 
 fn take_in(
@@ -46,7 +48,7 @@ fn take_in(
 fn pass_on(releases: [Release]) {
   for Release { event: released, missing } in releases {
     if not missing.is_empty() { record.missing(released.sensor, missing, :gap) }
-    if not backlog.add(released) {
+    if not Backlog.push(released) {
       record.missing(released.sensor, [released.counter], :backlog)
     }
   }

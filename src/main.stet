@@ -5,11 +5,9 @@ import error
 import net
 import serving
 import settings
-import tasks
 import ./backlog { Backlog }
 import ./collector { Pace }
-import ./intake
-import ./outbox { Outbox }
+import ./relay
 
 // Relays sensors' events to a collector, in counter order and without duplicates.
 data Options is cli.Cli {
@@ -26,12 +24,8 @@ fn main() {
   socket = net.listen_udp(options.listen.host, options.listen.port)
   port = LocalPort.of_socket(socket) else panic("a listening socket has a port")
   Console.line("listening on {options.listen.line_with_port(port)}")
-  with Backlog = Outbox(), Pace = collector.new_limiter(options.rate) {
-    (end, _, _) = tasks.race(
-      () => intake.run(socket, options.hold),
-      () => collector.run(options.collector),
-      () => { _ = Signal.wait_for_term() },
-    )
+  with Backlog = backlog.new(), Pace = collector.new_limiter(options.rate) {
+    end = relay.run(socket, options.collector, options.hold, () => { _ = Signal.wait_for_term() })
     if end is :socket_failed { fail error.other("the sensors' socket failed") }
   }
 }

@@ -1,4 +1,5 @@
 // These tests run the real main on a simulated network and clock.
+import tasks
 import server/scenarios {
   Checkpoint, checkpoint, close, listen_at, send_sigterm, udp_connect_to, wait, write_bytes,
 }
@@ -131,5 +132,34 @@ test "an idle relay stops at once" {
     since = checkpoint()
     send_sigterm()
     expect since.exit_codes() == [0] and checkpoint().at - since.at < 1000
+  })
+}
+
+test "a shutdown forwards the events that were still held" {
+  with_relay(() => {
+    since = checkpoint()
+    listen_at("collector", 9000)
+    wait(1s)
+    send(["fern 3 c", "fern 1 a"])
+    _ = tasks.all(send_sigterm, () => {
+      expect answer("", limit: 500ms) == "fern 1 a\n"
+      expect answer("ok\n") == "fern 3 c\n"
+      expect answer("ok\n") == ""
+    })
+
+    expect records(since) == ["missing fern 2 gap"] and since.exit_codes() == [0]
+  })
+}
+
+test "a shutdown reports what the collector didn't take in time" {
+  is_listening = each(true, false)
+  with_relay(() => {
+    since = checkpoint()
+    if is_listening { listen_at("collector", 9000) }
+    send(["fern 1 a", "fern 2 b"])
+    send_sigterm()
+    first_cause = if is_listening { "unconfirmed" } else { "shutdown" }
+    expect records(since) == ["missing fern 1 {first_cause}", "missing fern 2 shutdown"]
+    expect since.exit_codes() == [0] and checkpoint().at - since.at < 4000
   })
 }
