@@ -1,0 +1,153 @@
+// The relay between a simulated mesh and a scripted collector. A reading is its event's true
+// number, so these tests can check order without comparing counters.
+import fake_net { Faults, Network }
+import rate_limit
+import sim
+import system
+import test_peers { with_peers }
+import ./collector { Pace }
+
+const host: Host = "127.0.0.1"
+const plants: List<Text> = ["fern", "moss"]
+const hold_time = 2s
+
+data Request { sensor: Text, number: Int, at_ms: Int }
+
+shared port Heard = RequestLog { add, all }
+
+type RequestLog { requests: List<Request> = [] }
+
+fn RequestLog.add(edit self, take request: Request) { @requests.push(request) }
+fn RequestLog.all(self) -> List<Request> { @requests }
+
+with fake_net, Heard = RequestLog {}, Backlog = backlog.new()
+
+fn numbers_heard(sensor: Str) -> List<Int> {
+  Heard.all().filter(request => request.sensor == sensor).map(request => request.number)
+}
+
+fn is_in_order_without_copies() -> Bool {
+  plants.all(sensor => {
+    numbers = numbers_heard(sensor)
+    every i in 1..numbers.size { numbers[i - 1] < numbers[i] }
+  })
+}
+
+fn counters_reported_missing(sensor: Str) -> List<Int> {
+  Console.print.calls.flat_map(call => match call.args.t.words().list() {
+    [_, "missing", name, counters, _] if name == sensor =>
+      counters.split(',').map(counter => counter.to_int() else panic("a counter is a number"))
+    else => List<Int>()
+  })
+}
+
+// Returns the port that it was sent from.
+fn send_reading(sensor: Str, number: Int) -> ignorable Int {
+  :ok(socket) = Udp.connect(host, 8090) else panic("the mesh is up")
+  _ = Udp.write(socket, "{sensor} {number % 256} {number}")
+  LocalPort.of_socket(socket) else panic("an open socket has a port")
+}
+
+fn was_received_from(port: Int) -> Bool {
+  Udp.receive.calls.any(call => {
+    call.result is some(:ok(_, sender)) and sender.endpoint() is some(from) and from.port == port
+  })
+}
+
+fn was_recorded(text: Str) -> Bool { Console.print.calls.any(call => call.args.t.contains(text)) }
+
+// Runs the relay until `traffic` returns. The collector confirms each request after 5 ms.
+fn with_relay(socket: net.Socket, traffic: concurrent fn()) {
+  address = settings.parse_peer(system.any_setting("127.0.0.1:9000")) else panic("it's an address")
+  outcome = with_peers(
+    1h,
+    [test_peers.Server { port: 9000 }],
+    [],
+    (event, received) => {
+      line = test_peers.read_line(edit received) else return []
+      text = line.utf8_lossy()
+      [sensor, _, reading] = text.words().list()[..] else panic("a request has three words")
+      number = reading.to_int() else panic("a reading is a number")
+      Heard.add(Request { sensor, number, at_ms: event.at_ms })
+      [test_peers.send(5, "ok\n")]
+    },
+    () => run(socket, address, hold_time, traffic),
+  )
+  expect outcome.result == :canceled
+}
+
+fn scarce_turns(n: Int) -> rate_limit.Limiter {
+  rate_limit.Limiter.new(rate_limit.WindowLimit { n, per: 24h })
+}
+
+// If a copy took one of the 24 turns, a real event would go without.
+test "a mesh that repeats and reorders costs one turn for each event" with Pace = scarce_turns(24) {
+  socket = net.listen_udp(host, 8090)
+  Network.set_faults(Faults { duplicates_per_1000: 600, max_datagram_delay_ms: 1500 })
+  always(is_in_order_without_copies, () => simulate(only: [], () => with_relay(socket, () => {
+    tasks.each_index(plants.size, i => {
+      for number in 250..262 {
+        send_reading(plants[i], number)
+        _ = tasks.sleep(300ms)
+      }
+    })
+
+    _ = tasks.sleep(10s)
+  })))
+
+  for sensor in plants {
+    expect numbers_heard(sensor) == List.filled_by(12, i => 250 + i)
+  }
+}
+
+test "duplicates and stale events never ask for a turn" with Pace = collector.new_limiter(5) {
+  socket = net.listen_udp(host, 8090)
+  always(
+    // Every datagram from the third on is a duplicate or is stale.
+    () => Udp.write.calls.get(2) is not some(third)
+      or Pace.handle.calls.all(call => call.start_index < third.start_index),
+    () => simulate(only: [], () => with_relay(socket, () => {
+      for number in [255, 257] { send_reading("fern", number) }
+      _ = tasks.sleep(10s)
+      tasks.each_index(8, i => { send_reading("fern", 254 + i % 4) })
+      _ = tasks.sleep(10s)
+    })),
+  )
+
+  expect Pace.handle called and Udp.write.calls.size == 10
+  expect numbers_heard("fern") == [255, 257] and counters_reported_missing("fern") == [0]
+}
+
+test "no second has more requests than the collector allows" with Pace = collector.new_limiter(5) {
+  socket = net.listen_udp(host, 8090)
+  with_relay(socket, () => {
+    for number in 0..20 {
+      for sensor in plants { send_reading(sensor, number) }
+    }
+
+    _ = tasks.sleep(10s)
+  })
+
+  times = Heard.all().map(request => request.at_ms)
+  expect times.size == 40
+  expect every i in 5..times.size { times[i] - times[i - 5] > 1000 }
+}
+
+test "whatever befalls the collector, each event is forwarded or reported missing"
+    with Pace = collector.new_limiter(5) {
+  socket = net.listen_udp(host, 8090)
+  sent = [2, 1, 2, 5, 4, 1].map(number => (number, send_reading("fern", number)))
+  always(is_in_order_without_copies, () => simulate(() => with_relay(socket, () => {
+    _ = tasks.sleep(100ms * (1 + Sim.below(300)))
+  })))
+
+  // A fault can also lose a datagram, and the relay can't report what it never hears of.
+  received = sent.filter(((_, port)) => was_received_from(port)).map(((number, _)) => number)
+  for number in 1..=5 {
+    is_owed = received.any(other => other <= number) and received.any(other => other >= number)
+    is_accounted_for = numbers_heard("fern").has(number)
+      or counters_reported_missing("fern").has(number)
+      or was_recorded("dropped fern {number} stale")
+    expect is_accounted_for == is_owed
+  }
+}
