@@ -1,0 +1,131 @@
+// Checks the built relay on real sockets, at its largest sizes. It runs in an empty folder, with
+// the program's path in PROGRAM and a free port in PORT.
+import exec
+import net
+import settings
+import streams
+import tasks
+
+const host: Host = "127.0.0.1"
+const max_sensors = 100_000
+
+type Relay { process: exec.Child, output: net.ConnId, lines: streams.LineReader, mesh: net.Socket }
+
+fn Relay.start(port: net.Port, collector_port: net.Port) -> Relay {
+  program = Env.get("PROGRAM") else panic("PROGRAM isn't set")
+  command = exec.any_program(program, [
+    "--listen",
+    "127.0.0.1:{port}",
+    "--collector",
+    "127.0.0.1:{collector_port}",
+    "--rate",
+    "1000000",
+  ])
+  :started(process) = exec.start(command, exec.Start { output: :pipe, error: :inherit })
+    else panic("the relay didn't start")
+  output = Exec.stream(process, :output) else panic("the output is a pipe")
+  :ok(mesh) = Udp.connect(host, port) else panic("there's no socket for the mesh")
+  var relay = Relay { process, output, lines: streams.LineReader.new(1024), mesh }
+  if relay.next_record() is none { panic("the relay didn't listen") }
+  relay
+}
+
+fn Relay.send(self, datagram: Str) {
+  if Udp.write(@mesh, datagram) is not :sent { panic("a datagram wasn't sent") }
+}
+
+fn Relay.next_record(edit self) -> Text? {
+  if tasks.limit_waits(30s, () => @output.next_line(edit @lines)) {
+    @lines.line().utf8_lossy()
+  } else {
+    none
+  }
+}
+
+fn Relay.expect_record(edit self, text: Str) {
+  record = @next_record() else panic("the record ended before {text}")
+  if not record.contains(text) { panic("expected {text}, but got {record}") }
+}
+
+// The longest name and the longest reading.
+fn event_line(sensor: Int, number: Int) -> Text {
+  "{sensor.zero_pad(63)} {number % 256} {number.zero_pad(512)}"
+}
+
+// Three laps of the counter, in batches that are sent backward and twice.
+fn check_reordering(port: net.Port, collector_port: net.Port) {
+  listener = net.listen(host, collector_port)
+  var relay = Relay.start(port, collector_port), requests = streams.LineReader.new(1024)
+  relay.send(event_line(0, 0))
+  :ok(collector) = tasks.limit_waits(30s, () => Net.accept(listener)) else panic("no connection")
+  confirm(collector, edit requests, event_line(0, 0))
+  for first in 1..769 by 16 {
+    for number in reverse first..first + 16 {
+      relay.send(event_line(0, number))
+      relay.send(event_line(0, number))
+    }
+
+    for number in first..first + 16 {
+      confirm(collector, edit requests, event_line(0, number))
+      relay.expect_record(" duplicate from 127.0.0.1:")
+    }
+  }
+
+  if exec.stop(relay.process, :term, 10s) is not :exited(0) { panic("it didn't stop cleanly") }
+  if relay.next_record() is some(record) { panic("unexpected record: {record}") }
+}
+
+fn confirm(collector: net.Conn, edit requests: streams.LineReader, expected: Str) {
+  has_line = tasks.limit_waits(30s, () => collector.next_line(edit requests))
+  if not has_line or requests.line() != expected.bytes {
+    panic("the collector didn't get {expected}")
+  }
+
+  collector.add("ok\n")
+}
+
+// With the collector down, fills the sensor table and overfills the backlog. Every event has to be
+// reported missing, exactly once.
+fn check_overload(port: net.Port, collector_port: net.Port) {
+  var relay = Relay.start(port, collector_port), missing = List<Text>()
+  for first in 0..max_sensors by 25 {
+    for sensor in first..first + 25 {
+      relay.send(event_line(sensor, 0))
+      relay.send(event_line(sensor, 1))
+    }
+
+    // Waiting for this one's record keeps the socket's buffer from overflowing.
+    relay.send("sync")
+    relay.collect_missing(edit missing, until: " malformed ")
+  }
+
+  relay.send(event_line(max_sensors, 0))
+  relay.collect_missing(edit missing, until: " too_many_sensors ")
+  if Exec.signal(relay.process, :term, false) is not :done { panic("the signal failed") }
+  while relay.next_record() is some(record) { missing.push(missing_event(record)) }
+  if exec.wait_for_end(relay.process) is not :exited(0) { panic("it didn't stop cleanly") }
+  if missing.size != 2 * max_sensors or Set.of(missing).size != missing.size {
+    panic("{missing.size} events were reported missing, or some were reported twice")
+  }
+}
+
+fn Relay.collect_missing(edit self, edit missing: List<Text>, until: Str) {
+  loop {
+    record = @next_record() else panic("the record ended before {until}")
+    if record.contains(until) { return }
+    missing.push(missing_event(record))
+  }
+}
+
+fn missing_event(record: Str) -> Text {
+  [_, "missing", sensor, counter, "backlog" | "shutdown"] =
+    record.words().list()[..] else panic("unexpected record: {record}")
+  "{sensor} {counter}"
+}
+
+fn main() {
+  port = settings.port("PORT") else panic("PORT isn't set")
+  collector_port = net.Port.of(Int(port) + 1) else panic("PORT is too high")
+  check_reordering(port, collector_port)
+  check_overload(port, collector_port)
+}
