@@ -1,5 +1,7 @@
 // relay --listen HOST:PORT --collector HOST:PORT --rate N [--hold 2s]
 
+must only panic explicitly
+
 import cli
 import error
 import net
