@@ -7,7 +7,9 @@
    that impossible. Here the hold time bounds the wait for earlier counters. An event is then
    released, and waits for its turn for as long as that takes.
 3. **What if the collector doesn't confirm an event?** It may have stored it, so sending it again
-   could make a duplicate. The relay reports it missing, and doesn't send it again.
+   could make a duplicate. The relay reports it missing, and doesn't send it again. It also
+   resets that connection, but a collector that has already read the request could still store it
+   after later events.
 4. **What if a sensor's counter starts again, as after a new battery?** SPEC.md's rule can't tell
    that from stale events, so up to 129 readings are dropped, each with a record, until the counter
    is newer again. The same goes for a sensor that gets 128 or more counters ahead of its last
@@ -22,3 +24,23 @@
 4. No event is held past its hold time, and none vanishes: each is forwarded or reported missing.
 5. The counters reported for a gap are exactly those that the relay skipped.
 6. The collector is never sent more requests in a second than it allows.
+
+## Other rules
+- A sensor's first event waits out the hold time, in case an earlier one is on its way, and nothing
+  before it counts as missing. It goes sooner if the held counters would span more than 127.
+- After that, an event with no gap before it is released at once.
+- A gap is only seen when a later event arrives, so a sensor that falls silent gets no record.
+- Events with the same sensor and counter are copies, whatever their readings. The first one wins.
+- A counter that's exactly 128 from the last one released isn't newer, so it's dropped.
+- Sensors with waiting events take turns at the collector, one event each.
+- A turn counts against the limit for 1.1 seconds, to allow for network delay. There are no turns in
+  the relay's first second, in case it has just been restarted.
+- While the collector can't be reached, events wait, and the relay tries again at most 10 seconds
+  after each failure.
+- Up to 100,000 events may wait for the collector, and 10,000 from one sensor. Later ones are
+  reported missing.
+- The relay knows up to 100,000 sensors, and forgets none while it runs.
+- If more than 100,000 events are held within one hold time, the oldest holds end early.
+- SIGTERM or Ctrl-C releases every held event, gives the collector 3 seconds, and reports the rest.
+- Nothing is saved. After a restart every sensor is new, so a late copy of an event from before it
+  can be forwarded again. A crash loses held and waiting events without a record.
