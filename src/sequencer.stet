@@ -125,7 +125,10 @@ fn Sequencer.release_at_least(edit self, count: Size) -> List<Release> {
 
   var releases = List<Release>()
   while releases.size < count or @is_next_held() {
+    // The releases so far are the first held events, in order.
     invariant released(old self, releases, self)
+
+    // Only those that were asked for may skip a gap.
     invariant every i in count..releases.size { releases[i].missing.is_empty() }
 
     releases.push(@release_first())
