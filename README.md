@@ -44,13 +44,14 @@ a file, since lines are dropped if a pipe's reader stalls.
 | `missing fern 7 unconfirmed` | It was sent, but got neither `ok` nor `busy`. It isn't sent again. |
 | `missing fern 7 shutdown` | The relay stopped before its turn came. |
 | `dropped fern 7 duplicate from ADDRESS` | It's a copy of an event that the relay already had. |
-| `dropped fern 7 stale from ADDRESS` | It's not a copy, but the relay had moved on. |
+| `dropped fern 7 stale from ADDRESS` | The relay had already moved on without it. |
 | `dropped fern 7 too_many_sensors from ADDRESS` | The table of sensors is full. |
 | `malformed from ADDRESS` | The datagram isn't an event. |
 
 A gap whose counters turn up later as `stale` was the mesh's doing, and the address names the last
-repeater. So do duplicates. Gaps in one sensor that never turn up point to that sensor, and gaps in
-many at once to a repeater that they share.
+repeater. The same goes for the odd duplicate. Gaps in one sensor that never turn up point to that
+sensor, and gaps in many at once to a repeater that they share. If all of a sensor's events are
+dropped for a while, its counter has probably started again (see NOTES.md).
 
 ## What's proved
 

@@ -8,8 +8,8 @@ pub data Held { event: Event, due: MonotonicTime }
 // An event that may be forwarded, with the counters just before it that were given up on.
 pub data Release { event: Event, missing: List<u8> }
 
-// A duplicate is a copy of an event that's held or was released. A stale event is the first of its
-// kind, but came after the relay had moved on.
+// A duplicate is a copy of an event that's held or was released. A stale event came after the
+// relay had moved on without it.
 pub type Refusal = duplicate | stale
 
 pub type Sequencer {
