@@ -1,14 +1,15 @@
 // These tests run the real main on a simulated network and clock.
 import tasks
 import server/scenarios {
-  Checkpoint, checkpoint, close, listen_at, send_sigterm, udp_connect_to, wait, write_bytes,
+  Checkpoint, checkpoint, close, kill, listen_at, send_sigterm, start, udp_connect_to, wait,
+  write_bytes,
 }
 
 with scenarios
 
-fn with_relay(scene: fn()) {
-  settings = ["--listen", "127.0.0.1:8090", "--collector", "127.0.0.1:9000", "--rate", "5"]
-  scenarios.run(main, settings: settings, () => {
+fn with_relay(options: Str = "--rate 5", scene: fn()) {
+  arguments = "--listen 127.0.0.1:8090 --collector 127.0.0.1:9000 {options}"
+  scenarios.run(main, settings: arguments.words().list(), () => {
     udp_connect_to("repeater", 8090)
     scene()
   })
@@ -38,6 +39,18 @@ test "a gap is recorded when the hold time ends, and its event is stale if it tu
   })
 }
 
+test "--hold sets how long a gap is waited for" {
+  hold = each(500ms, 7s)
+  with_relay("--rate 5 --hold {hold}", () => {
+    since = checkpoint()
+    send(["fern 1 a", "fern 3 c"])
+    wait(hold - 50ms)
+    expect records(since).is_empty()
+    wait(100ms)
+    expect records(since) == ["missing fern 2 gap"]
+  })
+}
+
 test "copies and malformed datagrams are recorded with their sender" {
   with_relay(() => {
     since = checkpoint()
@@ -64,6 +77,38 @@ test "the collector gets each event once, in counter order" {
     send(["fern 254 a", "fern 253 z"])
     expect answer("ok\n") == "fern 0 c\n"
     expect answer("ok\n") == ""
+  })
+}
+
+test "--rate sets how many requests the collector gets in a second" {
+  rate = each(1, 3)
+  with_relay("--rate {rate}", () => {
+    listen_at("collector", 9000)
+    for counter in 0..4 * rate { send(["fern {counter} x"]) }
+    times = List.filled_by(4 * rate, counter => {
+      expect answer(if counter == 0 { "" } else { "ok\n" }) == "fern {counter} x\n"
+      checkpoint().at
+    })
+
+    // A turn counts for 1.1 seconds. These are times of arrival, so they include the network's
+    // delay.
+    for i in rate..times.size { expect (times[i] - times[i - rate] - 1100).abs() <= 10 }
+  })
+}
+
+test "there are no turns in the first second, so a restart can't go over the limit" {
+  with_relay("--rate 1 --hold 0s", () => {
+    listen_at("collector", 9000)
+    send(["fern 1 a"])
+    expect answer("") == "fern 1 a\n"
+    first_at = checkpoint().at
+    kill()
+    close("collector")
+    listen_at("collector", 9000)
+    start([])
+    send(["fern 2 b"])
+    expect answer("") == "fern 2 b\n"
+    expect checkpoint().at - first_at >= 1000
   })
 }
 

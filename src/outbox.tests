@@ -23,6 +23,17 @@ test "one sensor can't take all the room" {
   expect outbox.drain() == ["fern 1", "moss 1", "fern 2"]
 }
 
+test "there's room for 10,000 events from one sensor, and 100,000 in all" {
+  var outbox = Outbox()
+  for sensor in 0..10 {
+    name: SensorName = "bay-{sensor}"
+    for number in 0..10_000 { expect outbox.offer(name, u8.wrap(number)) }
+    expect not outbox.offer(name, 16)
+  }
+
+  expect not outbox.offer("moss", 0)
+}
+
 // A step is a push for one of three sensors, or none for a pop.
 type Plant = fern | moss | ivy
 

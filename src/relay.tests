@@ -56,9 +56,12 @@ fn was_received_from(port: Int) -> Bool {
 
 fn was_recorded(text: Str) -> Bool { Console.print.calls.any(call => call.args.t.contains(text)) }
 
+fn collector_address() -> settings.Peer {
+  settings.parse_peer(system.any_setting("127.0.0.1:9000")) else panic("it's an address")
+}
+
 // Runs the relay until `traffic` returns. The collector confirms each request after 5 ms.
 fn with_relay(socket: net.Socket, traffic: concurrent fn()) {
-  address = settings.parse_peer(system.any_setting("127.0.0.1:9000")) else panic("it's an address")
   outcome = with_peers(
     1h,
     [test_peers.Server { port: 9000 }],
@@ -71,7 +74,7 @@ fn with_relay(socket: net.Socket, traffic: concurrent fn()) {
       Heard.add(Request { sensor, number, at_ms: event.at_ms })
       [test_peers.send(5, "ok\n")]
     },
-    () => run(socket, address, hold_time, traffic),
+    () => run(socket, collector_address(), hold_time, traffic),
   )
   expect outcome.result == :canceled
 }
@@ -131,6 +134,27 @@ test "no second has more requests than the collector allows" with Pace = collect
   times = Heard.all().map(request => request.at_ms)
   expect times.size == 40
   expect every i in 5..times.size { times[i] - times[i - 5] > 1000 }
+}
+
+// After a plain close, the system would go on trying to deliver the request.
+test "an unconfirmed request's connection is reset" with Pace = collector.new_limiter(5) {
+  socket = net.listen_udp(host, 8090)
+  var endings = List<test_peers.EventKind>()
+  _ = with_peers(
+    1h,
+    [test_peers.Server { port: 9000 }],
+    [],
+    (event, _) => {
+      if event.kind is :ended | :reset { endings.push(event.kind) }
+      []
+    },
+    () => run(socket, collector_address(), hold_time, () => {
+      send_reading("fern", 1)
+      _ = tasks.sleep(20s)
+    }),
+  )
+
+  expect endings == [:reset] and was_recorded("missing fern 1 unconfirmed")
 }
 
 test "whatever befalls the collector, each event is forwarded or reported missing"
