@@ -15,6 +15,16 @@
    is newer again. The same goes for a sensor that gets 128 or more counters ahead of its last
    released event. And a copy that's more than 128 counters behind passes for a new event. Telling
    these apart needs a longer counter, or a boot number, from the sensors.
+5. **Is counter order worth a fresh reading?** After a full queue or unconfirmed requests, a
+   sensor's next counter may not be newer than the last one that the collector has. SPEC.md puts
+   order first, so the relay reports such events missing until the counter is in order again. That
+   costs up to 129 readings after a full queue, and up to 255 after unconfirmed requests.
+6. **Which unconfirmed events did the collector store?** The relay can't ask. Every event that it
+   sends is newer than the last one that it sent. While the unconfirmed ones span under 127 counters
+   from the last confirmed one, the next is also in order whichever of them were stored. Past that,
+   no counter is safe in every case. The relay goes on sending, since stopping would silence the
+   sensor for good, so a collector that stored only some of what it was sent could then see a step
+   out of order.
 
 ## Rules that must always hold
 1. A counter is newer than another exactly when it's 1 to 127 ahead, modulo 256. No two counters
@@ -32,6 +42,9 @@
 - A gap is only seen when a later event arrives, so a sensor that falls silent gets no record.
 - Events with the same sensor and counter are copies, whatever their readings. The first one wins.
 - A counter that's exactly 128 from the last one released isn't newer, so it's dropped.
+- An event is only sent if it's newer than both the sensor's last one sent and its last one
+  confirmed (its first one sent, until one is). If no counter is newer than both, the last one sent
+  decides. An event that isn't sent takes no turn.
 - Sensors with waiting events take turns at the collector, one event each.
 - A turn counts against the limit for 1.1 seconds, to allow for network delay. There are no turns in
   the relay's first second, in case it has just been restarted.

@@ -42,6 +42,7 @@ a file, since lines are dropped if a pipe's reader stalls.
 | `missing fern 0,1 gap` | These counters didn't arrive within the hold time. |
 | `missing fern 7 backlog` | Too many events were already waiting for the collector. |
 | `missing fern 7 unconfirmed` | It was sent, but got neither `ok` nor `busy`. It isn't sent again. |
+| `missing fern 7 out_of_order` | After the two kinds of loss above, the counter had wrapped too far for the collector to follow. It isn't sent. |
 | `missing fern 7 shutdown` | The relay stopped before its turn came. |
 | `dropped fern 7 duplicate from ADDRESS` | It's a copy of an event that the relay already had. |
 | `dropped fern 7 stale from ADDRESS` | The relay had already moved on without it. |

@@ -8,6 +8,7 @@ import tasks
 import server/listener
 import ./backlog
 import ./event { Event }
+import ./ledger { Ledger }
 import ./record
 
 const answer_timeout = 10s
@@ -34,10 +35,15 @@ type Link {
 
 // Runs until the backlog is closed and empty, or the task is canceled.
 pub fn run(address: settings.Peer) {
-  var link = Link { address }
-  while backlog.next() is some(event) {
-    if link.deliver(event) is some(cause) { record.missing(event.sensor, [event.counter], cause) }
-  }
+  var link = Link { address }, ledger = Ledger()
+  while backlog.next() is some(event) { forward(event, edit link, edit ledger) }
+}
+
+// Has the collector store the event, or else reports it missing.
+fn forward(event: Event, edit link: Link, edit ledger: Ledger) {
+  outcome = if ledger.allows(event) { link.deliver(event) } else { :out_of_order }
+  if outcome is none | some(:unconfirmed) { ledger.note_sent(event, is_confirmed: outcome is none) }
+  if outcome is some(cause) { record.missing(event.sensor, [event.counter], cause) }
 }
 
 // Returns none once the collector has stored the event, or else why it's missing.

@@ -172,6 +172,26 @@ test "an event that isn't confirmed is reported missing, and isn't sent again" {
   })
 }
 
+test "an event isn't sent if the collector may have missed the one that put it in order" {
+  with_relay("--rate 5 --hold 0s", () => {
+    since = checkpoint()
+    listen_at("collector", 9000)
+    send(["fern 0 a", "fern 100 b"])
+    expect answer("") == "fern 0 a\n" and answer("ok\n") == "fern 100 b\n"
+    close("collector")
+    listen_at("collector", 9000)
+
+    // The collector's last counter is 0 or 100, and only the third of these is newer than both.
+    send(["fern 200 c", "fern 50 d", "fern 101 e"])
+    expect answer("") == "fern 101 e\n"
+    expect records(since).filter(line => not line.ends_with("gap")) == [
+      "missing fern 100 unconfirmed",
+      "missing fern 200 out_of_order",
+      "missing fern 50 out_of_order",
+    ]
+  })
+}
+
 test "an idle relay stops at once" {
   with_relay(() => {
     since = checkpoint()

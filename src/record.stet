@@ -3,10 +3,11 @@ import net
 import ./event { Event, SensorName }
 
 pub type Cause =
-  | gap          // it didn't arrive within the hold time
-  | backlog      // too many events were already waiting for the collector
-  | unconfirmed  // it was sent, but the collector didn't say that it was stored
-  | shutdown     // the relay stopped before it could be sent
+  | gap           // it didn't arrive within the hold time
+  | backlog       // too many events were already waiting for the collector
+  | unconfirmed   // it was sent, but the collector didn't say that it was stored
+  | out_of_order  // after earlier losses, the collector couldn't have followed its counter
+  | shutdown      // the relay stopped before it could be sent
 
 pub fn missing(sensor: SensorName, counters: [u8], cause: Cause) {
   write("missing {sensor} {counters.map(counter => "{counter}").join(",")} {cause.name}")

@@ -8,10 +8,11 @@ import tasks
 
 const host: Host = "127.0.0.1"
 const max_sensors = 100_000
+const max_waiting_per_sensor = 10_000
 
 type Relay { process: exec.Child, output: net.ConnId, lines: streams.LineReader, mesh: net.Socket }
 
-fn Relay.start(port: net.Port, collector_port: net.Port) -> Relay {
+fn Relay.start(port: net.Port, collector_port: net.Port, hold: Str = "2s") -> Relay {
   program = Env.get("PROGRAM") else panic("PROGRAM isn't set")
   command = exec.any_program(program, [
     "--listen",
@@ -20,6 +21,8 @@ fn Relay.start(port: net.Port, collector_port: net.Port) -> Relay {
     "127.0.0.1:{collector_port}",
     "--rate",
     "1000000",
+    "--hold",
+    hold,
   ])
   :started(process) = exec.start(command, exec.Start { output: :pipe, error: :inherit })
     else panic("the relay didn't start")
@@ -47,6 +50,11 @@ fn Relay.expect_record(edit self, text: Str) {
   if not record.contains(text) { panic("expected {text}, but got {record}") }
 }
 
+fn Relay.stop(edit self) {
+  if exec.stop(@process, :term, 10s) is not :exited(0) { panic("it didn't stop cleanly") }
+  if @next_record() is some(record) { panic("unexpected record: {record}") }
+}
+
 // The longest name and the longest reading.
 fn event_line(sensor: Int, number: Int) -> Text {
   "{sensor.zero_pad(63)} {number % 256} {number.zero_pad(512)}"
@@ -71,8 +79,7 @@ fn check_reordering(port: net.Port, collector_port: net.Port) {
     }
   }
 
-  if exec.stop(relay.process, :term, 10s) is not :exited(0) { panic("it didn't stop cleanly") }
-  if relay.next_record() is some(record) { panic("unexpected record: {record}") }
+  relay.stop()
 }
 
 fn confirm(collector: net.Conn, edit requests: streams.LineReader, expected: Str) {
@@ -82,6 +89,34 @@ fn confirm(collector: net.Conn, edit requests: streams.LineReader, expected: Str
   }
 
   collector.add("ok\n")
+}
+
+// With the collector down, one sensor overfills its room and loses 255 events. Its next one then
+// has the same counter as the last one that the collector gets.
+fn check_order_after_loss(port: net.Port, collector_port: net.Port) {
+  var relay = Relay.start(port, collector_port, hold: "0s"), requests = streams.LineReader.new(1024)
+  last_kept = max_waiting_per_sensor  // Event 0 has left the queue, and waits for a connection.
+  for number in 0..=last_kept {
+    relay.send(event_line(0, number))
+    if number % 50 == 0 {
+      relay.send("sync")
+      relay.expect_record(" malformed ")
+    }
+  }
+
+  for number in last_kept + 1..last_kept + 256 {
+    relay.send(event_line(0, number))
+    relay.expect_record(" {number % 256} backlog")
+  }
+
+  listener = net.listen(host, collector_port)
+  :ok(collector) = tasks.limit_waits(30s, () => Net.accept(listener)) else panic("no connection")
+  for number in 0..=last_kept { confirm(collector, edit requests, event_line(0, number)) }
+  relay.send(event_line(0, last_kept + 256))
+  relay.send(event_line(0, last_kept + 257))
+  confirm(collector, edit requests, event_line(0, last_kept + 257))
+  relay.expect_record(" {last_kept % 256} out_of_order")
+  relay.stop()
 }
 
 // With the collector down, fills the sensor table and overfills the backlog. Every event has to be
@@ -127,5 +162,6 @@ fn main() {
   port = settings.port("PORT") else panic("PORT isn't set")
   collector_port = net.Port.of(Int(port) + 1) else panic("PORT is too high")
   check_reordering(port, collector_port)
+  check_order_after_loss(port, collector_port)
   check_overload(port, collector_port)
 }
