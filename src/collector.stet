@@ -7,7 +7,8 @@ import settings
 import tasks
 import server/listener
 import ./backlog
-import ./event { Event }
+import ./counter { is_newer }
+import ./event { Event, SensorName }
 import ./ledger { Ledger }
 import ./record
 
@@ -35,12 +36,41 @@ type Link {
 
 // Runs until the backlog is closed and empty, or the task is canceled.
 pub fn run(address: settings.Peer) {
+  // Each event that's sent is newer than the last one that was sent for that sensor.
+  claim before Link.deliver(_, event) {
+    after Link.deliver(_, earlier) returned outcome {
+      earlier.sensor != event.sensor
+        or outcome == :shutdown
+        or was_sent_since(earlier.sensor)
+        or is_newer(event.counter, earlier.counter)
+    }
+  }
+
   var link = Link { address }, ledger = Ledger()
-  while backlog.next() is some(event) { forward(event, edit link, edit ledger) }
+  while backlog.next() is some(event) {
+    // The ledger has the counter that was sent last for each sensor.
+    invariant after Link.deliver(_, earlier) returned outcome {
+      outcome == :shutdown
+        or was_sent_since(earlier.sensor)
+        or ledger.latest.get(earlier.sensor)?.sent == earlier.counter
+    }
+
+    forward(event, edit link, edit ledger)
+  }
+}
+
+// Inside `after`, this only sees later calls. An event that meets a shutdown was never taken.
+spec fn was_sent_since(sensor: SensorName) -> Bool {
+  any Link.deliver(_, event) returned outcome { event.sensor == sensor and outcome != :shutdown }
 }
 
 // Has the collector store the event, or else reports it missing.
 fn forward(event: Event, edit link: Link, edit ledger: Ledger) {
+  claim Link.deliver called == (old ledger).allows(event)
+  claim before Ledger.note_sent(_, noted, is_confirmed) {
+    noted == event and is_confirmed == Link.deliver returned none
+  }
+
   outcome = if ledger.allows(event) { link.deliver(event) } else { :out_of_order }
   if outcome is none | some(:unconfirmed) { ledger.note_sent(event, is_confirmed: outcome is none) }
   if outcome is some(cause) { record.missing(event.sensor, [event.counter], cause) }
@@ -48,6 +78,8 @@ fn forward(event: Event, edit link: Link, edit ledger: Ledger) {
 
 // Returns none once the collector has stored the event, or else why it's missing.
 fn Link.deliver(edit self, event: Event) -> record.Cause? {
+  claim before ask(_, sent) { sent == event }
+
   // Every request has a turn of its own.
   claim before ask(_, _) {
     ask.calls.size < take_turn.calls.size and last take_turn returned true
@@ -56,6 +88,8 @@ fn Link.deliver(edit self, event: Event) -> record.Cause? {
   // An event is only sent again if the collector said that it didn't take it.
   claim before ask(_, _) { not ask called or last ask returned :busy }
   claim (result is none) == last ask returned :stored
+  claim (result == :unconfirmed) == last ask returned :unknown
+  claim result is none | some(:unconfirmed | :shutdown)
 
   loop {
     // Connecting comes first, so that the request goes out as soon as it has its turn.
