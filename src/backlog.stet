@@ -13,11 +13,17 @@ pub fn new() -> Channel { Channel { outbox: Outbox() } }
 
 // Returns false if there's no room for the event.
 pub fn Channel.push(edit self, event: Event) -> Bool {
+  claim Outbox.push.calls.size == 1 and Outbox.push(event: event) returned result
+
   changed.wake_all()
   @outbox.push(event)
 }
 
-pub fn Channel.pop(edit self) -> Event? { @outbox.pop() }
+pub fn Channel.pop(edit self) -> Event? {
+  claim Outbox.pop.calls.size == 1 and Outbox.pop returned result
+
+  @outbox.pop()
+}
 
 // Says that no more events will come.
 pub fn Channel.close(edit self) {
@@ -29,6 +35,9 @@ pub fn Channel.is_ready(self) -> Bool { @outbox.size > 0 or @is_closed }
 
 // Waits for an event. Returns none once the backlog is closed and empty, or the task is canceled.
 pub fn next() -> Event? {
+  claim Backlog.pop.calls.size <= 1
+  claim if Backlog.pop called { Backlog.pop returned result } else { result is none }
+
   _ = changed.wait_until(forever, () => Backlog.is_ready())
   if tasks.is_canceled() { none } else { Backlog.pop() }
 }

@@ -36,6 +36,15 @@ type Link {
 
 // Runs until the backlog is closed and empty, or the task is canceled.
 pub fn run(address: settings.Peer) {
+  // Each event that leaves the backlog is forwarded once, and nothing else is.
+  claim before forward(event) {
+    last backlog.next returned some(taken)
+      and taken == event
+      and forward.calls.size + 1 == backlog.next.calls.size
+  }
+
+  claim last backlog.next returned none and forward.calls.size + 1 == backlog.next.calls.size
+
   // Each event that's sent is newer than the last one that was sent for that sensor.
   claim before Link.deliver(_, event) {
     after Link.deliver(_, earlier) returned outcome {
@@ -48,6 +57,8 @@ pub fn run(address: settings.Peer) {
 
   var link = Link { address }, ledger = Ledger()
   while backlog.next() is some(event) {
+    invariant forward.calls.size == backlog.next.calls.size
+
     // The ledger has the counter that was sent last for each sensor.
     invariant after Link.deliver(_, earlier) returned outcome {
       outcome == :shutdown
@@ -66,7 +77,15 @@ spec fn was_sent_since(sensor: SensorName) -> Bool {
 
 // Has the collector store the event, or else reports it missing.
 fn forward(event: Event, edit link: Link, edit ledger: Ledger) {
-  claim Link.deliver called == (old ledger).allows(event)
+  // It's reported missing, once, unless the collector confirmed it.
+  claim record.missing.calls.size == if ask returned :stored { 0 } else { 1 }
+  claim before record.missing(sensor, counters, _) {
+    sensor == event.sensor and counters == [event.counter]
+  }
+
+  // The ledger decides whether it's sent, and is told what came of that.
+  claim before Link.deliver(_, sent) { sent == event }
+  claim Link.deliver.calls.size == if (old ledger).allows(event) { 1 } else { 0 }
   claim before Ledger.note_sent(_, noted, is_confirmed) {
     noted == event and is_confirmed == Link.deliver returned none
   }
@@ -89,6 +108,7 @@ fn Link.deliver(edit self, event: Event) -> record.Cause? {
   claim before ask(_, _) { not ask called or last ask returned :busy }
   claim (result is none) == last ask returned :stored
   claim (result == :unconfirmed) == last ask returned :unknown
+  claim ask returned :stored == last ask returned :stored
   claim result is none | some(:unconfirmed | :shutdown)
 
   loop {
@@ -145,6 +165,10 @@ fn Link.connect(edit self) -> Bool {
 }
 
 fn ask(socket: net.Conn, event: Event) -> Answer {
+  claim listener.Connection.send.calls.size <= 1
+  claim before listener.Connection.send(_, request) { request == "{event.line()}\n" }
+  claim (result is :stored) == was_answered("ok") and (result is :busy) == was_answered("busy")
+
   line = tasks.limit_waits(answer_timeout, () => {
     var connection = listener.wrap_outgoing(socket.id(), answer_timeout)
     connection.send("{event.line()}\n")
@@ -158,4 +182,8 @@ fn ask(socket: net.Conn, event: Event) -> Answer {
   if line == "busy" { return :busy }
   Log.line("the collector answered {line.utf8_lossy()}")
   :unknown
+}
+
+spec fn was_answered(word: Str) -> Bool {
+  any listener.Connection.read_line(_, _) returned line { line == word }
 }

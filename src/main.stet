@@ -5,11 +5,23 @@ must only panic explicitly
 import cli
 import error
 import net
+import rate_limit
 import serving
 import settings
 import ./backlog { Backlog }
 import ./collector { Pace }
+import ./intake
 import ./relay
+
+// An event has one way through the relay, so the claims on these functions cover every event.
+claim never uses Backlog.push except [intake.pass_on]
+claim never uses Backlog.pop except [backlog.next, relay.report_leftovers]
+claim never uses backlog.next except [collector.run]
+claim never uses collector.forward except [collector.run]
+claim never uses collector.Link.deliver except [collector.forward]
+claim never uses rate_limit.wait_for_turn except [collector.Link.deliver]
+claim never uses collector.ask except [collector.Link.deliver]
+claim never uses Net.write except [collector.ask]
 
 // Relays sensors' events to a collector, in counter order and without duplicates.
 data Options is cli.Cli {

@@ -18,6 +18,10 @@ pub fn run(
   hold_time: Duration,
   wait_for_stop: concurrent fn(),
 ) -> intake.End {
+  // The backlog is emptied last, when nothing can be added to it.
+  claim report_leftovers called
+  claim before report_leftovers() { intake.run returned _ }
+
   end = tasks.cancel_when(
     () => {
       intake_end = tasks.cancel_when(() => intake.run(socket, hold_time), wait_for_stop)
@@ -28,6 +32,19 @@ pub fn run(
     () => collector.run(address),
   )
 
-  while Backlog.pop() is some(event) { record.missing(event.sensor, [event.counter], :shutdown) }
+  report_leftovers()
   end
+}
+
+fn report_leftovers() {
+  // It takes events until there are none, and reports each one.
+  claim last Backlog.pop returned none and record.missing.calls.size + 1 == Backlog.pop.calls.size
+  claim before record.missing(sensor, counters, _) {
+    last Backlog.pop returned some(event)
+      and sensor == event.sensor
+      and counters == [event.counter]
+      and record.missing.calls.size + 1 == Backlog.pop.calls.size
+  }
+
+  while Backlog.pop() is some(event) { record.missing(event.sensor, [event.counter], :shutdown) }
 }
