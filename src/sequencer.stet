@@ -44,13 +44,28 @@ pub spec fn is_step(last: u8?, release: Release) -> Bool {
 
 // All that happened is that the first held events became `releases`, in counter order.
 pub spec fn released(before: Sequencer, releases: [Release], after: Sequencer) -> Bool {
-  releases.size <= before.held.size
-    and after.held == before.held[releases.size..]
-    and after.last == last_of(before.last, releases)
+  released_from(before.last, before.held, releases, after)
+}
+
+pub spec fn released_from(last: u8?, held: [Held], releases: [Release], after: Sequencer) -> Bool {
+  releases.size <= held.size
+    and after.held == held[releases.size..]
+    and after.last == last_of(last, releases)
     and every i in 0..releases.size {
-      releases[i].event == before.held[i].event
-        and is_step(last_of(before.last, releases[..i]), releases[i])
+      releases[i].event == held[i].event and is_step(last_of(last, releases[..i]), releases[i])
     }
+}
+
+pub proof fn releases_join(
+  last: u8?,
+  held: [Held],
+  first: [Release],
+  middle: Sequencer,
+  second: [Release],
+  after: Sequencer,
+) {
+  require released_from(last, held, first, middle), released(middle, second, after)
+  claim released_from(last, held, first + second, after)
 }
 
 // Holds the event, or says why it's dropped.
