@@ -1,7 +1,9 @@
 // Every sensor's sequencer, and the timers that end their events' hold times.
+part proofs/sensors
+
 import ./event { Event, SensorName }
 import ./sequencer {
-  Held, Refusal, Release, Sequencer, follows, released, released_from, releases_join,
+  Held, Refusal, Release, Sequencer, released, releases_join, releases_after_arrival, took_in,
 }
 
 pub data Limits {
@@ -49,14 +51,29 @@ pub spec fn releases_of(sensor: SensorName, releases: [Release]) -> [Release] {
   releases.filter(release => release.event.sensor == sensor)
 }
 
-// All that happened to this sensor is that its first held events became its share of `releases`.
-pub spec fn advanced(
-  sensor: SensorName,
+// All that happened is that each sensor's first held events became its share of `releases`, in
+// counter order.
+pub spec fn advanced(before: Sensors, releases: [Release], after: Sensors) -> Bool {
+  every sensor: SensorName {
+    released(before.of_sensor(sensor), releases_of(sensor, releases), after.of_sensor(sensor))
+  }
+}
+
+// The same, but `arrival` first took its place among its sensor's held events.
+pub spec fn advanced_with(
   before: Sensors,
+  arrival: Held,
   releases: [Release],
   after: Sensors,
 ) -> Bool {
-  released(before.of_sensor(sensor), releases_of(sensor, releases), after.of_sensor(sensor))
+  every sensor: SensorName {
+    share = releases_of(sensor, releases)
+    if sensor == arrival.event.sensor {
+      took_in(before.of_sensor(sensor), arrival, share, after.of_sensor(sensor))
+    } else {
+      released(before.of_sensor(sensor), share, after.of_sensor(sensor))
+    }
+  }
 }
 
 // Takes in an event that arrived at `now`, and appends all that it sets free to `releases`.
@@ -66,26 +83,67 @@ pub fn Sensors.receive(
   now: MonotonicTime,
   edit releases: List<Release>,
 ) -> Verdict {
+  spec arrival = Held { event, due: now + (old @hold_time) }
+  spec before = (old self).of_sensor(event.sensor)
+
   // Only an accepted event adds to what's held or released.
   claim @held_count() + releases.size
     == (old self).held_count() + old releases.size + if result is :accepted { 1 } else { 0 }
+  claim (old releases).is_prefix_of(releases)
+  claim if result is :accepted {
+    advanced_with(old self, arrival, releases[old releases.size..], self)
+  } else {
+    advanced(old self, releases[old releases.size..], self)
+  }
+
+  claim match result {
+    :accepted => before.is_fresh(event.counter)
+    :refused(_) => before.may_refuse(event.counter, @of_sensor(event.sensor))
+    :too_many_sensors =>
+      old @sequencers.size >= @limits.max_sensors and not (old @sequencers).has(event.sensor)
+  }
 
   if @sequencers.size >= @limits.max_sensors and not @sequencers.has(event.sensor) {
     return :too_many_sensors
+  }
+
+  var (refusal, set_free) = @take_in(event, now)
+
+  // In a flood, memory is bounded by ending the oldest hold early, which loses no event.
+  if refusal is none and @timers.size > @limits.max_timers {
+    spec middle = self
+    fired = @fire_first_timer()
+    proof advances_after_arrival(old self, arrival, set_free, middle, fired, self)
+    set_free.append(fired)
+  }
+
+  spec added = set_free
+  releases.append(set_free)
+  prove releases[old releases.size..] == added
+  if refusal is some(reason) { :refused(reason) } else { :accepted }
+}
+
+// Hands the event to its sensor's sequencer, and sets a timer for it.
+fn Sensors.take_in(edit self, event: Event, now: MonotonicTime) -> (Refusal?, List<Release>) {
+  claim @held_count() + result.1.size
+    == (old self).held_count() + if result.0 is none { 1 } else { 0 }
+  claim match result {
+    (none, releases) =>
+      advanced_with(old self, Held { event, due: now + @hold_time }, releases, self)
+    (some(_), releases) => advanced(old self, releases, self)
   }
 
   due = now + @hold_time
   if @timers.last() is some(timer) and timer.due > due { panic("the clock never goes back") }
 
   edit sequencer = @sequencers.get_or_insert(event.sensor, Sequencer())
-  releases.append(sequencer.make_room_for(event.counter))
-  if sequencer.admit(event, due) is some(refusal) { return :refused(refusal) }
-  releases.append(sequencer.release(now))
-  if not sequencer.held.is_empty() { @timers.push_back(Timer { sensor: event.sensor, due }) }
+  (refusal, releases) = sequencer.receive(event, now, due)
+  proof all_from_one_sensor(event.sensor, releases)
+  if refusal is none and not sequencer.held.is_empty() {
+    @timers.push_back(Timer { sensor: event.sensor, due })
+  }
 
-  // In a flood, memory is bounded by ending the oldest hold early, which loses no event.
-  if @timers.size > @limits.max_timers { releases.append(@fire_first_timer()) }
-  :accepted
+  (refusal, releases)
 }
 
 // When `release_due` should next be called.
@@ -99,7 +157,7 @@ pub fn Sensors.next_due(self) -> MonotonicTime? {
 
 pub fn Sensors.release_due(edit self, now: MonotonicTime) -> List<Release> {
   claim @held_count() + result.size == (old self).held_count()
-  claim every sensor: SensorName { advanced(sensor, old self, result, self) }
+  claim advanced(old self, result, self)
 
   // No event stays past its hold time.
   claim every _, sequencer in @sequencers {
@@ -108,14 +166,11 @@ pub fn Sensors.release_due(edit self, now: MonotonicTime) -> List<Release> {
 
   var releases = List<Release>()
   while @next_due() is some(due) and due <= now {
-    invariant every sensor: SensorName { advanced(sensor, old self, releases, self) }
+    invariant advanced(old self, releases, self)
 
-    spec before = self
+    spec middle = self
     fired = @fire_first_timer()
-    prove every sensor: SensorName { advanced(sensor, old self, releases + fired, self) } by {
-      advances_join(sensor, old self, releases, before, fired, self)
-    }
-
+    proof advances_join(old self, releases, middle, fired, self)
     releases.append(fired)
   }
 
@@ -123,7 +178,8 @@ pub fn Sensors.release_due(edit self, now: MonotonicTime) -> List<Release> {
 }
 
 fn Sensors.fire_first_timer(edit self) -> List<Release> {
-  claim every sensor: SensorName { advanced(sensor, old self, result, self) }
+  claim @held_count() + result.size == (old self).held_count()
+  claim advanced(old self, result, self)
 
   timer = @timers.pop_front() else panic("there's a timer to fire")
   prove every i in 0..@timers.size { @timers[i] == (old @timers)[i + 1] }
@@ -131,33 +187,4 @@ fn Sensors.fire_first_timer(edit self) -> List<Release> {
   releases = sequencer.release(timer.due)
   proof all_from_one_sensor(timer.sensor, releases)
   releases
-}
-
-proof fn all_from_one_sensor(sensor: SensorName, releases: [Release]) {
-  require every release in releases { release.event.sensor == sensor }
-  claim every other: SensorName {
-    releases_of(other, releases) == if other == sensor { releases } else { [] }
-  }
-}
-
-proof fn advances_join(
-  sensor: SensorName,
-  before: Sensors,
-  first: [Release],
-  middle: Sensors,
-  second: [Release],
-  after: Sensors,
-) {
-  require advanced(sensor, before, first, middle), advanced(sensor, middle, second, after)
-  claim advanced(sensor, before, first + second, after)
-
-  start = before.of_sensor(sensor)
-  releases_join(
-    start.last,
-    start.held,
-    releases_of(sensor, first),
-    middle.of_sensor(sensor),
-    releases_of(sensor, second),
-    after.of_sensor(sensor),
-  )
 }

@@ -1,4 +1,6 @@
 // Puts one sensor's events in counter order.
+part proofs/sequencer
+
 import ./counter { between, is_newer }
 import ./event { Event }
 
@@ -56,16 +58,66 @@ pub spec fn released_from(last: u8?, held: [Held], releases: [Release], after: S
     }
 }
 
-pub proof fn releases_join(
-  last: u8?,
-  held: [Held],
-  first: [Release],
-  middle: Sequencer,
-  second: [Release],
+// The same, but `arrival` first took its place among the held events.
+pub spec fn took_in(
+  before: Sequencer,
+  arrival: Held,
+  releases: [Release],
   after: Sequencer,
-) {
-  require released_from(last, held, first, middle), released(middle, second, after)
-  claim released_from(last, held, first + second, after)
+) -> Bool {
+  any at in 0..=before.held.size {
+    released_from(before.last, with_arrival(before.held, at, arrival), releases, after)
+  }
+}
+
+pub spec fn with_arrival(held: [Held], at: Int, arrival: Held) -> [Held] {
+  if 0 <= at <= held.size { held[..at] + [arrival] + held[at..] } else { held }
+}
+
+// An event with this counter is neither a duplicate nor stale.
+pub spec fn Sequencer.is_fresh(self, counter: u8) -> Bool {
+  follows(counter, @last) and every held in @held { held.event.counter != counter }
+}
+
+// A fresh event is only refused if it's too far from a new sensor's first events, and turns out to
+// be stale once those have made room.
+pub spec fn Sequencer.may_refuse(self, counter: u8, after: Sequencer) -> Bool {
+  not after.is_fresh(counter) and not (@is_fresh(counter) and @has_room_for(counter))
+}
+
+// Takes in an event that arrived at `now`. Returns why it's dropped, if it is, and what it
+// releases.
+pub fn Sequencer.receive(
+  edit self,
+  event: Event,
+  now: MonotonicTime,
+  due: MonotonicTime,
+) -> (Refusal?, List<Release>) {
+  claim match result {
+    (none, releases) =>
+      (old self).is_fresh(event.counter) and took_in(old self, Held { event, due }, releases, self)
+    (some(_), releases) =>
+      (old self).may_refuse(event.counter, self) and released(old self, releases, self)
+  }
+
+  claim @held.size + result.1.size == old @held.size + if result.0 is none { 1 } else { 0 }
+  claim every held in @held {
+    (old @held).has(held) or (result.0 is none and held == Held { event, due })
+  }
+
+  claim every release in result.1 {
+    release.event == event or any held in old @held { held.event == release.event }
+  }
+
+  var releases = @make_room_for(event.counter)
+  spec with_room = self
+  if @admit(event, due) is some(refusal) { return (refusal, releases) }
+  spec admitted = self
+  proof arrival_after_releases(old self, releases, with_room, Held { event, due }, admitted)
+  set_free = @release(now)
+  proof releases_after_arrival(old self, Held { event, due }, releases, admitted, set_free, self)
+  releases.append(set_free)
+  (none, releases)
 }
 
 // Holds the event, or says why it's dropped.

@@ -1,0 +1,79 @@
+// Lemmas that carry one sequencer's order over to the whole table.
+part of sensors
+
+proof fn all_from_one_sensor(sensor: SensorName, releases: [Release]) {
+  require every release in releases { release.event.sensor == sensor }
+  claim every other: SensorName {
+    releases_of(other, releases) == if other == sensor { releases } else { [] }
+  }
+}
+
+proof fn advances_join(
+  before: Sensors,
+  first: [Release],
+  middle: Sensors,
+  second: [Release],
+  after: Sensors,
+) {
+  require advanced(before, first, middle), advanced(middle, second, after)
+  claim advanced(before, first + second, after)
+
+  prove every sensor: SensorName {
+    released(before.of_sensor(sensor), releases_of(sensor, first + second), after.of_sensor(sensor))
+  } by {
+    start = before.of_sensor(sensor)
+    releases_join(
+      start.last,
+      start.held,
+      releases_of(sensor, first),
+      middle.of_sensor(sensor),
+      releases_of(sensor, second),
+      after.of_sensor(sensor),
+    )
+  }
+}
+
+proof fn advances_after_arrival(
+  before: Sensors,
+  arrival: Held,
+  first: [Release],
+  middle: Sensors,
+  second: [Release],
+  after: Sensors,
+) {
+  require advanced_with(before, arrival, first, middle), advanced(middle, second, after)
+  claim advanced_with(before, arrival, first + second, after)
+
+  prove every sensor: SensorName {
+    releases_of(sensor, first + second) == releases_of(sensor, first) + releases_of(sensor, second)
+  }
+
+  own = arrival.event.sensor
+  releases_after_arrival(
+    before.of_sensor(own),
+    arrival,
+    releases_of(own, first),
+    middle.of_sensor(own),
+    releases_of(own, second),
+    after.of_sensor(own),
+  )
+  prove every sensor: SensorName {
+    if sensor != own {
+      released(
+        before.of_sensor(sensor),
+        releases_of(sensor, first + second),
+        after.of_sensor(sensor),
+      )
+    }
+  } by {
+    start = before.of_sensor(sensor)
+    releases_join(
+      start.last,
+      start.held,
+      releases_of(sensor, first),
+      middle.of_sensor(sensor),
+      releases_of(sensor, second),
+      after.of_sensor(sensor),
+    )
+  }
+}
