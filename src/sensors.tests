@@ -36,49 +36,80 @@ test "a flood ends the oldest hold early" {
   expect lines(sensors.release_due(at(3s))) == ["moss 0 x", "ivy 0 x"]
 }
 
-// The model knows each event's true number, so it has no wrapping and no timers. It's written from
-// SPEC.md, and calls nothing of the code's.
-type Model { last: Int = 0, held: Map<Int, Duration> = Map(), forwarded: Set<Int> = Set.of([0]) }
+test "a flood is more than 100,000 events that are held within one hold time" {
+  var sensors = Sensors(2s)
+  for sensor in 0..1000 {
+    for counter in u8(0)..100 {
+      expect sensors.accept("bay-{sensor}", counter, 0s).is_empty()
+    }
+  }
 
-fn Model.receive(edit self, number: Int, due: Duration) -> Verdict {
+  expect sensors.accept("fern", 0, 0s).size == 100
+}
+
+// The model of one sensor knows each event's true number, so it has no timers and compares no
+// counters. It's written from SPEC.md and NOTES.md, and calls nothing of the code's.
+type Model {
+  last: Int? = none,
+  held: Map<Int, (Text, Duration)> = Map(),  // each one's reading, and when it's due
+  forwarded: Set<Int> = Set(),
+  story: List<Text> = [],
+}
+
+fn Model.receive(edit self, sent: Int, reading: Text, due: Duration) -> Verdict {
+  if @last is none and @held.any((other, _) => (other - sent).abs() > 127) {
+    @step()
+    @advance(0s)  // Nothing is due yet, so this only forwards those that have no gap before them.
+  }
+
+  // A number that's too far away passes for the nearest one with the same counter.
+  number = if @last is some(last) { last - 128 + (sent - last + 128).floor_mod(256) } else { sent }
   if @held.has(number) or @forwarded.has(number) { return :refused(:duplicate) }
-  if number < @last { return :refused(:stale) }
-  @held[number] = due
+  if @last is some(last) and number < last { return :refused(:stale) }
+  @held[number] = (reading, due)
   :accepted
 }
 
-fn Model.advance(edit self, now: Duration) -> List<Text> {
-  var story = List<Text>()
-  while @held.has(@last + 1) or @held.any((_, due) => due <= now) {
-    @last += 1
-    was_held = @held.swap_remove(@last) is not none
-    if was_held { @forwarded.add(@last) }
-    story.push("{if was_held { "forward" } else { "miss" }} {@last % 256}")
+fn Model.advance(edit self, now: Duration) {
+  while (@last is some(last) and @held.has(last + 1)) or @held.any((_, held) => held.1 <= now) {
+    @step()
   }
-
-  story
 }
 
-fn story_of(releases: [Release]) -> List<Text> {
-  releases.flat_map(release => {
-    release.missing.map(counter => "miss {counter}") + ["forward {release.event.counter}"]
+// Forwards the next number, or gives up on it.
+fn Model.step(edit self) {
+  number = @last.map(last => last + 1) else @held.keys().min() else panic("an event is held")
+  @last = number
+  if @held.swap_remove(number) is some((reading, _)) {
+    @forwarded.add(number)
+    @story.push("forward {number.floor_mod(256)} {reading}")
+  } else {
+    @story.push("miss {number.floor_mod(256)}")
+  }
+}
+
+fn story_of(sensor: Str, releases: [Release]) -> List<Text> {
+  releases.filter(release => release.event.sensor == sensor).flat_map(release => {
+    release.missing.map(counter => "miss {counter}")
+      + ["forward {release.event.counter} {release.event.reading}"]
   })
 }
 
-// Offsets are from the last event that was forwarded.
+// Offsets are from the last event that was forwarded, or until there is one, the newest that's
+// held.
 type NearOffset = Int where -3 <= it <= 5
 type Tenths = Int where 0 <= it <= 25
-type Step = near(NearOffset) | anywhere(i8) | wait(Tenths)
+type Plant = fern | moss | ivy
+type Step = near(Plant, NearOffset) | anywhere(Plant, i8) | wait(Tenths)
 
-test "the sensors agree with a model that has no wrapping" (steps: List<Step>) {
-  var sensors = Sensors(2s), model = Model {}, now = 2s
-  _ = sensors.accept("fern", 0, 0s)
-  _ = sensors.release_due(at(now))
-  for step in steps {
+// Each event has a reading of its own, so a copy can't pass for its original.
+fn expect_agreement(steps: [Step]) {
+  var sensors = Sensors(2s), models = Plant.all.map(_ => Model {}), now = 0s
+  for index, step in steps {
     var releases = List<Release>()
-    offset: Int? = match step {
-      :near(offset) => offset
-      :anywhere(offset) => Int(offset)
+    arrival: (Plant, Int)? = match step {
+      :near(plant, offset) => (plant, offset)
+      :anywhere(plant, offset) => (plant, Int(offset))
       :wait(tenths) => {
         now += 100ms * tenths
         releases = sensors.release_due(at(now))
@@ -86,12 +117,32 @@ test "the sensors agree with a model that has no wrapping" (steps: List<Step>) {
       }
     }
 
-    if offset is some(ahead) {
-      number = model.last + ahead
-      event = Event { sensor: "fern", counter: u8(number.floor_mod(256)), reading: "x" }
-      expect sensors.receive(event, at(now), edit releases) == model.receive(number, now + 2s)
+    if arrival is some((plant, offset)) {
+      edit model = models[Int(plant)]
+      number = (model.last else model.held.keys().max() else 0) + offset
+      event = Event { sensor: plant.name, counter: u8(number.floor_mod(256)), reading: "{index}" }
+      expect sensors.receive(event, at(now), edit releases)
+        == model.receive(number, "{index}", now + 2s)
     }
 
-    expect story_of(releases) == model.advance(now)
+    for plant in Plant.all {
+      edit model = models[Int(plant)]
+      model.advance(now)
+      expect story_of(plant.name, releases) == replace(edit model.story, [])
+    }
   }
+}
+
+test "new sensors agree with a model that has no wrapping" (steps: List<Step>) {
+  expect_agreement(steps + [:wait(20)])
+}
+
+test "sensors that have had a release agree with that model" (steps: List<Step>) {
+  expect_agreement(Plant.all.map(plant => Step.near(plant, 0)) + [:wait(20)] + steps + [:wait(20)])
+}
+
+test "a new sensor's first events may span 127 counters, and one more ends their hold" {
+  second = Step.anywhere(:fern, each(-100, 100))
+  third = Step.anywhere(:fern, each(-128, -127, 27, 28))
+  expect_agreement([:near(:fern, 0), second, third, :wait(20)])
 }
