@@ -2,7 +2,7 @@
 import net
 import tasks
 import ./backlog { Backlog }
-import ./event
+import ./event { Event }
 import ./record
 import ./sensors { Sensors }
 import ./sequencer { Release }
@@ -14,8 +14,24 @@ pub type End = canceled | socket_failed
 
 // However it ends, it first releases every event that's still held.
 pub fn run(socket: net.Socket, hold_time: Duration) -> End {
+  // The events that are offered to the backlog are exactly those that were accepted.
+  claim before Backlog.push(offered) { was_accepted(offered) }
+  claim every event: Event { not was_accepted(event) or Backlog.push(event) called }
+  claim Backlog.push.calls.size == accepted_count()
+
   var sensors = Sensors(hold_time), datagram = List<u8>()
   while not tasks.is_canceled() {
+    // The events that were accepted are those that are held or have been offered.
+    invariant every event: Event {
+      if sensors.holds(event) { was_accepted(event) }
+    }
+
+    invariant every event: Event {
+      not was_accepted(event) or sensors.holds(event) or Backlog.push(event) called
+    }
+
+    invariant Backlog.push.calls.size + sensors.held_count() == accepted_count()
+
     datagram.clear()
     wait = if sensors.next_due() is some(due) { due - Clock.monotonic() } else { forever }
     received = tasks.limit_waits(wait, () => Udp.receive(socket, edit datagram, max_datagram_size))
@@ -30,6 +46,12 @@ pub fn run(socket: net.Socket, hold_time: Duration) -> End {
   if tasks.is_canceled() { :canceled } else { :socket_failed }
 }
 
+spec fn was_accepted(event: Event) -> Bool { Sensors.receive(event: event) returned :accepted }
+
+spec fn accepted_count() -> Int {
+  Sensors.receive.calls.count(call => call.result is some(:accepted))
+}
+
 fn take_in(
   edit sensors: Sensors,
   datagram: [u8],
@@ -37,6 +59,10 @@ fn take_in(
   now: MonotonicTime,
   edit releases: List<Release>,
 ) {
+  // A datagram is recorded unless it's accepted.
+  claim record.dropped.calls.size + record.malformed.calls.size == 1 - accepted_count()
+  claim before Sensors.receive(_, arrived) { event.parse(datagram) == arrived }
+
   arrived = event.parse(datagram) else return record.malformed(sender)
   match sensors.receive(arrived, now, edit releases) {
     :accepted => {}
@@ -46,6 +72,36 @@ fn take_in(
 }
 
 fn pass_on(releases: [Release]) {
+  // Each release is offered to the backlog once, in order.
+  claim Backlog.push.calls.map(call => call.args.event) == releases.map(release => release.event)
+  claim Backlog.push.calls.size == releases.size
+  claim before Backlog.push(offered) {
+    any release in releases { release.event == offered }
+  }
+
+  claim every release in releases { Backlog.push(release.event) called }
+
+  // Each gap is reported, and so is each event that there's no room for, and nothing else is.
+  claim every release in releases {
+    release.missing.is_empty() or record.missing(release.event.sensor, release.missing, :gap) called
+  }
+
+  claim after Backlog.push(offered) returned false {
+    record.missing(offered.sensor, [offered.counter], :backlog) called
+  }
+
+  claim before record.missing(sensor, counters, cause) {
+    if cause is :gap {
+      any release in releases {
+        sensor == release.event.sensor and counters == release.missing
+      }
+    } else {
+      last Backlog.push(offered) returned false
+        and sensor == offered.sensor
+        and counters == [offered.counter]
+    }
+  }
+
   for Release { event: released, missing } in releases {
     if not missing.is_empty() { record.missing(released.sensor, missing, :gap) }
     if not Backlog.push(released) {

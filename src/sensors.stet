@@ -3,7 +3,8 @@ part proofs/sensors
 
 import ./event { Event, SensorName }
 import ./sequencer {
-  Held, Refusal, Release, Sequencer, released, releases_join, releases_after_arrival, took_in,
+  Held, Refusal, Release, Sequencer, released, released_from, with_arrival, releases_join,
+  releases_after_arrival, took_in,
 }
 
 pub data Limits {
@@ -45,6 +46,14 @@ pub spec fn Sensors.held_count(self) -> Int {
 // A sensor that hasn't been heard from is like one with a new sequencer.
 pub spec fn Sensors.of_sensor(self, sensor: SensorName) -> Sequencer {
   @sequencers.get(sensor) else Sequencer()
+}
+
+pub spec fn Sensors.holds(self, event: Event) -> Bool {
+  any held in @of_sensor(event.sensor).held { held.event == event }
+}
+
+pub spec fn has_event(releases: [Release], event: Event) -> Bool {
+  any release in releases { release.event == event }
 }
 
 pub spec fn releases_of(sensor: SensorName, releases: [Release]) -> [Release] {
@@ -96,6 +105,13 @@ pub fn Sensors.receive(
     advanced(old self, releases[old releases.size..], self)
   }
 
+  claim every other: Event {
+    (@holds(other) or has_event(releases, other))
+      == ((old self).holds(other)
+        or has_event(old releases, other)
+        or (result is :accepted and other == event))
+  }
+
   claim match result {
     :accepted => before.is_fresh(event.counter)
     :refused(_) => before.may_refuse(event.counter, @of_sensor(event.sensor))
@@ -118,6 +134,12 @@ pub fn Sensors.receive(
   }
 
   spec added = set_free
+  proof if refusal is none {
+    arrival_keeps_events(old self, arrival, added, self)
+  } else {
+    advance_keeps_events(old self, added, self)
+  }
+
   releases.append(set_free)
   prove releases[old releases.size..] == added
   if refusal is some(reason) { :refused(reason) } else { :accepted }
@@ -158,6 +180,11 @@ pub fn Sensors.next_due(self) -> MonotonicTime? {
 pub fn Sensors.release_due(edit self, now: MonotonicTime) -> List<Release> {
   claim @held_count() + result.size == (old self).held_count()
   claim advanced(old self, result, self)
+  claim every event: Event {
+    (old self).holds(event) == (@holds(event) or has_event(result, event))
+  } by {
+    advance_keeps_events(old self, result, self)
+  }
 
   // No event stays past its hold time.
   claim every _, sequencer in @sequencers {

@@ -77,3 +77,58 @@ proof fn advances_after_arrival(
     )
   }
 }
+
+proof fn advance_keeps_events(before: Sensors, releases: [Release], after: Sensors) {
+  require advanced(before, releases, after)
+  claim every event: Event {
+    before.holds(event) == (after.holds(event) or has_event(releases, event))
+  }
+
+  prove every event: Event {
+    before.holds(event) == (after.holds(event) or has_event(releases, event))
+  } by {
+    start = before.of_sensor(event.sensor)
+    keeps_event(event, start.last, start.held, releases, after.of_sensor(event.sensor))
+  }
+}
+
+proof fn arrival_keeps_events(before: Sensors, arrival: Held, releases: [Release], after: Sensors) {
+  require advanced_with(before, arrival, releases, after)
+  claim every event: Event {
+    (before.holds(event) or event == arrival.event)
+      == (after.holds(event) or has_event(releases, event))
+  }
+
+  prove every event: Event {
+    (before.holds(event) or event == arrival.event)
+      == (after.holds(event) or has_event(releases, event))
+  } by {
+    start = before.of_sensor(event.sensor)
+    end = after.of_sensor(event.sensor)
+    if event.sensor == arrival.event.sensor {
+      prove every at in 0..=start.held.size {
+        if released_from(
+          start.last,
+          with_arrival(start.held, at, arrival),
+          releases_of(event.sensor, releases),
+          end,
+        ) {
+          (before.holds(event) or event == arrival.event)
+            == (after.holds(event) or has_event(releases, event))
+        }
+      } by {
+        keeps_event(event, start.last, with_arrival(start.held, at, arrival), releases, end)
+      }
+    } else {
+      keeps_event(event, start.last, start.held, releases, end)
+    }
+  }
+}
+
+proof fn keeps_event(event: Event, last: u8?, held: [Held], releases: [Release], after: Sequencer) {
+  require released_from(last, held, releases_of(event.sensor, releases), after)
+  claim (any each in held { each.event == event })
+    == (has_event(releases, event) or any each in after.held { each.event == event })
+
+  prove has_event(releases, event) == has_event(releases_of(event.sensor, releases), event)
+}
