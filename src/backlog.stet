@@ -1,7 +1,7 @@
 // Hands released events from the task that receives them to the task that forwards them.
 import tasks
 import ./event { Event }
-import ./outbox { Outbox }
+import ./outbox { Limits, Outbox }
 
 const changed = tasks.Notify.new()
 
@@ -9,7 +9,7 @@ pub shared port Backlog = Channel { push, pop, close, is_ready }
 
 pub type Channel { outbox: Outbox, is_closed: Bool = false }
 
-pub fn new() -> Channel { Channel { outbox: Outbox() } }
+pub fn new(limits: Limits = Limits {}) -> Channel { Channel { outbox: Outbox(limits) } }
 
 // Returns false if there's no room for the event.
 pub fn Channel.push(edit self, event: Event) -> Bool {

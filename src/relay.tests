@@ -6,6 +6,7 @@ import sim
 import system
 import test_peers { with_peers }
 import ./collector { Pace }
+import ./outbox
 
 const host: Host = "127.0.0.1"
 const plants: List<Text> = ["fern", "moss"]
@@ -174,4 +175,135 @@ test "whatever befalls the collector, each event is forwarded or reported missin
       or was_recorded("dropped fern {number} stale")
     expect is_accounted_for == is_owed
   }
+}
+
+// Generated traffic, to a collector with generated answers, through a backlog that soon fills.
+type Plant = fern | moss
+type Nudge = Int where -2 <= it <= 3
+type Leap = Int where 60 <= it <= 127
+type Tenths = Int where 0 <= it <= 30
+
+// An event's counter is that far from the one that its sensor sent last.
+type Step = near(Plant, Nudge) | leap(Plant, Leap) | wait(Tenths)
+type Steps = List<Step> where it.size <= 40
+type Answer = ok | slow_ok | busy | silence | hang_up | nonsense
+
+// Each datagram's reading is its own, so a copy can't pass for its original.
+data Datagram { sensor: Text, counter: Int, reading: Int }
+data Exchange { request: Datagram, answer: Answer }
+
+fn datagrams_for(steps: [Step]) -> List<Datagram?> {
+  var counters = Plant.all.map(_ => 250), datagrams = List<Datagram?>()
+  for reading, step in steps {
+    (plant, offset): (Plant, Int) = match step {
+      :near(plant, offset) => (plant, offset)
+      :leap(plant, offset) => (plant, offset)
+      :wait(_) => {
+        datagrams.push(none)
+        continue
+      }
+    }
+
+    counters[Int(plant)] = (counters[Int(plant)] + offset).floor_mod(256)
+    datagrams.push(Datagram { sensor: plant.name, counter: counters[Int(plant)], reading })
+  }
+
+  datagrams
+}
+
+fn Answer.steps(self) -> List<test_peers.Step> {
+  match self {
+    :ok => [test_peers.send(5, "ok\n")]
+    :slow_ok => [test_peers.send(9000, "ok\n")]
+    :busy => [test_peers.send(5, "busy\n")]
+    :silence => []
+    :hang_up => [test_peers.Step { action: :close }]
+    :nonsense => [test_peers.send(5, "what?\n")]
+  }
+}
+
+// Runs the relay until it has dealt with every step. Once the answers run out, the rest are `ok`.
+fn play(steps: [Step], datagrams: [Datagram?], answers: [Answer]) -> List<Exchange> {
+  socket = net.listen_udp(host, 8090)
+  :ok(mesh) = Udp.connect(host, 8090) else panic("the mesh is up")
+  var exchanges = List<Exchange>()
+  outcome = with_peers(
+    1h,
+    [test_peers.Server { port: 9000 }],
+    [],
+    (_, received) => {
+      line = test_peers.read_line(edit received) else return []
+      request = datagrams.filter_map(sent => sent).first_where(sent => sent.line() == line)
+        else panic("the collector only gets what a sensor sent")
+      answer = answers.get(exchanges.size) else :ok
+      exchanges.push(Exchange { request, answer })
+      answer.steps()
+    },
+    () => run(socket, collector_address(), hold_time, () => {
+      for i, step in steps {
+        if datagrams[i] is some(datagram) { expect Udp.write(mesh, datagram.line()) is :sent }
+        _ = tasks.sleep(if step is :wait(tenths) { 100ms * tenths } else { 10ms })
+      }
+
+      _ = tasks.sleep(10m)
+    }),
+  )
+
+  expect outcome.result == :canceled
+  exchanges
+}
+
+fn Datagram.line(self) -> Text { "{@sensor} {@counter} {@reading}" }
+
+// The sensor and counter of each event that the record says was dropped, or lost after it arrived.
+fn events_recorded() -> List<Text> {
+  Console.print.calls.filter_map(call => match call.args.t.words().list() {
+    [_, "dropped" | "missing", sensor, counter, reason, ..] if reason != "gap" =>
+      some("{sensor} {counter}")
+    else => none
+  })
+}
+
+// Takes every turn that's left, and counts them.
+fn turns_left() -> Int {
+  var count = 0
+  loop {
+    tasks.limit_waits(1h, () => rate_limit.wait_for_turn(Pace)) catch _ { return count }
+    count += 1
+  }
+}
+
+type Answers = List<Answer> where it.size <= 20
+
+test "any traffic is forwarded in order or recorded, and only requests take turns" (
+  steps: Steps,
+  answers: Answers,
+)
+    with Pace = scarce_turns(64),
+      Backlog = backlog.new(outbox.Limits { max_events: 3, max_per_sensor: 2 }) {
+  datagrams = datagrams_for(steps)
+  exchanges = play(steps, datagrams, answers)
+  expect 64 - turns_left() == exchanges.size
+
+  // A request that's answered `busy` is repeated, and no other is.
+  for i, exchange in exchanges {
+    expect (exchange.answer == :busy)
+      == exchanges[i + 1..].any(later => later.request == exchange.request)
+  }
+
+  for plant in Plant.all {
+    counters = exchanges
+      .filter(exchange => exchange.request.sensor == plant.name and exchange.answer != :busy)
+      .map(exchange => exchange.request.counter)
+    for i in 1..counters.size {
+      expect 1 <= (counters[i] - counters[i - 1]).floor_mod(256) <= 127
+    }
+  }
+
+  // Each datagram is either confirmed or recorded, and never both.
+  confirmed = exchanges
+    .filter(exchange => exchange.answer is :ok | :slow_ok)
+    .map(exchange => "{exchange.request.sensor} {exchange.request.counter}")
+  sent = datagrams.filter_map(datagram => datagram.map(sent => "{sent.sensor} {sent.counter}"))
+  expect (confirmed + events_recorded()).sorted() == sent.sorted()
 }
