@@ -1,5 +1,6 @@
 // These tests run the real main on a simulated network and clock.
 import tasks
+import time
 import server/scenarios {
   Checkpoint, checkpoint, close, kill, listen_at, send_sigterm, start, udp_connect_to, wait,
   write_bytes,
@@ -39,15 +40,24 @@ test "a gap is recorded when the hold time ends, and its event is stale if it tu
   })
 }
 
-test "--hold sets how long a gap is waited for" {
-  hold = each(500ms, 7s)
-  with_relay("--rate 5 --hold {hold}", () => {
+test "--hold sets how long a gap is waited for, which is 2 seconds by default" {
+  (option, hold) = each(("--hold 500ms", 500ms), ("--hold 7s", 7s), ("", 2s))
+  with_relay("--rate 5 {option}", () => {
     since = checkpoint()
     send(["fern 1 a", "fern 3 c"])
     wait(hold - 50ms)
     expect records(since).is_empty()
     wait(100ms)
     expect records(since) == ["missing fern 2 gap"]
+  })
+}
+
+test "a record begins with the time" {
+  with_relay(() => {
+    since = checkpoint()
+    before = Clock.now()
+    send(["hello"])
+    expect time.parse(since.output().cut(' ').0) is some(at) and before <= at <= Clock.now()
   })
 }
 
@@ -117,8 +127,8 @@ test "a busy collector gets the same event again after a pause" {
     listen_at("collector", 9000)
     send(["fern 1 a", "fern 2 b"])
     expect answer("") == "fern 1 a\n"
-    expect answer("busy\n", limit: 800ms) == ""
-    expect answer("") == "fern 1 a\n"
+    expect answer("busy\n", limit: 950ms) == ""
+    expect answer("", limit: 200ms) == "fern 1 a\n"
     expect answer("ok\n") == "fern 2 b\n"
   })
 }
@@ -146,6 +156,32 @@ test "a collector may hang up on an idle relay" {
     send(["fern 2 b"])
     expect answer("") == "fern 2 b\n"
     expect records(since).is_empty()
+  })
+}
+
+test "a collector may hang up while an event waits for its turn" {
+  with_relay("--rate 1", () => {
+    since = checkpoint()
+    listen_at("collector", 9000)
+    send(["fern 1 a", "fern 2 b"])
+    expect answer("") == "fern 1 a\n" and answer("ok\n", limit: 300ms) == ""
+    close("collector")
+    listen_at("collector", 9000)
+    expect answer("") == "fern 2 b\n"
+    expect records(since).is_empty()
+  })
+}
+
+test "the collector has 10 seconds to answer" {
+  with_relay(() => {
+    since = checkpoint()
+    listen_at("collector", 9000)
+    send(["fern 1 a"])
+    expect answer("") == "fern 1 a\n"
+    wait(9800ms)
+    expect records(since).is_empty()
+    wait(200ms)
+    expect records(since) == ["missing fern 1 unconfirmed"]
   })
 }
 
@@ -225,6 +261,16 @@ test "a shutdown reports what the collector didn't take in time" {
     send_sigterm()
     first_cause = if is_listening { "unconfirmed" } else { "shutdown" }
     expect records(since) == ["missing fern 1 {first_cause}", "missing fern 2 shutdown"]
-    expect since.exit_codes() == [0] and checkpoint().at - since.at < 4000
+    expect since.exit_codes() == [0] and 3000 <= checkpoint().at - since.at < 4000
+  })
+}
+
+test "a failed socket ends the relay with exit code 1" {
+  with_relay(() => {
+    since = checkpoint()
+    send(["fern 1 a"])
+    Udp.receive.answer_next(:closed)  // The relay's next call comes when the hold time ends.
+    wait(6s)
+    expect records(since) == ["missing fern 1 shutdown"] and since.exit_codes() == [1]
   })
 }

@@ -61,8 +61,13 @@ fn collector_address() -> settings.Peer {
   settings.parse_peer(system.any_setting("127.0.0.1:9000")) else panic("it's an address")
 }
 
-// Runs the relay until `traffic` returns. The collector confirms each request after 5 ms.
+// Runs the relay until `traffic` returns.
 fn with_relay(socket: net.Socket, traffic: concurrent fn()) {
+  expect serve(socket, traffic) == :canceled
+}
+
+// The collector confirms each request after 5 ms.
+fn serve(socket: net.Socket, traffic: concurrent fn()) -> intake.End? {
   outcome = with_peers(
     1h,
     [test_peers.Server { port: 9000 }],
@@ -77,7 +82,7 @@ fn with_relay(socket: net.Socket, traffic: concurrent fn()) {
     },
     () => run(socket, collector_address(), hold_time, traffic),
   )
-  expect outcome.result == :canceled
+  outcome.result
 }
 
 fn scarce_turns(n: Int) -> rate_limit.Limiter {
@@ -156,6 +161,48 @@ test "an unconfirmed request's connection is reset" with Pace = collector.new_li
   )
 
   expect endings == [:reset] and was_recorded("missing fern 1 unconfirmed")
+}
+
+// A collector that hangs up on every request would otherwise lose events as fast as it has turns.
+test "a failing collector is tried less and less often, but at least every 10 seconds"
+    with Pace = collector.new_limiter(5) {
+  socket = net.listen_udp(host, 8090)
+  var times = List<Int>()
+  _ = with_peers(
+    1h,
+    [test_peers.Server { port: 9000 }],
+    [],
+    (event, received) => {
+      _ = test_peers.read_line(edit received) else return []
+      times.push(event.at_ms)
+      if times.size == 41 { Answer.ok.steps() } else { Answer.hang_up.steps() }
+    },
+    () => run(socket, collector_address(), hold_time, () => {
+      for number in 0..43 { send_reading("fern", number) }
+      _ = tasks.sleep(10m)
+    }),
+  )
+
+  expect times.size == 43 and every i in 1..times.size { times[i] - times[i - 1] <= 10_010 }
+  expect times[40] - times[0] > 2 * 60_000
+
+  // One confirmation makes up for the earlier failures.
+  expect times[42] - times[41] < 200
+}
+
+test "if the sensors' socket fails, what's held is still forwarded"
+    with Pace = collector.new_limiter(5) {
+  socket = net.listen_udp(host, 8090)
+  end = serve(socket, () => {
+    send_reading("fern", 1)
+    _ = tasks.sleep(100ms)
+    Udp.receive.answer_next(:closed)
+    send_reading("fern", 3)
+    _ = tasks.sleep(1m)
+  })
+
+  expect end == :socket_failed
+  expect numbers_heard("fern") == [1, 3] and counters_reported_missing("fern") == [2]
 }
 
 test "whatever befalls the collector, each event is forwarded or reported missing"
