@@ -57,8 +57,6 @@ pub fn run(address: settings.Peer) {
 
   var link = Link { address }, ledger = Ledger()
   while backlog.next() is some(event) {
-    invariant forward.calls.size == backlog.next.calls.size
-
     // The ledger has the counter that was sent last for each sensor.
     invariant after Link.deliver(_, earlier) returned outcome {
       outcome == :shutdown

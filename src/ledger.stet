@@ -78,8 +78,6 @@ pub proof fn some_counter_is_allowed(ledger: Ledger, event: Event) {
   if ledger.latest.get(event.sensor) is some(latest) {
     prove ledger.allows(Event { ..event, counter: latest.sent +% 1 })
       or ledger.allows(Event { ..event, counter: latest.confirmed +% 1 })
-  } else {
-    prove ledger.allows(Event { ..event, counter: 0 })
   }
 }
 

@@ -3,8 +3,8 @@ part proofs/sensors
 
 import ./event { Event, SensorName }
 import ./sequencer {
-  Held, Refusal, Release, Sequencer, released, released_from, with_arrival, releases_join,
-  releases_after_arrival, took_in,
+  Held, Refusal, Release, Sequencer, released, released_from, releases_after_arrival, took_in,
+  with_arrival,
 }
 
 pub data Limits {

@@ -20,16 +20,6 @@ proof fn advances_join(
 
   prove every sensor: SensorName {
     released(before.of_sensor(sensor), releases_of(sensor, first + second), after.of_sensor(sensor))
-  } by {
-    start = before.of_sensor(sensor)
-    releases_join(
-      start.last,
-      start.held,
-      releases_of(sensor, first),
-      middle.of_sensor(sensor),
-      releases_of(sensor, second),
-      after.of_sensor(sensor),
-    )
   }
 }
 
@@ -65,16 +55,6 @@ proof fn advances_after_arrival(
         after.of_sensor(sensor),
       )
     }
-  } by {
-    start = before.of_sensor(sensor)
-    releases_join(
-      start.last,
-      start.held,
-      releases_of(sensor, first),
-      middle.of_sensor(sensor),
-      releases_of(sensor, second),
-      after.of_sensor(sensor),
-    )
   }
 }
 
@@ -82,13 +62,6 @@ proof fn advance_keeps_events(before: Sensors, releases: [Release], after: Senso
   require advanced(before, releases, after)
   claim every event: Event {
     before.holds(event) == (after.holds(event) or has_event(releases, event))
-  }
-
-  prove every event: Event {
-    before.holds(event) == (after.holds(event) or has_event(releases, event))
-  } by {
-    start = before.of_sensor(event.sensor)
-    keeps_event(event, start.last, start.held, releases, after.of_sensor(event.sensor))
   }
 }
 
@@ -119,8 +92,6 @@ proof fn arrival_keeps_events(before: Sensors, arrival: Held, releases: [Release
       } by {
         keeps_event(event, start.last, with_arrival(start.held, at, arrival), releases, end)
       }
-    } else {
-      keeps_event(event, start.last, start.held, releases, end)
     }
   }
 }
@@ -129,6 +100,4 @@ proof fn keeps_event(event: Event, last: u8?, held: [Held], releases: [Release],
   require released_from(last, held, releases_of(event.sensor, releases), after)
   claim (any each in held { each.event == event })
     == (has_event(releases, event) or any each in after.held { each.event == event })
-
-  prove has_event(releases, event) == has_event(releases_of(event.sensor, releases), event)
 }

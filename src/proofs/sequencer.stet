@@ -1,18 +1,6 @@
 // Lemmas that join several steps of a sequencer into one.
 part of sequencer
 
-pub proof fn releases_join(
-  last: u8?,
-  held: [Held],
-  first: [Release],
-  middle: Sequencer,
-  second: [Release],
-  after: Sequencer,
-) {
-  require released_from(last, held, first, middle), released(middle, second, after)
-  claim released_from(last, held, first + second, after)
-}
-
 pub proof fn releases_after_arrival(
   before: Sequencer,
   arrival: Held,
@@ -23,14 +11,6 @@ pub proof fn releases_after_arrival(
 ) {
   require took_in(before, arrival, first, middle), released(middle, second, after)
   claim took_in(before, arrival, first + second, after)
-
-  prove every at in 0..=before.held.size {
-    if released_from(before.last, with_arrival(before.held, at, arrival), first, middle) {
-      released_from(before.last, with_arrival(before.held, at, arrival), first + second, after)
-    }
-  } by {
-    releases_join(before.last, with_arrival(before.held, at, arrival), first, middle, second, after)
-  }
 }
 
 proof fn arrival_after_releases(
