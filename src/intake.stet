@@ -14,6 +14,9 @@ pub type End = canceled | socket_failed
 
 // However it ends, it first releases every event that's still held.
 pub fn run(socket: net.Socket, hold_time: Duration) -> End {
+  // No datagram that's received is passed over.
+  claim take_in.calls.size == Udp.receive.calls.count(call => call.result is some(:ok(_, _)))
+
   // The events that are offered to the backlog are exactly those that were accepted.
   claim before Backlog.push(offered) { was_accepted(offered) }
   claim every event: Event { not was_accepted(event) or Backlog.push(event) called }
@@ -43,6 +46,10 @@ pub fn run(socket: net.Socket, hold_time: Duration) -> End {
   }
 
   pass_on(sensors.release_due(MonotonicTime.distant_future()))
+
+  // Every hold time ends by then, so nothing is left behind.
+  prove every _, sequencer in sensors.sequencers { sequencer.held.size == 0 }
+  prove sensors.held_count() == 0
   if tasks.is_canceled() { :canceled } else { :socket_failed }
 }
 
