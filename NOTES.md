@@ -18,7 +18,8 @@
 5. **Is counter order worth a fresh reading?** After a full queue or unconfirmed requests, a
    sensor's next counter may not be newer than the last one that the collector has. SPEC.md puts
    order first, so the relay reports such events missing until the counter is in order again. That
-   costs up to 129 readings after a full queue, and up to 255 after unconfirmed requests.
+   costs up to 129 readings after a full queue. After unconfirmed requests it costs up to 255, or
+   more if the few counters that would be in order are lost in the mesh.
 6. **Which unconfirmed events did the collector store?** The relay can't ask. Every event that it
    sends is newer than the last one that it sent. While the unconfirmed ones span under 127 counters
    from the last confirmed one, the next is also in order whichever of them were stored. Past that,

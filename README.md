@@ -56,24 +56,58 @@ dropped for a while, its counter has probably started again (see NOTES.md).
 
 ## What's proved
 
+Putting events in order:
+
 - A counter is newer exactly when it's 1 to 127 ahead, modulo 256, and no two are each newer than
   the other. Readings fewer than 128 apart are always put in their true order.
-- A sensor's event is held exactly when it's newer than the last one released and its counter isn't
-  held already. A copy is still refused just after its original's release.
-- Each released event is newer than the one before it, and comes with exactly the counters skipped.
-- Each time the timers are run, no event that's due stays held, and as many events are released as
-  leave the hold.
-- The queue for the collector keeps each sensor's events in order, and neither loses nor repeats one
-  that it took.
-- A request is only sent after the limiter has granted a turn. While an event is being delivered,
-  it's only sent again after `busy`, and only counts as delivered after `ok`.
-- No index or sum in the relay's own code can fail, apart from counts too large to reach.
+- An event is only accepted if it's newer than its sensor's last release, and its counter isn't held
+  already. Such an event is always accepted, unless the table of sensors is full, or it's too far
+  from a new sensor's first events. A copy is still refused just after its original's release.
+- However many sensors there are, each one's releases are its own held events, oldest first. Each is
+  newer than the one before it, and comes with exactly the counters skipped.
+- Each time the timers are run, no event that's due stays held.
+
+Losing nothing without a record:
+
+- Every datagram that the relay reads is accepted or recorded.
+- By the time the relay stops, every accepted event has been queued, or reported for lack of room.
+- The queue keeps each sensor's events in order, and neither loses nor repeats one that it took.
+- Each event that leaves the queue is either confirmed with `ok` or reported missing, and not both.
+  At a shutdown, all that are still in it are reported.
+
+At the collector:
+
+- Only accepted events are queued, and turns are only taken for events from the queue. So a
+  duplicate or a stale event never takes one.
+- A request is its event's line, and is only sent after the limiter has granted it a turn. An event
+  is only sent again after `busy`.
+- Each event that's sent is newer than the last one that was sent for its sensor, whatever was lost
+  in between. It's also newer than the last one confirmed, if any counter is newer than both.
+- No run of losses leaves a sensor with no counter that may be sent, and after a confirmation, every
+  newer one may be.
+
+`stet release` also proves that no index or sum in the relay's own code can fail, apart from counts
+too large to reach.
+
+## Where the proofs stop
+
+- They say what may happen, and not how soon. A relay that stalled would satisfy them.
+- They end at the call that writes a record, and at the limiter, which is a library's. They don't
+  cover a crash.
+- Order is proved for what's sent. The relay can't know which unconfirmed events were stored, and it
+  can't tell a copy from a new event once the counter has moved on by more than 128 (see NOTES.md).
 
 ## What's only tested
 
-The code that joins those parts is tested, on a simulated network with faults and on real sockets at
-the largest sizes. That covers what a user sees from end to end: that timers run on time, that
-duplicates and stale events take no turn, that the collector gets events in order and within its
-limit, and that every event is forwarded or recorded, even at a shutdown. Reading datagrams and the
-collector's answers, telling `duplicate` from `stale`, and sensors taking turns are also only tested.
-That the clock never goes back is checked at run time.
+These are tested on a simulated network with faults, with generated traffic and answers, against a
+plain model of three sensors, or on real sockets at the largest sizes:
+
+- The collector gets no more requests than `--rate` allows, even across a restart.
+- Holds last as long as `--hold` says, and timeouts, retries and shutdowns keep to their times.
+- Releases are queued in the order that they came, and their gaps are recorded.
+- An unconfirmed request's connection is reset.
+- The sizes of the limits, and sensors taking turns.
+- Reading datagrams, telling `duplicate` from `stale`, and the wording of the record.
+
+That the clock never goes back is checked at run time. So is that each timer's sensor is known, and
+that a sensor whose turn has come has an event waiting.
