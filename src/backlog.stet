@@ -27,6 +27,8 @@ pub fn Channel.pop(edit self) -> Event? {
 
 // Says that no more events will come.
 pub fn Channel.close(edit self) {
+  claim identical(@outbox, old @outbox)
+
   @is_closed = true
   changed.wake_all()
 }

@@ -84,6 +84,7 @@ fn forward(event: Event, edit link: Link, edit ledger: Ledger) {
   // The ledger decides whether it's sent, and is told what came of that.
   claim before Link.deliver(_, sent) { sent == event }
   claim Link.deliver.calls.size == if (old ledger).allows(event) { 1 } else { 0 }
+  claim Ledger.note_sent called == (ask returned :stored or ask returned :unknown)
   claim before Ledger.note_sent(_, noted, is_confirmed) {
     noted == event and is_confirmed == Link.deliver returned none
   }

@@ -11,6 +11,8 @@ import settings
 import ./backlog { Backlog }
 import ./collector { Pace }
 import ./intake
+import ./ledger
+import ./record
 import ./relay
 
 // An event has one way through the relay, so the claims on these functions cover every event.
@@ -22,6 +24,8 @@ claim never uses collector.Link.deliver except [collector.forward]
 claim never uses rate_limit.wait_for_turn except [collector.Link.deliver]
 claim never uses collector.ask except [collector.Link.deliver]
 claim never uses Net.write except [collector.ask]
+claim never uses ledger.Ledger.note_sent except [collector.forward]
+claim never uses record.missing except [intake.pass_on, collector.forward, relay.report_leftovers]
 
 // Relays sensors' events to a collector, in counter order and without duplicates.
 data Options is cli.Cli {

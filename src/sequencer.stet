@@ -27,6 +27,9 @@ pub type Sequencer {
 pub fn Sequencer.new() -> Sequencer { Sequencer {} }
 
 pub fn follows(counter: u8, last: u8?) -> Bool {
+  claim result
+    == (last is not some(before) or 1 <= (Int(counter) - Int(before)).floor_mod(256) <= 127)
+
   last is not some(before) or is_newer(counter, before)
 }
 
@@ -149,10 +152,22 @@ pub fn Sequencer.admit(edit self, take event: Event, due: MonotonicTime) -> Refu
 // Until a sensor's first release, its held events can only be ordered among themselves, which needs
 // them all to be within 127 counters of each other.
 pub fn Sequencer.has_room_for(self, counter: u8) -> Bool {
+  // There's room exactly when some run of 128 counters has this one and all that are held.
+  claim result == (@last is not none or any start: u8 { @fits_from(start, counter) })
+
+  prove if @held.is_empty() { @fits_from(counter, counter) }
   if @last is not none or @held.is_empty() { return true }
   oldest = @held[0].event.counter
   newest = @held[@held.size - 1].event.counter
+
+  // Such a run may start at the oldest held counter, or at this one.
+  prove if counter == oldest or is_newer(counter, oldest) { @fits_from(oldest, counter) }
+  prove if is_newer(newest, counter) { @fits_from(oldest, counter) or @fits_from(counter, counter) }
   counter == oldest or is_newer(counter, oldest) or is_newer(newest, counter)
+}
+
+spec fn Sequencer.fits_from(self, start: u8, counter: u8) -> Bool {
+  counter -% start <= 127 and every held in @held { held.event.counter -% start <= 127 }
 }
 
 // Releases a new sensor's first event early if that's the only way to judge this counter.
