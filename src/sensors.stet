@@ -193,6 +193,7 @@ pub fn Sensors.release_due(edit self, now: MonotonicTime) -> List<Release> {
 
   var releases = List<Release>()
   while @next_due() is some(due) and due <= now {
+    // The timers that have fired so far released each sensor's first held events.
     invariant advanced(old self, releases, self)
 
     spec middle = self

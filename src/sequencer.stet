@@ -118,7 +118,6 @@ pub fn Sequencer.receive(
   spec admitted = self
   proof arrival_after_releases(old self, releases, with_room, Held { event, due }, admitted)
   set_free = @release(now)
-  proof releases_after_arrival(old self, Held { event, due }, releases, admitted, set_free, self)
   releases.append(set_free)
   (none, releases)
 }
@@ -155,14 +154,12 @@ pub fn Sequencer.has_room_for(self, counter: u8) -> Bool {
   // There's room exactly when some run of 128 counters has this one and all that are held.
   claim result == (@last is not none or any start: u8 { @fits_from(start, counter) })
 
-  prove if @held.is_empty() { @fits_from(counter, counter) }
   if @last is not none or @held.is_empty() { return true }
   oldest = @held[0].event.counter
   newest = @held[@held.size - 1].event.counter
 
-  // Such a run may start at the oldest held counter, or at this one.
+  // Unless this counter is older than all that are held, the run starts at the oldest of those.
   prove if counter == oldest or is_newer(counter, oldest) { @fits_from(oldest, counter) }
-  prove if is_newer(newest, counter) { @fits_from(oldest, counter) or @fits_from(counter, counter) }
   counter == oldest or is_newer(counter, oldest) or is_newer(newest, counter)
 }
 
