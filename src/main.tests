@@ -172,6 +172,27 @@ test "a collector may hang up while an event waits for its turn" {
   })
 }
 
+test "a collector that soon hangs up on an idle connection still gets every event" {
+  with_relay("--rate 1 --hold 0s", () => {
+    since = checkpoint()
+    send(["fern 1 a", "fern 2 b", "fern 3 c"])
+    var requests = List<Text>()
+    for _ in 0..10 {
+      listen_at("collector", 9000)
+      var request = answer("", limit: 600ms)
+      while not request.is_empty() {
+        requests.push(request)
+        request = answer("ok\n", limit: 600ms)
+      }
+
+      close("collector")
+    }
+
+    expect requests == ["fern 1 a\n", "fern 2 b\n", "fern 3 c\n"]
+    expect records(since).is_empty()
+  })
+}
+
 test "the collector has 10 seconds to answer" {
   with_relay(() => {
     since = checkpoint()
