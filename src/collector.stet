@@ -103,6 +103,9 @@ fn Link.deliver(edit self, event: Event) -> record.Cause? {
     ask.calls.size < take_turn.calls.size and last take_turn returned true
   }
 
+  // No turn is wasted: each one is spent on a request before the next is taken.
+  claim before take_turn() { take_turn.calls.size == ask.calls.size }
+
   // An event is only sent again if the collector said that it didn't take it.
   claim before ask(_, _) { not ask called or last ask returned :busy }
   claim (result is none) == last ask returned :stored

@@ -142,6 +142,46 @@ test "no second has more requests than the collector allows" with Pace = collect
   expect every i in 5..times.size { times[i] - times[i - 5] > 1000 }
 }
 
+type SmallRate = Int where 1 <= it <= 4
+type DialMs = Int where 0 <= it <= 3000
+type DialDelays = List<DialMs> where it.size <= 12
+
+test "however soon an idle connection is closed, the collector gets its rate and no more" (
+  rate: SmallRate,
+  idle_tenths: Tenths,
+  dial_delays: DialDelays,
+) with Pace = collector.new_limiter(rate) {
+  // The odd 50 ms keeps a hang-up from crossing a request, which would leave that one unconfirmed.
+  idle_ms = 100 * idle_tenths + 50
+  socket = net.listen_udp(host, 8090)
+  var times = List<Int>(), hang_up_at = 0
+  _ = with_peers(
+    1h,
+    [test_peers.Server { port: 9000, dials: dial_delays.map(ms => :delay(ms)) }],
+    [],
+    (event, received) => {
+      if event.kind is :timer and event.at_ms >= hang_up_at { return Answer.hang_up.steps() }
+      is_request = test_peers.read_line(edit received) is not none
+      if not is_request and event.kind is not :opened { return [] }
+      hang_up_at = event.at_ms + idle_ms
+      wake = test_peers.Step { after_ms: idle_ms, action: :wake }
+      if not is_request { return [wake] }
+      times.push(event.at_ms)
+      [test_peers.send(0, "ok\n"), wake]
+    },
+    () => run(socket, collector_address(), hold_time, () => {
+      for number in 0..12 { send_reading("fern", number) }
+      _ = tasks.sleep(2m)
+    }),
+  )
+
+  expect times.size == 12 and Console.print never called
+  expect every i in rate..12 { times[i] - times[i - rate] > 1000 }
+
+  // Only the limit and the dialing take any time.
+  expect times[11] - times[0] <= 1110 * (11 / rate) + dial_delays.sum()
+}
+
 // After a plain close, the system would go on trying to deliver the request.
 test "an unconfirmed request's connection is reset" with Pace = collector.new_limiter(5) {
   socket = net.listen_udp(host, 8090)
@@ -233,7 +273,7 @@ type Tenths = Int where 0 <= it <= 30
 // An event's counter is that far from the one that its sensor sent last.
 type Step = near(Plant, Nudge) | leap(Plant, Leap) | wait(Tenths)
 type Steps = List<Step> where it.size <= 40
-type Answer = ok | slow_ok | busy | silence | hang_up | nonsense
+type Answer = ok | slow_ok | busy | busy_and_leave | silence | hang_up | nonsense
 
 // Each datagram's reading is its own, so a copy can't pass for its original.
 data Datagram { sensor: Text, counter: Int, reading: Int }
@@ -258,11 +298,17 @@ fn datagrams_for(steps: [Step]) -> List<Datagram?> {
   datagrams
 }
 
+fn Answer.is_busy(self) -> Bool { self is :busy | :busy_and_leave }
+
 fn Answer.steps(self) -> List<test_peers.Step> {
   match self {
     :ok => [test_peers.send(5, "ok\n")]
     :slow_ok => [test_peers.send(9000, "ok\n")]
     :busy => [test_peers.send(5, "busy\n")]
+    :busy_and_leave => [
+      test_peers.send(5, "busy\n"),
+      test_peers.Step { after_ms: 500, action: :close },
+    ]
     :silence => []
     :hang_up => [test_peers.Step { action: :close }]
     :nonsense => [test_peers.send(5, "what?\n")]
@@ -334,13 +380,13 @@ test "any traffic is forwarded in order or recorded, and only requests take turn
 
   // A request that's answered `busy` is repeated, and no other is.
   for i, exchange in exchanges {
-    expect (exchange.answer == :busy)
+    expect exchange.answer.is_busy()
       == exchanges[i + 1..].any(later => later.request == exchange.request)
   }
 
   for plant in Plant.all {
     counters = exchanges
-      .filter(exchange => exchange.request.sensor == plant.name and exchange.answer != :busy)
+      .filter(exchange => exchange.request.sensor == plant.name and not exchange.answer.is_busy())
       .map(exchange => exchange.request.counter)
     for i in 1..counters.size {
       expect 1 <= (counters[i] - counters[i - 1]).floor_mod(256) <= 127
