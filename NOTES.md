@@ -49,6 +49,8 @@
 - Sensors with waiting events take turns at the collector, one event each.
 - A turn counts against the limit for 1.1 seconds, to allow for network delay. There are no turns in
   the relay's first second, in case it has just been restarted.
+- The collector may close an idle connection. The relay opens another when it next has an event
+  and a free turn, and that costs no turn.
 - While the collector can't be reached, events wait, and the relay tries again at most 10 seconds
   after each failure.
 - Up to 100,000 events may wait for the collector, and 10,000 from one sensor. Later ones are

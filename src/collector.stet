@@ -2,7 +2,6 @@
 // collector answers `ok`, or `busy` if it didn't take the event and wants it again later.
 import backoff
 import net
-import rate_limit
 import settings
 import tasks
 import server/listener
@@ -10,21 +9,12 @@ import ./backlog
 import ./counter { is_newer }
 import ./event { Event, SensorName }
 import ./ledger { Ledger }
+import ./pace { Pace }
 import ./record
 
 const answer_timeout = 10s
 const max_answer_size = 256
 const busy_pause = 1s
-
-pub type Rate = Int where 1 <= it <= 0x7fff_ffff  // The upper end is the limiter's.
-
-pub shared port Pace = rate_limit.Limiter
-
-pub fn new_limiter(rate: Rate) -> rate_limit.Limiter {
-  var limiter = rate_limit.Limiter.new(rate_limit.WindowLimit { n: rate, per: 1s })
-  limiter.pause(1s)  // A run that has just ended may have used up this second's turns.
-  limiter
-}
 
 type Answer = stored | busy | unknown
 
@@ -100,11 +90,14 @@ fn Link.deliver(edit self, event: Event) -> record.Cause? {
 
   // Every request has a turn of its own.
   claim before ask(_, _) {
-    ask.calls.size < take_turn.calls.size and last take_turn returned true
+    ask.calls.size < Pace.try_take.calls.size and last Pace.try_take returned true
   }
 
   // No turn is wasted: each one is spent on a request before the next is taken.
-  claim before take_turn() { take_turn.calls.size == ask.calls.size }
+  claim before Pace.try_take() { Pace.try_take.calls.size == ask.calls.size }
+
+  // No turn is held while connecting, since a slow dial would then bunch requests together.
+  claim before Link.connect(_) { Pace.try_take.calls.size == ask.calls.size }
 
   // An event is only sent again if the collector said that it didn't take it.
   claim before ask(_, _) { not ask called or last ask returned :busy }
@@ -114,9 +107,16 @@ fn Link.deliver(edit self, event: Event) -> record.Cause? {
   claim result is none | some(:unconfirmed | :shutdown)
 
   loop {
-    // Connecting comes first, so that the request goes out as soon as it has its turn.
-    if not @connect() or not take_turn() { return :shutdown }
-    if @connection is not some(connection) or not is_usable(connection) { continue }
+    // All the waiting comes before connecting, since the collector may hang up on an idle
+    // connection. The turn is taken after it, so that it counts from when the request goes out.
+    if not pace.wait_until_free() { return :shutdown }
+    @connect()
+    if tasks.is_canceled() { return :shutdown }
+    connection = @connection else continue
+    if not Pace.try_take() {
+      panic("a free turn stays free, since no other task takes turns")
+    }
+
     match ask(connection, event) {
       :stored => {
         @failures = 0
@@ -129,41 +129,38 @@ fn Link.deliver(edit self, event: Event) -> record.Cause? {
       :unknown => {
         // A reset discards what's unsent, which could otherwise arrive after later events.
         Net.reset_on_close(connection)
-        @connection = none
-        @failures += 1
+        @back_off()
         return :unconfirmed
       }
     }
   }
 }
 
-// Returns false if the task is canceled first.
-fn take_turn() -> Bool {
-  claim result == rate_limit.wait_for_turn returned _
-
-  rate_limit.wait_for_turn(Pace) catch _ { return false }
-  true
-}
-
 // The collector only speaks when it's asked, so any input here is a hang-up or a stray answer.
 fn is_usable(connection: net.Conn) -> Bool { Net.peek(connection) is :quiet }
 
-// Keeps trying until there's a connection. Returns false if the task is canceled first.
-fn Link.connect(edit self) -> Bool {
-  if @connection is some(connection) and is_usable(connection) { return true }
+// Makes one attempt, unless there's a usable connection already. If that fails, there's none.
+fn Link.connect(edit self) {
+  if @connection is some(connection) and is_usable(connection) { return }
   @connection = none
-  while not tasks.is_canceled() {
-    if @failures > 0 { _ = tasks.sleep(backoff.delay_after(@failures, 100ms, 10s)) }
-    @connection = net.connect(@address.host, @address.port) catch e {
-      if not tasks.is_canceled() { Log.line("can't reach the collector: {e}") }
-      @failures += 1
-      continue
-    }
-
-    return true
+  connection = net.connect(@address.host, @address.port) catch e {
+    if not tasks.is_canceled() { Log.line("can't reach the collector: {e}") }
+    return @back_off()
   }
 
-  false
+  if not is_usable(connection) {
+    Log.line("the collector hung up or spoke before it was asked")
+    return @back_off()
+  }
+
+  @connection = connection
+}
+
+// Drops the connection, and puts off the next attempt.
+fn Link.back_off(edit self) {
+  @connection = none
+  @failures += 1
+  Pace.pause(backoff.delay_after(@failures, 100ms, 10s))
 }
 
 fn ask(socket: net.Conn, event: Event) -> Answer {

@@ -5,13 +5,13 @@ must only panic explicitly
 import cli
 import error
 import net
-import rate_limit
 import serving
 import settings
 import ./backlog { Backlog }
-import ./collector { Pace }
+import ./collector
 import ./intake
 import ./ledger
+import ./pace { Pace }
 import ./record
 import ./relay
 
@@ -21,7 +21,7 @@ claim never uses Backlog.pop except [backlog.next, relay.report_leftovers]
 claim never uses backlog.next except [collector.run]
 claim never uses collector.forward except [collector.run]
 claim never uses collector.Link.deliver except [collector.forward]
-claim never uses rate_limit.wait_for_turn except [collector.Link.deliver]
+claim never uses Pace.try_take except [collector.Link.deliver]
 claim never uses collector.ask except [collector.Link.deliver]
 claim never uses Net.write except [collector.ask]
 claim never uses ledger.Ledger.note_sent except [collector.forward]
@@ -31,7 +31,7 @@ claim never uses record.missing except [intake.pass_on, collector.forward, relay
 data Options is cli.Cli {
   listen: net.Address,       // where the sensors send their datagrams
   collector: settings.Peer,  // where to forward the events
-  rate: collector.Rate,      // how many requests the collector allows each second
+  rate: pace.Rate,           // how many requests the collector allows each second
   hold: Duration = 2s,       // how long an event may wait for earlier counters
 }
 
@@ -42,7 +42,7 @@ fn main() {
   socket = net.listen_udp(options.listen.host, options.listen.port)
   port = LocalPort.of_socket(socket) else panic("a listening socket has a port")
   Console.line("listening on {options.listen.line_with_port(port)}")
-  with Backlog = backlog.new(), Pace = collector.new_limiter(options.rate) {
+  with Backlog = backlog.new(), Pace = pace.new(options.rate) {
     end = relay.run(socket, options.collector, options.hold, () => { _ = Signal.wait_for_term() })
     if end is :socket_failed { fail error.other("the sensors' socket failed") }
   }

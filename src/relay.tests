@@ -5,8 +5,8 @@ import rate_limit
 import sim
 import system
 import test_peers { with_peers }
-import ./collector { Pace }
 import ./outbox
+import ./pace { Pace }
 
 const host: Host = "127.0.0.1"
 const plants: List<Text> = ["fern", "moss"]
@@ -85,9 +85,7 @@ fn serve(socket: net.Socket, traffic: concurrent fn()) -> intake.End? {
   outcome.result
 }
 
-fn scarce_turns(n: Int) -> rate_limit.Limiter {
-  rate_limit.Limiter.new(rate_limit.WindowLimit { n, per: 24h })
-}
+fn scarce_turns(n: Int) -> pace.Pacer { pace.Pacer(rate_limit.WindowLimit { n, per: 24h }) }
 
 // If a copy took one of the 24 turns, a real event would go without.
 test "a mesh that repeats and reorders costs one turn for each event" with Pace = scarce_turns(24) {
@@ -109,12 +107,13 @@ test "a mesh that repeats and reorders costs one turn for each event" with Pace 
   }
 }
 
-test "duplicates and stale events never ask for a turn" with Pace = collector.new_limiter(5) {
+test "duplicates and stale events never ask for a turn" with Pace = pace.new(5) {
   socket = net.listen_udp(host, 8090)
   always(
     // Every datagram from the third on is a duplicate or is stale.
     () => Udp.write.calls.get(2) is not some(third)
-      or Pace.handle.calls.all(call => call.start_index < third.start_index),
+      or (Pace.try_take.calls.all(call => call.start_index < third.start_index)
+        and Pace.time_until_free.calls.all(call => call.start_index < third.start_index)),
     () => simulate(only: [], () => with_relay(socket, () => {
       for number in [255, 257] { send_reading("fern", number) }
       _ = tasks.sleep(10s)
@@ -123,11 +122,11 @@ test "duplicates and stale events never ask for a turn" with Pace = collector.ne
     })),
   )
 
-  expect Pace.handle called and Udp.write.calls.size == 10
+  expect Pace.try_take called and Udp.write.calls.size == 10
   expect numbers_heard("fern") == [255, 257] and counters_reported_missing("fern") == [0]
 }
 
-test "no second has more requests than the collector allows" with Pace = collector.new_limiter(5) {
+test "no second has more requests than the collector allows" with Pace = pace.new(5) {
   socket = net.listen_udp(host, 8090)
   with_relay(socket, () => {
     for number in 0..20 {
@@ -150,14 +149,14 @@ test "however soon an idle connection is closed, the collector gets its rate and
   rate: SmallRate,
   idle_tenths: Tenths,
   dial_delays: DialDelays,
-) with Pace = collector.new_limiter(rate) {
+) with Pace = pace.new(rate) {
   // The odd 50 ms keeps a hang-up from crossing a request, which would leave that one unconfirmed.
   idle_ms = 100 * idle_tenths + 50
   socket = net.listen_udp(host, 8090)
   var times = List<Int>(), hang_up_at = 0
   _ = with_peers(
     1h,
-    [test_peers.Server { port: 9000, dials: dial_delays.map(ms => :delay(ms)) }],
+    [test_peers.Server { port: 9000, dials: (dial_delays + [0]).map(ms => :delay(ms)) }],
     [],
     (event, received) => {
       if event.kind is :timer and event.at_ms >= hang_up_at { return Answer.hang_up.steps() }
@@ -183,7 +182,7 @@ test "however soon an idle connection is closed, the collector gets its rate and
 }
 
 // After a plain close, the system would go on trying to deliver the request.
-test "an unconfirmed request's connection is reset" with Pace = collector.new_limiter(5) {
+test "an unconfirmed request's connection is reset" with Pace = pace.new(5) {
   socket = net.listen_udp(host, 8090)
   var endings = List<test_peers.EventKind>()
   _ = with_peers(
@@ -203,9 +202,22 @@ test "an unconfirmed request's connection is reset" with Pace = collector.new_li
   expect endings == [:reset] and was_recorded("missing fern 1 unconfirmed")
 }
 
+test "a connection that's closed as it opens is a failure, and costs no turn and no event"
+    with Pace = scarce_turns(1) {
+  socket = net.listen_udp(host, 8090)
+  for _ in 0..5 { Net.peek.answer_next(:broken) }
+  with_relay(socket, () => {
+    send_reading("fern", 1)
+    _ = tasks.sleep(1m)
+  })
+
+  // The five pauses double from 100 ms.
+  expect numbers_heard("fern") == [1] and Heard.all()[0].at_ms >= hold_time.ms() + 3100
+}
+
 // A collector that hangs up on every request would otherwise lose events as fast as it has turns.
 test "a failing collector is tried less and less often, but at least every 10 seconds"
-    with Pace = collector.new_limiter(5) {
+    with Pace = pace.new(5) {
   socket = net.listen_udp(host, 8090)
   var times = List<Int>()
   _ = with_peers(
@@ -230,8 +242,7 @@ test "a failing collector is tried less and less often, but at least every 10 se
   expect times[42] - times[41] < 200
 }
 
-test "if the sensors' socket fails, what's held is still forwarded"
-    with Pace = collector.new_limiter(5) {
+test "if the sensors' socket fails, what's held is still forwarded" with Pace = pace.new(5) {
   socket = net.listen_udp(host, 8090)
   end = serve(socket, () => {
     send_reading("fern", 1)
@@ -246,7 +257,7 @@ test "if the sensors' socket fails, what's held is still forwarded"
 }
 
 test "whatever befalls the collector, each event is forwarded or reported missing"
-    with Pace = collector.new_limiter(5) {
+    with Pace = pace.new(5) {
   socket = net.listen_udp(host, 8090)
   sent = [2, 1, 2, 5, 4, 1].map(number => (number, send_reading("fern", number)))
   always(is_in_order_without_copies, () => simulate(() => with_relay(socket, () => {
@@ -360,10 +371,8 @@ fn events_recorded() -> List<Text> {
 // Takes every turn that's left, and counts them.
 fn turns_left() -> Int {
   var count = 0
-  loop {
-    tasks.limit_waits(1h, () => rate_limit.wait_for_turn(Pace)) catch _ { return count }
-    count += 1
-  }
+  while Pace.try_take() { count += 1 }
+  count
 }
 
 type Answers = List<Answer> where it.size <= 20
