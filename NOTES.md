@@ -9,12 +9,13 @@
 3. **What if the collector doesn't confirm an event?** It may have stored it, so sending it again
    could make a duplicate. The relay reports it missing, and doesn't send it again. It also
    resets that connection, but a collector that has already read the request could still store it
-   after later events.
+   after later events. A collector, or a tunnel to one, that accepts connections and then hangs up
+   costs an event for each attempt.
 4. **What if a sensor's counter starts again, as after a new battery?** SPEC.md's rule can't tell
    that from stale events, so up to 129 readings are dropped, each with a record, until the counter
-   is newer again. The same goes for a sensor that gets 128 or more counters ahead of its last
-   released event. And a copy that's more than 128 counters behind passes for a new event. Telling
-   these apart needs a longer counter, or a boot number, from the sensors.
+   is newer again. And a copy that's more than 128 counters behind passes for a new event, which
+   makes up to 127 real ones stale. Telling these apart needs a longer counter, or a boot number,
+   from the sensors.
 5. **Is counter order worth a fresh reading?** After a full queue or unconfirmed requests, a
    sensor's next counter may not be newer than the last one that the collector has. SPEC.md puts
    order first, so the relay reports such events missing until the counter is in order again. That
@@ -26,6 +27,15 @@
    no counter is safe in every case. The relay goes on sending, since stopping would silence the
    sensor for good, so a collector that stored only some of what it was sent could then see a step
    out of order.
+7. **Should a hold end early for a fast sensor?** While a gap is open, an event that's 128 or more
+   counters past the last one released is dropped, by SPEC.md's rule. One that's a whole lap ahead
+   fills the gap, out of its true order. Ending the hold early would save those readings, but the
+   relay keeps to the hold time, so that has to be shorter than a sensor takes for 127 readings.
+8. **Should forwarding stop when the record can't be written?** The relay waits for a slow reader
+   for up to 5 seconds a minute, and does nothing else meanwhile. After that, or on a full disk, it
+   drops lines, warns on standard error and goes on. It then exits with 101 when it's stopped.
+9. **Should a restart remember each sensor's counter?** Nothing is saved, so after a restart every
+   sensor is new, and a late copy of an event from before it can be forwarded again.
 
 ## Rules that must always hold
 1. A counter is newer than another exactly when it's 1 to 127 ahead, modulo 256. No two counters
@@ -46,9 +56,10 @@
 - An event is only sent if it's newer than both the sensor's last one sent and its last one
   confirmed (its first one sent, until one is). If no counter is newer than both, the last one sent
   decides. An event that isn't sent takes no turn.
-- Sensors with waiting events take turns at the collector, one event each.
-- A turn counts against the limit for 1.1 seconds, to allow for network delay. There are no turns in
-  the relay's first second, in case it has just been restarted.
+- Sensors with waiting events take turns at the collector, one event each. One request is sent at a
+  time, so a collector that's slow to answer gets fewer than its limit.
+- A turn counts against the limit for 1.1 seconds from when it's sent, to allow for network delay.
+  There are no turns in the relay's first second, in case it has just been restarted.
 - The collector may close an idle connection. The relay opens another when it next has an event
   and a free turn, and that costs no turn.
 - While the collector can't be reached, events wait, and the relay tries again at most 10 seconds
@@ -58,5 +69,5 @@
 - The relay knows up to 100,000 sensors, and forgets none while it runs.
 - If more than 100,000 events are held within one hold time, the oldest holds end early.
 - SIGTERM or Ctrl-C releases every held event, gives the collector 3 seconds, and reports the rest.
-- Nothing is saved. After a restart every sensor is new, so a late copy of an event from before it
-  can be forwarded again. A crash loses held and waiting events without a record.
+  No more datagrams are read in that time.
+- A crash, SIGHUP or a second Ctrl-C loses held and waiting events without a record.

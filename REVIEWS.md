@@ -13,7 +13,7 @@ datagrams, source port 0, IPv6, and bad options.
 sent at `--rate 1`, to a collector that hangs up after a second without a request. It should get all
 ten in about 11 seconds, since it's up and has turns to spare. It got one in 20 seconds, while the
 relay connected 18 times, with nothing in the record or the log. At `--rate 2`, a collector that
-hangs up after half a second got 18 requests in 20 seconds, where 36 were allowed.
+hangs up after half a second got 18 requests in 20 seconds, where 36 were allowed. This is fixed.
 
 ### For the owner to decide
 
@@ -35,7 +35,8 @@ Each of these was tried. The costliest come first.
    instead, and forward nothing meanwhile.
 4. **A collector that accepts and then hangs up loses events,** as a tunnel to a dead collector
    would: 8 in the first 15 seconds, each recorded as `unconfirmed`. One that hangs up after each
-   `ok` lost 7 of 50. If the collector can ignore copies, the relay could send these again.
+   `ok` lost up to 21 of 50, by the luck of a race. If the collector can ignore copies, the relay
+   could send these again.
 5. **Unconfirmed requests can cost good readings, and order still isn't certain.** After three that
    spanned 126 counters, and one counter lost in the mesh, 255 readings weren't sent to a healthy
    collector. After 0 was stored, and 100 and 127 weren't, the collector was sent 129, which isn't
