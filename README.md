@@ -10,8 +10,9 @@ doesn't get through is written down.
     tmp/main --listen 127.0.0.1:7000 --collector 127.0.0.1:7001 --rate 10 --hold 2s
 
 `--rate` is how many requests the collector allows each second. `--hold` is how long an event may
-wait for earlier counters, 2s by default. Senders aren't authenticated, so listen only on a network
-that you trust. To try it, run a stand-in collector in a second terminal:
+wait for earlier counters, 2s by default. Keep it shorter than your fastest sensor takes to send 127
+readings, or one lost datagram can cost many more. Senders aren't authenticated, so listen only on a
+network that you trust. To try it, run a stand-in collector in a second terminal:
 
     python3 -c 'import socket
     c, _ = socket.create_server(("127.0.0.1", 7001)).accept()
@@ -29,13 +30,14 @@ A sensor sends one datagram for each event, `SENSOR COUNTER READING`, with or wi
 and gets no reply. The name is 1 to 63 ASCII letters, digits and `-_.:`. The counter is 0 to 255, in
 decimal. The reading is 1 to 512 bytes of UTF-8, with no ASCII control characters.
 
-The collector gets the same text as a line, over a TCP connection that it keeps open. It has 10
-seconds to answer with the line `ok`, or with `busy` to get the event again after a second.
+The collector gets the same text as a line, over a TCP connection. It has 10 seconds to answer with
+the line `ok`, or with `busy` to get the event again after a second. It may close a connection that's
+idle, but a request that crosses with the close is left unconfirmed.
 
 ## The record
 
 Each line on standard output, after `listening on …`, is a UTC time and then one of these. Send it to
-a file, since lines are dropped if a pipe's reader stalls.
+a file, since lines are dropped if a pipe's reader falls behind.
 
 | Line | Meaning |
 |-|-|
@@ -52,14 +54,14 @@ a file, since lines are dropped if a pipe's reader stalls.
 A gap whose counters turn up later as `stale` was the mesh's doing, and the address names the last
 repeater. The same goes for the odd duplicate. Gaps in one sensor that never turn up point to that
 sensor, and gaps in many at once to a repeater that they share. If all of a sensor's events are
-dropped for a while, its counter has probably started again (see NOTES.md).
+dropped for a while, its counter has probably started again, or jumped ahead (see NOTES.md).
 
 ## What's proved
 
 Putting events in order:
 
 - A counter is newer exactly when it's 1 to 127 ahead, modulo 256, and no two are each newer than
-  the other. Readings fewer than 128 apart are always put in their true order.
+  the other. Of two readings fewer than 128 apart, the later one always has the newer counter.
 - An event is only accepted if it's newer than its sensor's last release, and its counter isn't held
   already. Such an event is always accepted, unless the table of sensors is full, or it's too far
   from a new sensor's first events. A copy is still refused just after its original's release.
@@ -79,8 +81,9 @@ At the collector:
 
 - Only accepted events are queued, and turns are only taken for events from the queue. So a
   duplicate or a stale event never takes one.
-- A request is its event's line, and is only sent after the limiter has granted it a turn. An event
-  is only sent again after `busy`.
+- A request is its event's line, and is only sent after the limiter has granted it a turn. No turn is
+  taken until the one before it has been spent on a request.
+- An event is only sent again after `busy`.
 - Each event that's sent is newer than the last one that was sent for its sensor, whatever was lost
   in between. It's also newer than the last one confirmed, if any counter is newer than both.
 - No run of losses leaves a sensor with no counter that may be sent, and after a confirmation, every
@@ -92,22 +95,24 @@ too large to reach.
 ## Where the proofs stop
 
 - They say what may happen, and not how soon. A relay that stalled would satisfy them.
-- They end at the call that writes a record, and at the limiter, which is a library's. They don't
-  cover a crash.
-- Order is proved for what's sent. The relay can't know which unconfirmed events were stored, and it
-  can't tell a copy from a new event once the counter has moved on by more than 128 (see NOTES.md).
+- They don't cover a crash, whether a record's line gets written, or when the limiter grants a turn.
+- "Newer", "stale" and "copy" go by the counter alone. Once an event is 128 or more readings from its
+  sensor's last release, a fresh one can be dropped, and an old one forwarded again (see NOTES.md).
+- Order is proved for what's sent. The relay can't know which unconfirmed events were stored.
 
 ## What's only tested
 
 These are tested on a simulated network with faults, with generated traffic and answers, against a
 plain model of three sensors, or on real sockets at the largest sizes:
 
-- The collector gets no more requests than `--rate` allows, even across a restart.
+- The collector is sent no more requests than `--rate` allows, even across a restart. Closing idle
+  connections only costs it the time to open new ones.
 - Holds last as long as `--hold` says, and timeouts, retries and shutdowns keep to their times.
 - Releases are queued in the order that they came, and their gaps are recorded.
 - An unconfirmed request's connection is reset.
 - The sizes of the limits, and sensors taking turns.
 - Reading datagrams, telling `duplicate` from `stale`, and the wording of the record.
 
-That the clock never goes back is checked at run time. So is that each timer's sensor is known, and
-that a sensor whose turn has come has an event waiting.
+That the clock never goes back is checked at run time. So is that each timer's sensor is known, that
+a sensor whose turn has come has an event waiting, and that a free turn is still free once the relay
+has connected.
