@@ -31,8 +31,8 @@ and gets no reply. The name is 1 to 63 ASCII letters, digits and `-_.:`. The cou
 decimal. The reading is 1 to 512 bytes of UTF-8, with no ASCII control characters.
 
 The collector gets the same text as a line, over a TCP connection. It has 10 seconds to answer with
-the line `ok`, or with `busy` to get the event again after a second. It may close a connection that's
-idle, but a request that crosses with the close is left unconfirmed.
+the line `ok`, or with `busy` to get the event again after a second. It may close a connection
+that's idle, but a request that crosses with the close is left unconfirmed.
 
 ## The record
 
@@ -105,8 +105,8 @@ too large to reach.
 These are tested on a simulated network with faults, with generated traffic and answers, against a
 plain model of three sensors, or on real sockets at the largest sizes:
 
-- The collector is sent no more requests than `--rate` allows, even across a restart. Closing idle
-  connections only costs it the time to open new ones.
+- The collector is sent no more requests than `--rate` allows, even across a restart. One that closes
+  idle connections still gets its rate.
 - Holds last as long as `--hold` says, and timeouts, retries and shutdowns keep to their times.
 - Releases are queued in the order that they came, and their gaps are recorded.
 - An unconfirmed request's connection is reset.
