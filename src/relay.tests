@@ -141,6 +141,29 @@ test "no second has more requests than the collector allows" with Pace = pace.ne
   expect every i in 5..times.size { times[i] - times[i - 5] > 1000 }
 }
 
+// The record's lines, without their times or their senders.
+fn records() -> List<Text> {
+  Console.print.calls.map(call => copy (call.args.t.cut(' ').1 else "").cut_text(" from ").0)
+}
+
+test "one lost datagram costs a fast sensor no other reading" with Pace = pace.new(1000) {
+  is_new = each(false, true)
+  socket = net.listen_udp(host, 8090)
+  with_relay(socket, () => {
+    send_reading("fern", 0)
+    if not is_new { _ = tasks.sleep(3s) }
+    for number in 2..400 {
+      send_reading("fern", number)
+      _ = tasks.sleep(2ms)
+    }
+
+    _ = tasks.sleep(10s)
+  })
+
+  expect numbers_heard("fern") == [0] + List.filled_by(398, i => 2 + i)
+  expect records() == ["missing fern 1 gap"]
+}
+
 type SmallRate = Int where 1 <= it <= 4
 type DialMs = Int where 0 <= it <= 3000
 type DialDelays = List<DialMs> where it.size <= 12
