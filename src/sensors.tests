@@ -146,3 +146,37 @@ test "a new sensor's first events may span 127 counters, and one more ends their
   third = Step.anywhere(:fern, each(-128, -127, 27, 28))
   expect_agreement([:near(:fern, 0), second, third, :wait(20)])
 }
+
+// Some readings arrive at a steady pace, and then the mesh loses some.
+data Stretch { arrived: Arrivals, pause_ms: PauseMs, lost: Losses }
+type Arrivals = Int where 1 <= it <= 150
+type PauseMs = Int where 0 <= it <= 30
+type Losses = Int where 0 <= it <= 63
+type Stretches = List<Stretch> where it.size <= 8
+
+// This needs no model, since it expects just what the sensor and the mesh really did.
+test "at any pace, a sensor loses only the readings that the mesh lost" (
+  first: u8,
+  stretches: Stretches,
+) {
+  var sensors = Sensors(2s), releases = List<Release>(), truth = List<Text>()
+  var number = Int(first), now = 0s
+  for stretch in stretches + [Stretch { arrived: 1, pause_ms: 0, lost: 0 }] {
+    for _ in 0..stretch.arrived {
+      now += 1ms * stretch.pause_ms
+      releases.append(sensors.release_due(at(now)))
+      event = Event { sensor: "fern", counter: u8.wrap(number), reading: "{number}" }
+      expect sensors.receive(event, at(now), edit releases) == :accepted
+      truth.push("forward {number % 256} {number}")
+      number += 1
+    }
+
+    for _ in 0..stretch.lost {
+      truth.push("miss {number % 256}")
+      number += 1
+    }
+  }
+
+  releases.append(sensors.release_due(at(now + 2s)))
+  expect story_of("fern", releases) == truth
+}

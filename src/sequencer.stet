@@ -103,6 +103,12 @@ pub fn Sequencer.receive(
       (old self).may_refuse(event.counter, self) and released(old self, releases, self)
   }
 
+  // A sensor that runs on ahead of its held events loses no reading.
+  claim if (old @held).last() is some(newest)
+      and 1 <= (Int(event.counter) - Int(newest.event.counter)).floor_mod(256) <= 64 {
+    result.0 is none
+  }
+
   claim @held.size + result.1.size == old @held.size + if result.0 is none { 1 } else { 0 }
   claim every held in @held {
     (old @held).has(held) or (result.0 is none and held == Held { event, due })
