@@ -27,10 +27,6 @@
    no counter is safe in every case. The relay goes on sending, since stopping would silence the
    sensor for good, so a collector that stored only some of what it was sent could then see a step
    out of order.
-7. **Should a hold end early for a fast sensor?** While a gap is open, an event that's 128 or more
-   counters past the last one released is dropped, by SPEC.md's rule. One that's a whole lap ahead
-   fills the gap, out of its true order. Ending the hold early would save those readings, but the
-   relay keeps to the hold time, so that has to be shorter than a sensor takes for 127 readings.
 8. **Should forwarding stop when the record can't be written?** The relay waits for a slow reader
    for up to 5 seconds a minute, and does nothing else meanwhile. After that, or on a full disk, it
    drops lines, warns on standard error and goes on. It then exits with 101 when it's stopped.
@@ -45,6 +41,8 @@
 4. No event is held past its hold time, and none vanishes: each is forwarded or reported missing.
 5. The counters reported for a gap are exactly those that the relay skipped.
 6. The collector is never sent more requests in a second than it allows.
+7. A reading that's 1 to 64 counters ahead of its sensor's newest held one is never dropped, and
+   ending a hold early never puts an event out of counter order or forwards one twice.
 
 ## Other rules
 - A sensor's first event waits out the hold time, in case an earlier one is on its way, and nothing
@@ -52,7 +50,11 @@
 - After that, an event with no gap before it is released at once.
 - A gap is only seen when a later event arrives, so a sensor that falls silent gets no record.
 - Events with the same sensor and counter are copies, whatever their readings. The first one wins.
-- A counter that's exactly 128 from the last one released isn't newer, so it's dropped.
+- An event that isn't newer than its sensor's last release, but is 1 to 64 counters ahead of the
+  newest one held, is a fresh reading. The oldest holds end early, with their gaps recorded, just
+  until it's newer than the last release. So it is for a new sensor, once its first event has been
+  released to make room.
+- Any other event that isn't newer than the last release is dropped, even one exactly 128 from it.
 - An event is only sent if it's newer than both the sensor's last one sent and its last one
   confirmed (its first one sent, until one is). If no counter is newer than both, the last one sent
   decides. An event that isn't sent takes no turn.

@@ -10,9 +10,9 @@ doesn't get through is written down.
     tmp/main --listen 127.0.0.1:7000 --collector 127.0.0.1:7001 --rate 10 --hold 2s
 
 `--rate` is how many requests the collector allows each second. `--hold` is how long an event may
-wait for earlier counters, 2s by default. Keep it shorter than your fastest sensor takes to send 127
-readings, or one lost datagram can cost many more. Senders aren't authenticated, so listen only on a
-network that you trust. To try it, run a stand-in collector in a second terminal:
+wait for earlier counters, 2s by default. A hold ends early if a sensor runs more than 127 counters
+past its last release. Senders aren't authenticated, so listen only on a network that you trust. To
+try it, run a stand-in collector in a second terminal:
 
     python3 -c 'import socket
     c, _ = socket.create_server(("127.0.0.1", 7001)).accept()
@@ -41,7 +41,7 @@ a file, since lines are dropped if a pipe's reader falls behind.
 
 | Line | Meaning |
 |-|-|
-| `missing fern 0,1 gap` | These counters didn't arrive within the hold time. |
+| `missing fern 0,1 gap` | These counters didn't arrive before the hold ended. |
 | `missing fern 7 backlog` | Too many events were already waiting for the collector. |
 | `missing fern 7 unconfirmed` | It was sent, but got neither `ok` nor `busy`. It isn't sent again. |
 | `missing fern 7 out_of_order` | After the two kinds of loss above, the counter had wrapped too far for the collector to follow. It isn't sent. |
@@ -56,15 +56,26 @@ repeater. The same goes for the odd duplicate. Gaps in one sensor that never tur
 sensor, and gaps in many at once to a repeater that they share. If all of a sensor's events are
 dropped for a while, its counter has probably started again, or jumped ahead (see NOTES.md).
 
+## Known limits
+
+- A reading that's 128 or more past its sensor's last release is only saved if it's 1 to 64 ahead of
+  the newest held one. So if the mesh loses 64 or more in a row while a gap is open, or 127 at any
+  time, the readings after those can be dropped too, and one that's a lap ahead can fill the gap.
+- A copy that's more than 128 behind the last release, or 192 or more behind the newest held event,
+  can pass for a fresh reading. It's forwarded again, and makes real ones stale.
+
 ## What's proved
 
 Putting events in order:
 
 - A counter is newer exactly when it's 1 to 127 ahead, modulo 256, and no two are each newer than
   the other. Of two readings fewer than 128 apart, the later one always has the newer counter.
-- An event is only accepted if it's newer than its sensor's last release, and its counter isn't held
-  already. Such an event is always accepted, unless the table of sensors is full, or it's too far
-  from a new sensor's first events. A copy is still refused just after its original's release.
+- An event that's 1 to 64 counters ahead of its sensor's newest held one is always accepted. Making
+  room gives up on a gap only for such an event, and only until it's newer than the last release.
+- Any other is only accepted if it's newer than its sensor's last release, and its counter isn't
+  held already. It then always is, unless the table of sensors is full, or it's too far from a new
+  sensor's first events.
+- A copy is still refused just after its original's release, even one that came early to make room.
 - However many sensors there are, each one's releases are its own held events, oldest first. Each is
   newer than the one before it, and comes with exactly the counters skipped.
 - Each time the timers are run, no event that's due stays held.
@@ -97,7 +108,7 @@ too large to reach.
 - They say what may happen, and not how soon. A relay that stalled would satisfy them.
 - They don't cover a crash, whether a record's line gets written, or when the limiter grants a turn.
 - "Newer", "stale" and "copy" go by the counter alone. Once an event is 128 or more readings from its
-  sensor's last release, a fresh one can be dropped, and an old one forwarded again (see NOTES.md).
+  sensor's last release, a fresh one can be dropped, and an old one forwarded again (see above).
 - Order is proved for what's sent. The relay can't know which unconfirmed events were stored.
 
 ## What's only tested
@@ -108,6 +119,7 @@ plain model of three sensors, or on real sockets at the largest sizes:
 - The collector is sent no more requests than `--rate` allows, even across a restart. One that closes
   idle connections still gets its rate.
 - Holds last as long as `--hold` says, and timeouts, retries and shutdowns keep to their times.
+- A sensor that sends in order loses only what the mesh lost, at any pace, if that's under 64 in a row.
 - Releases are queued in the order that they came, and their gaps are recorded.
 - An unconfirmed request's connection is reset.
 - The sizes of the limits, and sensors taking turns.

@@ -3,7 +3,7 @@ import net
 import ./event { Event, SensorName }
 
 pub type Cause =
-  | gap           // it didn't arrive within the hold time
+  | gap           // it didn't arrive before the hold ended
   | backlog       // too many events were already waiting for the collector
   | unconfirmed   // it was sent, but the collector didn't say that it was stored
   | out_of_order  // after earlier losses, the collector couldn't have followed its counter

@@ -164,6 +164,70 @@ test "one lost datagram costs a fast sensor no other reading" with Pace = pace.n
   expect records() == ["missing fern 1 gap"]
 }
 
+// Runs `traffic` once fern's counter 0 has been forwarded.
+fn after_first_reading(traffic: concurrent fn()) {
+  with_relay(net.listen_udp(host, 8090), () => {
+    send_reading("fern", 0)
+    _ = tasks.sleep(3s)
+    traffic()
+  })
+}
+
+fn send_together(numbers: [Int]) {
+  for number in numbers { send_reading("fern", number) }
+}
+
+fn expect_after(time: Duration, heard: [Int], recorded: [Text]) {
+  _ = tasks.sleep(time)
+  expect numbers_heard("fern") == heard and records() == recorded
+}
+
+fn gap(first: Int, last: Int) -> Text {
+  "missing fern {List.filled_by(last - first + 1, i => "{first + i}").join(",")} gap"
+}
+
+test "only the holds that are in a fresh reading's way end early" with Pace = pace.new(1000) {
+  after_first_reading(() => {
+    send_together([10, 100, 130])
+    expect_after(100ms, [0, 10], [gap(1, 9)])
+    _ = tasks.sleep(400ms)
+    send_reading("fern", 99)
+    expect_after(1450ms, [0, 10], [gap(1, 9)])
+    expect_after(100ms, [0, 10, 99, 100, 130], [gap(1, 9), gap(11, 98), gap(101, 129)])
+  })
+}
+
+test "a reading that's 64 past the newest held one is fresh, and is held in its turn"
+    with Pace = pace.new(1000) {
+  after_first_reading(() => {
+    send_together([10, 100, 164])
+    expect_after(100ms, [0, 10, 100], [gap(1, 9), gap(11, 99)])
+    expect_after(1850ms, [0, 10, 100], [gap(1, 9), gap(11, 99)])
+    expect_after(100ms, [0, 10, 100, 164], [gap(1, 9), gap(11, 99), gap(101, 163)])
+  })
+}
+
+test "one that's 65 past it is dropped, like a copy, and cuts no hold short"
+    with Pace = pace.new(1000) {
+  after_first_reading(() => {
+    send_together([100, 165, 0])
+    dropped: List<Text> = ["dropped fern 165 stale", "dropped fern 0 duplicate"]
+    expect_after(1950ms, [0], dropped)
+    expect_after(100ms, [0, 100], dropped + [gap(1, 99)])
+  })
+}
+
+test "127 readings may arrive backward" with Pace = pace.new(1000) {
+  after_first_reading(() => {
+    for number in reverse 1..=127 {
+      send_reading("fern", number)
+      _ = tasks.sleep(7ms)
+    }
+
+    expect_after(3s, List.filled_by(128, number => number), [])
+  })
+}
+
 type SmallRate = Int where 1 <= it <= 4
 type DialMs = Int where 0 <= it <= 3000
 type DialDelays = List<DialMs> where it.size <= 12

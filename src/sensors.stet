@@ -112,6 +112,7 @@ pub fn Sensors.receive(
         or (result is :accepted and other == event))
   }
 
+  claim if before.is_just_ahead(event.counter) { result is :accepted }
   claim match result {
     :accepted => before.is_fresh(event.counter)
     :refused(_) => before.may_refuse(event.counter, @of_sensor(event.sensor))

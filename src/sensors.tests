@@ -62,12 +62,27 @@ fn Model.receive(edit self, sent: Int, reading: Text, due: Duration) -> Verdict 
     @advance(0s)  // Nothing is due yet, so this only forwards those that have no gap before them.
   }
 
-  // A number that's too far away passes for the nearest one with the same counter.
-  number = if @last is some(last) { last - 128 + (sent - last + 128).floor_mod(256) } else { sent }
+  number = @number_taken_for(sent)
+  while @last is some(last) and number - last > 127 {
+    oldest = @held.keys().min() else panic("only a held event lets a number be that far ahead")
+    while @held.has(oldest) { @step() }
+  }
+
   if @held.has(number) or @forwarded.has(number) { return :refused(:duplicate) }
   if @last is some(last) and number < last { return :refused(:stale) }
   @held[number] = (reading, due)
   :accepted
+}
+
+// A number passes for one with the same counter that's 1 to 64 past the newest held, or else for
+// the one that's nearest to the last release.
+fn Model.number_taken_for(self, sent: Int) -> Int {
+  last = @last else return sent
+  if @held.keys().max() is some(newest) and 1 <= (sent - newest).floor_mod(256) <= 64 {
+    return newest + (sent - newest).floor_mod(256)
+  }
+
+  last - 128 + (sent - last + 128).floor_mod(256)
 }
 
 fn Model.advance(edit self, now: Duration) {
@@ -145,6 +160,13 @@ test "a new sensor's first events may span 127 counters, and one more ends their
   second = Step.anywhere(:fern, each(-100, 100))
   third = Step.anywhere(:fern, each(-128, -127, 27, 28))
   expect_agreement([:near(:fern, 0), second, third, :wait(20)])
+}
+
+test "every counter is judged as the model says, after events that are held far ahead" {
+  start = each(List<Step>(), [:wait(20)])
+  held = [Step.anywhere(:fern, 10), :anywhere(:fern, each(63, 64, 100, 117))]
+  probe = Step.anywhere(:fern, i8(each(-128..128)))
+  expect_agreement([Step.near(:fern, 0)] + start + held + [probe, :wait(20)])
 }
 
 // Some readings arrive at a steady pace, and then the mesh loses some.

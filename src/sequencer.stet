@@ -4,6 +4,9 @@ part proofs/sequencer
 import ./counter { between, is_newer }
 import ./event { Event }
 
+// How far past the newest held event a counter is still taken for a fresh reading.
+const max_lead = 64
+
 // An event that waits for earlier counters, until `due` at the latest.
 pub data Held { event: Event, due: MonotonicTime }
 
@@ -77,9 +80,19 @@ pub spec fn with_arrival(held: [Held], at: Int, arrival: Held) -> [Held] {
   if 0 <= at <= held.size { held[..at] + [arrival] + held[at..] } else { held }
 }
 
+// Such a counter is a fresh reading's, even if a gap has left the last release too far behind it.
+pub fn Sequencer.is_just_ahead(self, counter: u8) -> Bool {
+  claim result
+    == (@held.last() is some(newest)
+      and 1 <= (Int(counter) - Int(newest.event.counter)).floor_mod(256) <= 64)
+
+  @held.last() is some(newest) and 1 <= counter -% newest.event.counter <= max_lead
+}
+
 // An event with this counter is neither a duplicate nor stale.
 pub spec fn Sequencer.is_fresh(self, counter: u8) -> Bool {
-  follows(counter, @last) and every held in @held { held.event.counter != counter }
+  (follows(counter, @last) or @is_just_ahead(counter))
+    and every held in @held { held.event.counter != counter }
 }
 
 // A fresh event is only refused if it's too far from a new sensor's first events, and turns out to
@@ -173,13 +186,30 @@ spec fn Sequencer.fits_from(self, start: u8, counter: u8) -> Bool {
   counter -% start <= 127 and every held in @held { held.event.counter -% start <= 127 }
 }
 
-// Releases a new sensor's first event early if that's the only way to judge this counter.
+// Releases a new sensor's first event early if that's the only way to judge this counter. Then, if
+// it's just ahead of the held events, ends the oldest holds until it follows the last release.
 pub fn Sequencer.make_room_for(edit self, counter: u8) -> List<Release> {
   claim released(old self, result, self)
   claim @has_room_for(counter)
-  claim if (old self).has_room_for(counter) { result.is_empty() }
+  claim if (old self).is_just_ahead(counter) { follows(counter, @last) }
 
-  if @has_room_for(counter) { [] } else { @release_at_least(1) }
+  // No hold ends early without need, and a gap is only given up on for a counter that's just ahead.
+  spec is_ahead = (old self).is_just_ahead(counter)
+  claim if (old self).has_room_for(counter) and (follows(counter, old @last) or not is_ahead) {
+    result.is_empty()
+  }
+
+  claim every i in 0..result.size {
+    result[i].missing.is_empty()
+      or (is_ahead and not follows(counter, last_of(old @last, result[..i])))
+  }
+
+  var releases = if @has_room_for(counter) { List<Release>() } else { @release_at_least(1) }
+  while @is_just_ahead(counter) and not follows(counter, @last) {
+    releases.append(@release_at_least(1))
+  }
+
+  releases
 }
 
 // Releases each event that's due, all that are older, and all that then have no gap before them. A
@@ -242,5 +272,21 @@ pub fn refuses_copy(take sequencer: Sequencer, held: Held, now: MonotonicTime) -
 
   var later = sequencer
   _ = later.release(now)
-  later.admit(held.event, now) is not none
+  later.receive(held.event, now, now).0 is not none
+}
+
+// The same, if its original's hold was ended early for the sake of `ahead`.
+pub fn refuses_copy_after_early_end(
+  take sequencer: Sequencer,
+  held: Held,
+  ahead: Held,
+  now: MonotonicTime,
+) -> Bool {
+  require sequencer.held.has(held), sequencer.is_just_ahead(ahead.event.counter)
+  claim result
+
+  var later = sequencer
+  _ = later.make_room_for(ahead.event.counter)
+  _ = later.admit(ahead.event, ahead.due)
+  later.receive(held.event, now, now).0 is not none
 }

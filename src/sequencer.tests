@@ -60,9 +60,9 @@ test "a counter that's skipped is stale, though it was released a lap before" {
   expect sequencer.offer(0) == :stale
 }
 
-test "an event may be 127 ahead, but not 128" {
+test "with nothing held, an event may be 127 ahead, but not 128" {
   var sequencer = after_releasing(0)
-  expect sequencer.offer(127) is none and sequencer.offer(128) == :stale
+  expect sequencer.offer(128) == :stale and sequencer.offer(127) is none
 }
 
 test "a new sensor's burst loses nothing" {
