@@ -2,58 +2,12 @@
 // the program's path in PROGRAM and a free port in PORT.
 import exec
 import net
-import settings
 import streams
 import tasks
+import ./harness { Relay, confirm, host }
 
-const host: Host = "127.0.0.1"
 const max_sensors = 100_000
 const max_waiting_per_sensor = 10_000
-
-type Relay { process: exec.Child, output: net.ConnId, lines: streams.LineReader, mesh: net.Socket }
-
-fn Relay.start(port: net.Port, collector_port: net.Port, hold: Str = "2s") -> Relay {
-  program = Env.get("PROGRAM") else panic("PROGRAM isn't set")
-  command = exec.any_program(program, [
-    "--listen",
-    "127.0.0.1:{port}",
-    "--collector",
-    "127.0.0.1:{collector_port}",
-    "--rate",
-    "1000000",
-    "--hold",
-    hold,
-  ])
-  :started(process) = exec.start(command, exec.Start { output: :pipe, error: :inherit })
-    else panic("the relay didn't start")
-  output = Exec.stream(process, :output) else panic("the output is a pipe")
-  :ok(mesh) = Udp.connect(host, port) else panic("there's no socket for the mesh")
-  var relay = Relay { process, output, lines: streams.LineReader.new(1024), mesh }
-  if relay.next_record() is none { panic("the relay didn't listen") }
-  relay
-}
-
-fn Relay.send(self, datagram: Str) {
-  if Udp.write(@mesh, datagram) is not :sent { panic("a datagram wasn't sent") }
-}
-
-fn Relay.next_record(edit self) -> Text? {
-  if tasks.limit_waits(30s, () => @output.next_line(edit @lines)) {
-    @lines.line().utf8_lossy()
-  } else {
-    none
-  }
-}
-
-fn Relay.expect_record(edit self, text: Str) {
-  record = @next_record() else panic("the record ended before {text}")
-  if not record.contains(text) { panic("expected {text}, but got {record}") }
-}
-
-fn Relay.stop(edit self) {
-  if exec.stop(@process, :term, 10s) is not :exited(0) { panic("it didn't stop cleanly") }
-  if @next_record() is some(record) { panic("unexpected record: {record}") }
-}
 
 // The longest name and the longest reading.
 fn event_line(sensor: Int, number: Int) -> Text {
@@ -80,15 +34,6 @@ fn check_reordering(port: net.Port, collector_port: net.Port) {
   }
 
   relay.stop()
-}
-
-fn confirm(collector: net.Conn, edit requests: streams.LineReader, expected: Str) {
-  has_line = tasks.limit_waits(30s, () => collector.next_line(edit requests))
-  if not has_line or requests.line() != expected.bytes {
-    panic("the collector didn't get {expected}")
-  }
-
-  collector.add("ok\n")
 }
 
 // With the collector down, one sensor overfills its room and loses 255 events. Its next one then
@@ -131,11 +76,11 @@ fn check_overload(port: net.Port, collector_port: net.Port) {
 
     // Waiting for this one's record keeps the socket's buffer from overflowing.
     relay.send("sync")
-    relay.collect_missing(edit missing, until: " malformed ")
+    collect_missing(edit relay, edit missing, until: " malformed ")
   }
 
   relay.send(event_line(max_sensors, 0))
-  relay.collect_missing(edit missing, until: " too_many_sensors ")
+  collect_missing(edit relay, edit missing, until: " too_many_sensors ")
   if Exec.signal(relay.process, :term, false) is not :done { panic("the signal failed") }
   while relay.next_record() is some(record) { missing.push(missing_event(record)) }
   if exec.wait_for_end(relay.process) is not :exited(0) { panic("it didn't stop cleanly") }
@@ -144,9 +89,9 @@ fn check_overload(port: net.Port, collector_port: net.Port) {
   }
 }
 
-fn Relay.collect_missing(edit self, edit missing: List<Text>, until: Str) {
+fn collect_missing(edit relay: Relay, edit missing: List<Text>, until: Str) {
   loop {
-    record = @next_record() else panic("the record ended before {until}")
+    record = relay.next_record() else panic("the record ended before {until}")
     if record.contains(until) { return }
     missing.push(missing_event(record))
   }
@@ -159,8 +104,7 @@ fn missing_event(record: Str) -> Text {
 }
 
 fn main() {
-  port = settings.port("PORT") else panic("PORT isn't set")
-  collector_port = net.Port.of(Int(port) + 1) else panic("PORT is too high")
+  (port, collector_port) = harness.ports()
   check_reordering(port, collector_port)
   check_order_after_loss(port, collector_port)
   check_overload(port, collector_port)

@@ -1,0 +1,73 @@
+// Starts the built relay for the scripts, and plays its sensors, its collector and its reader.
+import exec
+import net
+import settings
+import streams
+import tasks
+
+pub const host: Host = "127.0.0.1"
+
+// The relay's port, and the collector's.
+pub fn ports() -> (net.Port, net.Port) {
+  port = settings.port("PORT") else panic("PORT isn't set")
+  (port, net.Port.of(Int(port) + 1) else panic("PORT is too high"))
+}
+
+pub type Relay {
+  pub process: exec.Child,
+  output: net.ConnId,
+  lines: streams.LineReader,
+  mesh: net.Socket,
+}
+
+pub fn Relay.start(port: net.Port, collector_port: net.Port, hold: Str = "2s") -> Relay {
+  program = Env.get("PROGRAM") else panic("PROGRAM isn't set")
+  command = exec.any_program(program, [
+    "--listen",
+    "127.0.0.1:{port}",
+    "--collector",
+    "127.0.0.1:{collector_port}",
+    "--rate",
+    "1000000",
+    "--hold",
+    hold,
+  ])
+  :started(process) = exec.start(command, exec.Start { output: :pipe, error: :inherit })
+    else panic("the relay didn't start")
+  output = Exec.stream(process, :output) else panic("the output is a pipe")
+  :ok(mesh) = Udp.connect(host, port) else panic("there's no socket for the mesh")
+  var relay = Relay { process, output, lines: streams.LineReader.new(1024), mesh }
+  if relay.next_record() is none { panic("the relay didn't listen") }
+  relay
+}
+
+pub fn Relay.send(self, datagram: Str) {
+  if Udp.write(@mesh, datagram) is not :sent { panic("a datagram wasn't sent") }
+}
+
+pub fn Relay.next_record(edit self) -> Text? {
+  if tasks.limit_waits(30s, () => @output.next_line(edit @lines)) {
+    @lines.line().utf8_lossy()
+  } else {
+    none
+  }
+}
+
+pub fn Relay.expect_record(edit self, text: Str) {
+  record = @next_record() else panic("the record ended before {text}")
+  if not record.contains(text) { panic("expected {text}, but got {record}") }
+}
+
+pub fn Relay.stop(edit self) {
+  if exec.stop(@process, :term, 10s) is not :exited(0) { panic("it didn't stop cleanly") }
+  if @next_record() is some(record) { panic("unexpected record: {record}") }
+}
+
+pub fn confirm(collector: net.Conn, edit requests: streams.LineReader, expected: Str) {
+  has_line = tasks.limit_waits(30s, () => collector.next_line(edit requests))
+  if not has_line or requests.line() != expected.bytes {
+    panic("the collector didn't get {expected}")
+  }
+
+  collector.add("ok\n")
+}
