@@ -1,0 +1,44 @@
+// Checks the built relay's stop, with the record going through a real pipe to a slow reader.
+import exec
+import net
+import tasks
+import ./harness { Relay }
+
+// With the collector down, 100 new sensors have 200 events waiting each.
+fn relay_with_backlog(port: net.Port, collector_port: net.Port) -> Relay {
+  var relay = Relay.start(port, collector_port)
+  for sensor in 0..100 {
+    for counter in 0..200 {
+      relay.send("bay-{sensor} {counter} x")
+      if counter % 100 == 99 {
+        relay.send("sync")
+        relay.expect_record(" malformed ")
+      }
+    }
+  }
+
+  relay
+}
+
+// The reader takes at most 1,000 lines a second.
+fn check_slow_reader(port: net.Port, collector_port: net.Port) {
+  var relay = relay_with_backlog(port, collector_port), missing = List<Text>()
+  if Exec.signal(relay.process, :term, false) is not :done { panic("the signal failed") }
+  while relay.next_record() is some(record) {
+    [_, "missing", sensor, counter, "shutdown"] =
+      record.words().list()[..] else panic("unexpected record: {record}")
+    missing.push("{sensor} {counter}")
+    if missing.size % 100 == 0 { _ = tasks.sleep(100ms) }
+  }
+
+  if missing.size != 20_000 or Set.of(missing).size != missing.size {
+    panic("{missing.size} events were reported missing, or some were reported twice")
+  }
+
+  if exec.wait_for_end(relay.process) is not :exited(0) { panic("it didn't stop cleanly") }
+}
+
+fn main() {
+  (port, collector_port) = harness.ports()
+  check_slow_reader(port, collector_port)
+}
