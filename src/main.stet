@@ -4,6 +4,7 @@ must only panic explicitly
 
 import cli
 import error
+import io
 import net
 import serving
 import settings
@@ -26,6 +27,9 @@ claim never uses collector.ask except [collector.Link.deliver]
 claim never uses Net.write except [collector.ask]
 claim never uses ledger.Ledger.note_sent except [collector.forward]
 claim never uses record.missing except [intake.pass_on, collector.forward, relay.report_leftovers]
+
+// Any other way to print would block the relay for a slow reader, and then drop what it printed.
+claim never uses Stdout except [io.write_stdout, cli.read]
 
 // Relays sensors' events to a collector, in counter order and without duplicates.
 data Options is cli.Cli {
