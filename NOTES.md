@@ -27,9 +27,6 @@
    no counter is safe in every case. The relay goes on sending, since stopping would silence the
    sensor for good, so a collector that stored only some of what it was sent could then see a step
    out of order.
-8. **Should forwarding stop when the record can't be written?** The relay waits for a slow reader
-   for up to 5 seconds a minute, and does nothing else meanwhile. After that, or on a full disk, it
-   drops lines, warns on standard error and goes on. It then exits with 101 when it's stopped.
 9. **Should a restart remember each sensor's counter?** Nothing is saved, so after a restart every
    sensor is new, and a late copy of an event from before it can be forwarded again.
 
@@ -43,6 +40,9 @@
 6. The collector is never sent more requests in a second than it allows.
 7. A reading that's 1 to 64 counters ahead of its sensor's newest held one is never dropped, and
    ending a hold early never puts an event out of counter order or forwards one twice.
+8. While the record can be written, each of its lines reaches the reader, in order, or is counted in
+   an `unrecorded` line. None is left out at a stop.
+9. A slow or stalled reader never holds up receiving, holds or forwarding.
 
 ## Other rules
 - A sensor's first event waits out the hold time, in case an earlier one is on its way, and nothing
@@ -70,6 +70,9 @@
   reported missing.
 - The relay knows up to 100,000 sensors, and forgets none while it runs.
 - If more than 100,000 events are held within one hold time, the oldest holds end early.
+- An `unrecorded` line has the time of the first line that it stands for, and takes one place among
+  those that wait. The 100,000 don't include what's in the pipe, or the 4 KB on its way there.
 - SIGTERM or Ctrl-C releases every held event, gives the collector 3 seconds, and reports the rest.
   No more datagrams are read in that time.
-- A crash, SIGHUP or a second Ctrl-C loses held and waiting events without a record.
+- A crash, SIGHUP or a second Ctrl-C loses held and waiting events without a record, and the lines
+  that the reader hadn't taken.

@@ -36,8 +36,7 @@ that's idle, but a request that crosses with the close is left unconfirmed.
 
 ## The record
 
-Each line on standard output, after `listening on …`, is a UTC time and then one of these. Send it to
-a file, since lines are dropped if a pipe's reader falls behind.
+Each line on standard output, after `listening on …`, is a UTC time and then one of these.
 
 | Line | Meaning |
 |-|-|
@@ -50,11 +49,20 @@ a file, since lines are dropped if a pipe's reader falls behind.
 | `dropped fern 7 stale from ADDRESS` | The relay had already moved on without it. |
 | `dropped fern 7 too_many_sensors from ADDRESS` | The table of sensors is full. |
 | `malformed from ADDRESS` | The datagram isn't an event. |
+| `unrecorded 12` | That many lines were left out here. |
 
 A gap whose counters turn up later as `stale` was the mesh's doing, and the address names the last
 repeater. The same goes for the odd duplicate. Gaps in one sensor that never turn up point to that
 sensor, and gaps in many at once to a repeater that they share. If all of a sensor's events are
 dropped for a while, its counter has probably started again, or jumped ahead (see NOTES.md).
+
+A slow reader holds nothing up. Up to 100,000 lines wait for it, each with the time when the thing
+happened, and further ones are left out and counted. A file loses none that way, and none is left
+out from SIGTERM or Ctrl-C on. The relay then exits, with 0, once the reader has taken every line,
+however long that takes. A second Ctrl-C ends it at once.
+
+If the record can't be written, as on a full disk or a closed pipe, the relay warns on standard
+error, goes on forwarding, and exits with 1 when it's stopped.
 
 ## Known limits
 

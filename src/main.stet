@@ -13,6 +13,7 @@ import ./collector
 import ./intake
 import ./ledger
 import ./pace { Pace }
+import ./printer { Printer }
 import ./record
 import ./relay
 
@@ -45,9 +46,13 @@ fn main() {
   _serving = serving.begin()
   socket = net.listen_udp(options.listen.host, options.listen.port)
   port = LocalPort.of_socket(socket) else panic("a listening socket has a port")
-  Console.line("listening on {options.listen.line_with_port(port)}")
-  with Backlog = backlog.new(), Pace = pace.new(options.rate) {
+  with Backlog = backlog.new(), Pace = pace.new(options.rate), Printer = printer.new() {
+    record.listening(options.listen.line_with_port(port))
     end = relay.run(socket, options.collector, options.hold, () => { _ = Signal.wait_for_term() })
-    if end is :socket_failed { fail error.other("the sensors' socket failed") }
+    match end {
+      :canceled => {}
+      :socket_failed => fail error.other("the sensors' socket failed")
+      :record_failed => fail error.other("some of the record couldn't be written")
+    }
   }
 }

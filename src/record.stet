@@ -1,6 +1,8 @@
 // The growers' record, on standard output: a line for each thing that didn't reach the collector.
 import net
+import tasks
 import ./event { Event, SensorName }
+import ./printer { Printer }
 
 pub type Cause =
   | gap           // it didn't arrive before the hold ended
@@ -8,6 +10,9 @@ pub type Cause =
   | unconfirmed   // it was sent, but the collector didn't say that it was stored
   | out_of_order  // after earlier losses, the collector couldn't have followed its counter
   | shutdown      // the relay stopped before it could be sent
+
+// The first line, and the only one without a time.
+pub fn listening(address: LogLine) { Printer.push(Clock.now(), "listening on {address}") }
 
 pub fn missing(sensor: SensorName, counters: [u8], cause: Cause) {
   write("missing {sensor} {counters.map(counter => "{counter}").join(",")} {cause.name}")
@@ -24,4 +29,10 @@ fn address_of(sender: net.Peer) -> Text {
   "{sender.endpoint() else panic("a UDP sender has an address")}"
 }
 
-fn write(line: Str) { Console.print("{Clock.now()} {line}") }
+fn write(line: Str) {
+  // A burst of lines mustn't be blamed on the reader, so the printer gets a turn first. For a file
+  // it never waits, and so makes room for all of them.
+  if Printer.is_full() { _ = tasks.sleep(0s) }
+  now = Clock.now()
+  Printer.push(now, "{now} {line}")
+}

@@ -1,14 +1,18 @@
 // The record, on its way from a running relay to a reader that takes its time.
 import fake_net
 import net
+import rate_limit
 import settings
+import sim
 import system
 import tasks
 import test_peers { with_peers }
 import time
 import ./backlog { Backlog }
 import ./pace { Pace }
+import ./printer { Printer }
 import ./relay
+import ./spool { Spool }
 
 const host: Host = "127.0.0.1"
 
@@ -31,14 +35,11 @@ fn SlowReader.read(edit self, text: Str) {
 
 fn SlowReader.lines(self) -> List<Text> { @text.lines().map(line => copy line) }
 
-// Standard output, as a pipe with no buffer. A server's prints are dropped if it isn't being read.
+// Standard output, as a pipe with no buffer.
 data Pipe {}
 
 Pipe is Stdout {
-  fn write(self, data: [u8]) {
-    if Reader.time_until_ready() <= 0s { Reader.read(data.utf8_lossy()) }
-  }
-
+  fn write(self, _data: [u8]) { panic("the relay only uses writes that can wait") }
   fn flush(self) -> Stdout.flush { :done }
 
   fn write_unbuffered(self, data: [u8], _more_ms: Int) -> Stdout.write_unbuffered {
@@ -51,13 +52,8 @@ Pipe is Stdout {
   }
 }
 
-Pipe is Console {
-  fn print(self, t: Str) { @write("{t}\n") }
-  fn line(self, l: LogLine) { @write("{l}\n") }
-}
-
-with Reader = SlowReader {}, Stdout, Console = Pipe {}
-with fake_net, Backlog = backlog.new(), Pace = pace.new(1000)
+with Reader = SlowReader {}, Stdout = Pipe {}
+with fake_net, Printer = printer.new(), Backlog = backlog.new(), Pace = pace.new(1000)
 
 // Something that was sent, read or recorded, and when.
 data Happening { at: Moment, text: Text }
@@ -77,8 +73,8 @@ fn is_prompt(effect: Happening, cause: Happening) -> Bool {
   effect.text == cause.text and 0s <= effect.at - cause.at <= 10ms
 }
 
-// Runs the relay, with no hold time, and stops it when `traffic` returns. Returns the requests.
-fn run_relay(traffic: concurrent fn(net.Socket)) -> List<Happening> {
+// Runs the relay, and stops it when `traffic` returns. Returns the requests.
+fn run_relay(hold_time: Duration = 0s, traffic: concurrent fn(net.Socket)) -> List<Happening> {
   socket = net.listen_udp(host, 8090)
   :ok(mesh) = Udp.connect(host, 8090) else panic("the mesh is up")
   address = settings.parse_peer(system.any_setting("127.0.0.1:9000")) else panic("it's an address")
@@ -93,7 +89,7 @@ fn run_relay(traffic: concurrent fn(net.Socket)) -> List<Happening> {
       requests.push(Happening { at: start + 1ms * event.at_ms, text: line.utf8_lossy() })
       [test_peers.send(0, "ok\n")]
     },
-    () => relay.run(socket, address, 0s, () => {
+    () => relay.run(socket, address, hold_time, () => {
       _ = tasks.sleep(1s)  // There are no turns before that.
       traffic(mesh)
     }),
@@ -154,4 +150,92 @@ test "however the reader dawdles, it gets every line with its own time, and hold
   lines = recorded()
   expect lines.size == expected.size
   expect every i in 0..lines.size { is_prompt(lines[i], expected[i]) }
+}
+
+test "a reader that pauses for 10 seconds holds up no reading, and then gets 5,000 lines" {
+  start = Clock.now() + 1s
+  requests = run_relay(mesh => {
+    Reader.stall(10s)
+    for _ in 0..100 {
+      send_all(mesh, List.filled(50, "hello"))
+      _ = tasks.sleep(19ms)
+    }
+
+    _ = tasks.sleep(start + 2s - Clock.now())
+    send_all(mesh, List.filled_by(10, i => "fern {1 + i} x"))
+    _ = tasks.sleep(1m)
+  })
+
+  expect requests.map(request => request.text) == List.filled_by(10, i => "fern {1 + i} x")
+  expect requests.all(request => request.at < start + 3s)
+  lines = recorded()
+  expect lines.size == 5000
+  expect lines.all(line => line.text == "malformed" and start <= line.at < start + 2s)
+}
+
+fn send_all(mesh: net.Socket, datagrams: [Text]) {
+  for datagram in datagrams { expect Udp.write(mesh, datagram) is :sent }
+}
+
+type Room = Int where 1 <= it <= 4
+
+test "each line that's left out is counted where it would have been" (
+  steps: Steps,
+  line_ms: LineMs,
+  room: Room,
+) with Printer = printer.new(Spool(room)) {
+  Reader.set_line_time(1ms * line_ms)
+  expected = play(steps)
+  var next = 0
+  for line in recorded() {
+    cause = expected.get(next) else panic("there are more lines than causes")
+    if line.text.strip_prefix("unrecorded ")?.to_int() is some(count) {
+      expect count > 0 and is_prompt(Happening { ..line, text: cause.text }, cause)
+      next += count
+    } else {
+      expect is_prompt(line, cause)
+      next += 1
+    }
+  }
+
+  expect next == expected.size
+}
+
+// Each of these sensors has a gap. The limits below are too small for a line each.
+fn send_gaps(mesh: net.Socket) {
+  for sensor in 0..20 { send_all(mesh, ["bay-{sensor} 0 x", "bay-{sensor} 2 x"]) }
+}
+
+fn texts_recorded() -> List<Text> { recorded().map(line => line.text) }
+
+test "a file loses no line, however many come at once" with Printer = printer.new(Spool(3)) {
+  sim.set_max_delay(0ms)  // No other task runs during a write to a real file.
+  _ = run_relay(hold_time: 2s, mesh => {
+    send_gaps(mesh)
+    _ = tasks.sleep(1m)
+  })
+
+  expect texts_recorded() == List.filled_by(20, sensor => "missing bay-{sensor} 1 gap")
+}
+
+test "from a stop on, no line is left out, however long the reader takes"
+    with Printer = printer.new(Spool(3)),
+      Pace = pace.Pacer(rate_limit.WindowLimit { n: 1, per: 24h }) {
+  requests = run_relay(hold_time: 2s, mesh => {
+    Reader.stall(1h)
+    for _ in 0..10 {
+      send_all(mesh, ["hello"])
+      _ = tasks.sleep(10ms)
+    }
+
+    send_gaps(mesh)
+    _ = tasks.sleep(1s)
+  })
+
+  // The first line was already being written. The collector only has a turn for one event.
+  expect requests.map(request => request.text) == ["bay-0 0 x"]
+  lines = texts_recorded()
+  expect lines[..4].all(line => line == "malformed") and lines[4] == "unrecorded 6"
+  expect lines[5..25] == List.filled_by(20, sensor => "missing bay-{sensor} 1 gap")
+  expect lines.size == 25 + 39 and lines[25..].all(line => line.ends_with(" shutdown"))
 }

@@ -1,18 +1,43 @@
-// Runs the intake and the forwarding side by side, and winds them down in that order.
+// Runs the intake, the forwarding and the printer side by side, and winds them down in that order.
 import net
 import settings
 import tasks
 import ./backlog { Backlog }
 import ./collector
 import ./intake
+import ./printer { Printer }
 import ./record
 
 // How long the collector has to take the remaining events, once the intake has stopped.
 const drain_time = 3s
 
+pub type End = canceled | socket_failed | record_failed
+
 // Runs until `wait_for_stop` returns or the socket fails. By then, every event that was accepted
-// has been forwarded or reported missing.
+// has been forwarded or reported missing, and the record has been written.
 pub fn run(
+  socket: net.Socket,
+  address: settings.Peer,
+  hold_time: Duration,
+  wait_for_stop: concurrent fn(),
+) -> End {
+  (intake_end, was_written) = tasks.all(() => {
+    end = relay_events(socket, address, hold_time, () => {
+      wait_for_stop()
+      Printer.lift_limit()
+    })
+
+    Printer.close()
+    end
+  }, printer.run)
+
+  match intake_end {
+    :socket_failed => :socket_failed
+    :canceled => if was_written { :canceled } else { :record_failed }
+  }
+}
+
+fn relay_events(
   socket: net.Socket,
   address: settings.Peer,
   hold_time: Duration,

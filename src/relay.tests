@@ -3,7 +3,7 @@
 import fake_net { Faults, Network }
 import rate_limit
 import sim
-import system
+import system { FakeStdout }
 import test_peers { with_peers }
 import ./outbox
 import ./pace { Pace }
@@ -21,7 +21,15 @@ type RequestLog { requests: List<Request> = [] }
 fn RequestLog.add(edit self, take request: Request) { @requests.push(request) }
 fn RequestLog.all(self) -> List<Request> { @requests }
 
-with fake_net, Heard = RequestLog {}, Backlog = backlog.new()
+with fake_net, Heard = RequestLog {}, Backlog = backlog.new(), Printer = printer.new()
+with Stdout = FakeStdout.new()
+
+// This includes the lines whose write met a simulated fault.
+fn lines_printed() -> List<Text> {
+  Stdout.write_unbuffered.calls.flat_map(
+    call => call.args.data.utf8_lossy().lines().map(line => copy line)
+  )
+}
 
 fn numbers_heard(sensor: Str) -> List<Int> {
   Heard.all().filter(request => request.sensor == sensor).map(request => request.number)
@@ -35,7 +43,7 @@ fn is_in_order_without_copies() -> Bool {
 }
 
 fn counters_reported_missing(sensor: Str) -> List<Int> {
-  Console.print.calls.flat_map(call => match call.args.t.words().list() {
+  lines_printed().flat_map(line => match line.words().list() {
     [_, "missing", name, counters, _] if name == sensor =>
       counters.split(',').map(counter => counter.to_int() else panic("a counter is a number"))
     else => List<Int>()
@@ -55,7 +63,7 @@ fn was_received_from(port: Int) -> Bool {
   })
 }
 
-fn was_recorded(text: Str) -> Bool { Console.print.calls.any(call => call.args.t.contains(text)) }
+fn was_recorded(text: Str) -> Bool { lines_printed().any(line => line.contains(text)) }
 
 fn collector_address() -> settings.Peer {
   settings.parse_peer(system.any_setting("127.0.0.1:9000")) else panic("it's an address")
@@ -63,11 +71,21 @@ fn collector_address() -> settings.Peer {
 
 // Runs the relay until `traffic` returns.
 fn with_relay(socket: net.Socket, traffic: concurrent fn()) {
-  expect serve(socket, traffic) == :canceled
+  end = serve(socket, traffic)
+  expect end == expected_end()
+}
+
+// A simulated fault can fail a write of the record, or stall it until the test's time limit.
+fn expected_end() -> End? {
+  trouble = Stdout.write_unbuffered.calls
+    .map(call => call.result)
+    .filter(result => result is not some(:done))
+  if trouble.is_empty() { return :canceled }
+  if trouble.all(result => result is some(:failed(_) | :malformed)) { :record_failed } else { none }
 }
 
 // The collector confirms each request after 5 ms.
-fn serve(socket: net.Socket, traffic: concurrent fn()) -> intake.End? {
+fn serve(socket: net.Socket, traffic: concurrent fn()) -> End? {
   outcome = with_peers(
     1h,
     [test_peers.Server { port: 9000 }],
@@ -143,7 +161,7 @@ test "no second has more requests than the collector allows" with Pace = pace.ne
 
 // The record's lines, without their times or their senders.
 fn records() -> List<Text> {
-  Console.print.calls.map(call => copy (call.args.t.cut(' ').1 else "").cut_text(" from ").0)
+  lines_printed().map(line => copy (line.cut(' ').1 else "").cut_text(" from ").0)
 }
 
 test "one lost datagram costs a fast sensor no other reading" with Pace = pace.new(1000) {
@@ -261,7 +279,7 @@ test "however soon an idle connection is closed, the collector gets its rate and
     }),
   )
 
-  expect times.size == 12 and Console.print never called
+  expect times.size == 12 and lines_printed().is_empty()
   expect every i in rate..12 { times[i] - times[i - rate] > 1000 }
 
   // Only the limit and the dialing take any time.
@@ -448,7 +466,7 @@ fn Datagram.line(self) -> Text { "{@sensor} {@counter} {@reading}" }
 
 // The sensor and counter of each event that the record says was dropped, or lost after it arrived.
 fn events_recorded() -> List<Text> {
-  Console.print.calls.filter_map(call => match call.args.t.words().list() {
+  lines_printed().filter_map(line => match line.words().list() {
     [_, "dropped" | "missing", sensor, counter, reason, ..] if reason != "gap" =>
       some("{sensor} {counter}")
     else => none
