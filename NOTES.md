@@ -72,6 +72,9 @@
 - If more than 100,000 events are held within one hold time, the oldest holds end early.
 - An `unrecorded` line has the time of the first line that it stands for, and takes one place among
   those that wait. The 100,000 don't include what's in the pipe, or the 4 KB on its way there.
+- Lines whose write failed are counted too, in the next write that succeeds, or in a last try at the
+  stop. After a full disk, that count may follow a cut-off or empty line, and may include up to 4 KB
+  of lines that did get written. Each run of failures gets one warning.
 - SIGTERM or Ctrl-C releases every held event, gives the collector 3 seconds, and reports the rest.
   No more datagrams are read in that time.
 - A crash, SIGHUP or a second Ctrl-C loses held and waiting events without a record, and the lines

@@ -31,6 +31,8 @@ claim never uses record.missing except [intake.pass_on, collector.forward, relay
 
 // Any other way to print would block the relay for a slow reader, and then drop what it printed.
 claim never uses Stdout except [io.write_stdout, cli.read]
+claim never uses io.write_stdout except [printer.run]
+claim never uses Printer.pop_batch except [printer.run]
 
 // Relays sensors' events to a collector, in counter order and without duplicates.
 data Options is cli.Cli {

@@ -2,8 +2,8 @@
 import tasks
 import time
 import server/scenarios {
-  Checkpoint, checkpoint, close, kill, listen_at, send_sigterm, start, udp_connect_to, wait,
-  write_bytes,
+  Checkpoint, checkpoint, close, kill, listen_at, send_sigterm, start, start_command,
+  udp_connect_to, wait, write_bytes,
 }
 
 with scenarios
@@ -293,5 +293,21 @@ test "a failed socket ends the relay with exit code 1" {
     Udp.receive.answer_next(:closed)  // The relay's next call comes when the hold time ends.
     wait(6s)
     expect records(since) == ["missing fern 1 shutdown"] and since.exit_codes() == [1]
+  })
+}
+
+test "if the record's pipe is closed, the relay warns, goes on forwarding, and exits with 1" {
+  scenarios.run(main, autostart: false, () => {
+    listen_at("collector", 9000)
+    process = start_command("--listen 127.0.0.1:8090 --collector 127.0.0.1:9000 --rate 5")
+    wait(1s)
+    expect process.stdout() == "listening on 127.0.0.1:8090\n"
+    process.close_output()
+    udp_connect_to("repeater", 8090)
+    send(["hello", "fern 1 a"])
+    expect process.stderr().contains("can't write the record")
+    expect answer("") == "fern 1 a\n" and answer("ok\n") == ""
+    process.signal(:term)
+    expect process.wait_for_exit(1s) == 1
   })
 }

@@ -45,16 +45,50 @@ pub fn Channel.is_ready(self) -> Bool { not @spool.is_empty() or @is_closed }
 // Runs until the printer is closed and every line has been taken, however long the reader needs.
 // Returns false if a write failed.
 pub fn run() -> Bool {
-  var has_failed = false
+  // Each batch that leaves the spool is written once, in order, until there are none.
+  claim before Output.write(_, batch) {
+    last Printer.pop_batch returned taken
+      and taken == batch
+      and Output.write.calls.size + 1 == Printer.pop_batch.calls.size
+  }
+
+  claim Output.write.calls.size == Printer.pop_batch.calls.size
+  claim last Printer.pop_batch returned batch and batch.is_empty()
+  claim result == not io.write_stdout failed _
+
+  var output = Output {}, was_written = true
   loop {
     _ = changed.wait_until(forever, () => Printer.is_ready())
     batch = Printer.pop_batch()
-    if batch.is_empty() { break }
-    io.write_stdout(batch.map(line => line.text()).join("")) catch e {
-      if not has_failed { Log.line("can't write the record: {e}") }
-      has_failed = true
-    }
+    output.write(batch)  // The empty one at the end is a last chance to say what was lost.
+    if output.lost is not none { was_written = false }
+    if batch.is_empty() { return was_written }
+  }
+}
+
+type Output {
+  lost: Line? = none,  // stands for the lines of every write since the last that succeeded
+  may_be_torn: Bool = false,
+}
+
+fn Output.write(edit self, batch: [Line]) {
+  spec owed = ((old @lost)?.count() else 0) + spool.count_of(batch)
+
+  // The lines are written or else added to the count, which the next write begins with.
+  claim io.write_stdout.calls.size == if batch.is_empty() and old @lost is none { 0 } else { 1 }
+  claim if io.write_stdout failed _ { @lost?.count() == owed } else { @lost is none }
+
+  lines = if @lost is some(lost) { [lost] + batch } else { copy batch }
+  if lines.is_empty() { return }
+  text = lines.map(line => line.text()).join("")
+  io.write_stdout(if @may_be_torn { "\n{text}" } else { text }) catch e {
+    if @lost is none { Log.line("can't write the record: {e}") }
+    @lost = spool.left_out(lines)
+
+    // A disk can fill up in the middle of a line, but a pipe takes all of a batch or none.
+    @may_be_torn = e.reason is not :closed
+    return
   }
 
-  not has_failed
+  self = Output {}
 }

@@ -16,9 +16,24 @@ import ./spool { Spool }
 
 const host: Host = "127.0.0.1"
 
-shared port Reader = SlowReader { time_until_ready, set_line_time, stall, read, lines }
+shared port Reader = SlowReader {
+  time_until_ready,
+  set_line_time,
+  set_failures,
+  stall,
+  read,
+  lines,
+}
 
-type SlowReader { line_time: Duration = 0s, ready_at: MonotonicTime? = none, text: Text = "" }
+// A write fails, having added only that many of its bytes.
+data Failure { reason: system.FsError, kept: Size = 0 }
+
+type SlowReader {
+  line_time: Duration = 0s,
+  failures: List<Failure?> = [],  // for the next writes
+  ready_at: MonotonicTime? = none,
+  text: Text = "",
+}
 
 fn SlowReader.time_until_ready(self) -> Duration {
   if @ready_at is some(at) { at - Clock.monotonic() } else { 0s }
@@ -26,11 +41,15 @@ fn SlowReader.time_until_ready(self) -> Duration {
 
 fn SlowReader.set_line_time(edit self, duration: Duration) { @line_time = duration }
 
+fn SlowReader.set_failures(edit self, take failures: List<Failure?>) { @failures = failures }
+
 fn SlowReader.stall(edit self, duration: Duration) { @ready_at = Clock.monotonic() + duration }
 
-fn SlowReader.read(edit self, text: Str) {
-  @text.add(text)
+fn SlowReader.read(edit self, text: Str) -> Failure? {
+  failure = if @failures.is_empty() { none } else { @failures.remove(0) }
+  @text.add(text.first_bytes(failure?.kept else text.size))
   @stall(@line_time * text.count("\n"))
+  failure
 }
 
 fn SlowReader.lines(self) -> List<Text> { @text.lines().map(line => copy line) }
@@ -47,8 +66,7 @@ Pipe is Stdout {
       if tasks.sleep(Reader.time_until_ready()) is not :woke { return :canceled }
     }
 
-    Reader.read(data.utf8_lossy())
-    :done
+    if Reader.read(data.utf8_lossy()) is some(failure) { :failed(failure.reason) } else { :done }
   }
 }
 
@@ -95,7 +113,8 @@ fn run_relay(hold_time: Duration = 0s, traffic: concurrent fn(net.Socket)) -> Li
     }),
   )
 
-  expect outcome.result == :canceled
+  was_written = Stdout.write_unbuffered.calls.all(call => call.result is some(:done))
+  expect outcome.result == if was_written { relay.End.canceled } else { :record_failed }
   requests
 }
 
@@ -186,6 +205,31 @@ test "each line that's left out is counted where it would have been" (
 ) with Printer = printer.new(Spool(room)) {
   Reader.set_line_time(1ms * line_ms)
   expected = play(steps)
+  expect count_accounted_for(expected) == expected.size
+}
+
+type Failures = List<Bool> where it.size <= 12
+
+test "so is each line whose write failed, if a later one succeeds" (
+  steps: Steps,
+  line_ms: LineMs,
+  room: Room,
+  failures: Failures,
+) with Printer = printer.new(Spool(room)) {
+  Reader.set_line_time(1ms * line_ms)
+  Reader.set_failures(failures.map(is_closed => if is_closed {
+    some(Failure { reason: :closed })
+  } else {
+    none
+  }))
+
+  expected = play(steps)
+  ended_broken = Stdout.write_unbuffered.calls.last()?.result is some(:failed(_))
+  expect (count_accounted_for(expected) == expected.size) == not ended_broken
+}
+
+// Checks that the reader got the first of these lines, in order, or a count in their place.
+fn count_accounted_for(expected: [Happening]) -> Int {
   var next = 0
   for line in recorded() {
     cause = expected.get(next) else panic("there are more lines than causes")
@@ -198,7 +242,15 @@ test "each line that's left out is counted where it would have been" (
     }
   }
 
-  expect next == expected.size
+  next
+}
+
+test "after a full disk, the record goes on from a new line, and the log has one warning" {
+  Reader.set_failures([Failure { reason: :full, kept: 4 }, Failure { reason: :full }])
+  _ = play(List.filled(each(2, 3), Step.junk))
+  [torn, count, ..] = Reader.lines()[..] else panic("there's no count")
+  expect torn.size == 4 and count.cut(' ').1 == "unrecorded 2"
+  expect Log.line.calls.size == 1
 }
 
 // Each of these sensors has a gap. The limits below are too small for a line each.

@@ -21,6 +21,11 @@ pub fn run(
   hold_time: Duration,
   wait_for_stop: concurrent fn(),
 ) -> End {
+  // A clean end means that no write failed, and the printer isn't closed while lines may still
+  // come.
+  claim if result is :canceled { printer.run returned true }
+  claim before Printer.close() { relay_events returned _ }
+
   (intake_end, was_written) = tasks.all(() => {
     end = relay_events(socket, address, hold_time, () => {
       wait_for_stop()

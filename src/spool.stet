@@ -20,6 +20,23 @@ pub fn Line.count(self) -> Size {
 
 pub spec fn count_of(lines: [Line]) -> Int { lines.sum(line => line.count()) }
 
+// The line that stands for all of these, if there are any.
+pub fn left_out(lines: [Line]) -> Line? {
+  claim if lines.is_empty() {
+    result is none
+  } else {
+    result is some(:unrecorded(_, count)) and count == count_of(lines)
+  }
+
+  (:whole(since, _) | :unrecorded(since, _)) = try lines.first()
+  var count: Size = 0
+  for line in lines {
+    count = Size.of(count + line.count()) else panic("no count of lines is that large")
+  }
+
+  :unrecorded(since, count)
+}
+
 pub type Spool { max_lines: Size?, lines: Deque<Line> = Deque() }
   // Only the count of what was left out can go past the limit.
   claim if @max_lines is some(limit) {
