@@ -4,6 +4,7 @@ import net
 import settings
 import streams
 import tasks
+import unix
 
 pub const host: Host = "127.0.0.1"
 
@@ -20,9 +21,9 @@ pub type Relay {
   mesh: net.Socket,
 }
 
-pub fn Relay.start(port: net.Port, collector_port: net.Port, hold: Str = "2s") -> Relay {
+pub fn command(port: net.Port, collector_port: net.Port, hold: Str) -> exec.Command {
   program = Env.get("PROGRAM") else panic("PROGRAM isn't set")
-  command = exec.any_program(program, [
+  exec.any_program(program, [
     "--listen",
     "127.0.0.1:{port}",
     "--collector",
@@ -32,13 +33,23 @@ pub fn Relay.start(port: net.Port, collector_port: net.Port, hold: Str = "2s") -
     "--hold",
     hold,
   ])
-  :started(process) = exec.start(command, exec.Start { output: :pipe, error: :inherit })
-    else panic("the relay didn't start")
+}
+
+pub fn Relay.start(port: net.Port, collector_port: net.Port, hold: Str = "2s") -> Relay {
+  :started(process) = exec.start(command(port, collector_port, hold), exec.Start {
+    output: :pipe,
+    error: :inherit,
+  }) else panic("the relay didn't start")
+
   output = Exec.stream(process, :output) else panic("the output is a pipe")
   :ok(mesh) = Udp.connect(host, port) else panic("there's no socket for the mesh")
   var relay = Relay { process, output, lines: streams.LineReader.new(1024), mesh }
   if relay.next_record() is none { panic("the relay didn't listen") }
   relay
+}
+
+pub fn signal(process: exec.Child, kind: unix.SignalKind) {
+  if Exec.signal(process, kind, false) is not :done { panic("the signal failed") }
 }
 
 pub fn Relay.send(self, datagram: Str) {

@@ -1,4 +1,6 @@
-// Checks the built relay while its record's reader is stalled.
+// Checks the built relay when more than 100,000 of its record's lines would have to wait.
+import exec
+import io
 import net
 import streams
 import tasks
@@ -42,7 +44,59 @@ fn check_stalled_reader(port: net.Port, collector_port: net.Port) {
   relay.stop()
 }
 
+const file: Path = "record.txt"
+
+// Waits until the relay has written past `size`.
+fn wait_for_growth(size: Int) {
+  deadline = Clock.monotonic() + 30s
+  while (io.stat(file)?.size else 0) <= size {
+    if Clock.monotonic() > deadline { panic("the record didn't grow") }
+    _ = tasks.sleep(100us)
+  }
+}
+
+// Waiting for a malformed one's line keeps the socket's buffer from overflowing.
+fn send_batch(mesh: net.Socket, datagrams: [Text]) {
+  size = io.stat(file)?.size else panic("the record is gone")
+  for datagram in datagrams + ["sync"] {
+    if Udp.write(mesh, datagram) is not :sent { panic("a datagram wasn't sent") }
+  }
+
+  wait_for_growth(size)
+}
+
+// With the backlog full, 64,000 holds end while the relay is suspended. Nearly all of those events
+// have a gap too, so 127,000 lines come at once.
+fn check_burst_to_file(port: net.Port, collector_port: net.Port) {
+  start = exec.Start { output: :file(file, :truncate), error: :inherit }
+  :started(process) = exec.start(harness.command(port, collector_port, hold: "5s"), start)
+    else panic("the relay didn't start")
+  :ok(mesh) = Udp.connect(host, port) else panic("there's no socket for the mesh")
+  wait_for_growth(0)
+  for batch in 0..1000 {
+    send_batch(
+      mesh,
+      List.filled_by(100, i => "vine-{batch / 100} {(100 * (batch % 100) + i) % 256} x"),
+    )
+  }
+
+  for sensor in 0..1000 {
+    send_batch(mesh, List.filled_by(64, i => "bay-{sensor} {2 * i} x"))
+  }
+
+  harness.signal(process, :stop)
+  _ = tasks.sleep(5s)
+  harness.signal(process, :cont)
+  send_batch(mesh, [])
+  if exec.stop(process, :term, 30s) is not :exited(0) { panic("it didn't stop cleanly") }
+  record = io.read_text(file)
+  if record.count(" missing ") != 100_000 + 127_000 or record.contains(" unrecorded ") {
+    panic("the file lost lines")
+  }
+}
+
 fn main() {
   (port, collector_port) = harness.ports()
   check_stalled_reader(port, collector_port)
+  check_burst_to_file(port, collector_port)
 }

@@ -81,7 +81,7 @@ fn check_overload(port: net.Port, collector_port: net.Port) {
 
   relay.send(event_line(max_sensors, 0))
   collect_missing(edit relay, edit missing, until: " too_many_sensors ")
-  if Exec.signal(relay.process, :term, false) is not :done { panic("the signal failed") }
+  harness.signal(relay.process, :term)
   while relay.next_record() is some(record) { missing.push(missing_event(record)) }
   if exec.wait_for_end(relay.process) is not :exited(0) { panic("it didn't stop cleanly") }
   if missing.size != 2 * max_sensors or Set.of(missing).size != missing.size {

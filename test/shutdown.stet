@@ -23,7 +23,7 @@ fn relay_with_backlog(port: net.Port, collector_port: net.Port) -> Relay {
 // The reader takes at most 1,000 lines a second.
 fn check_slow_reader(port: net.Port, collector_port: net.Port) {
   var relay = relay_with_backlog(port, collector_port), missing = List<Text>()
-  if Exec.signal(relay.process, :term, false) is not :done { panic("the signal failed") }
+  harness.signal(relay.process, :term)
   while relay.next_record() is some(record) {
     [_, "missing", sensor, counter, "shutdown"] =
       record.words().list()[..] else panic("unexpected record: {record}")
@@ -38,7 +38,22 @@ fn check_slow_reader(port: net.Port, collector_port: net.Port) {
   if exec.wait_for_end(relay.process) is not :exited(0) { panic("it didn't stop cleanly") }
 }
 
+// The reader takes nothing, so only the second Ctrl-C can end the relay.
+fn check_second_interrupt(port: net.Port, collector_port: net.Port) {
+  relay = relay_with_backlog(port, collector_port)
+  harness.signal(relay.process, :int)
+  if tasks.limit_waits(5s, () => exec.wait_for_end(relay.process)) is not :timed_out {
+    panic("it didn't wait for the reader")
+  }
+
+  harness.signal(relay.process, :int)
+  if tasks.limit_waits(2s, () => exec.wait_for_end(relay.process)) is not :killed(2) {
+    panic("it didn't end at once")
+  }
+}
+
 fn main() {
   (port, collector_port) = harness.ports()
   check_slow_reader(port, collector_port)
+  check_second_interrupt(port, collector_port)
 }
