@@ -1,36 +1,11 @@
 # Notes
 
 ## Open questions
-1. **What do the sensors and the collector speak?** SPEC.md doesn't say. The relay uses lines of
-   text, by UDP from the sensors and by TCP to the collector.
-2. **Must an event reach the collector by the end of its hold time?** The collector's limit can make
-   that impossible. Here the hold time bounds the wait for earlier counters. An event is then
-   released, and waits for its turn for as long as that takes.
-3. **What if the collector doesn't confirm an event?** It may have stored it, so sending it again
-   could make a duplicate. The relay reports it missing, and doesn't send it again. It also
-   resets that connection, but a collector that has already read the request could still store it
-   after later events. A collector, or a tunnel to one, that accepts connections and then hangs up
-   costs an event for each attempt.
-4. **What if a sensor's counter starts again, as after a new battery?** SPEC.md's rule can't tell
-   that from stale events, so up to 129 readings are dropped, each with a record, until the counter
-   is newer again. And a copy that's more than 128 counters behind passes for a new event, which
-   makes up to 127 real ones stale. Telling these apart needs a longer counter, or a boot number,
-   from the sensors.
-5. **Is counter order worth a fresh reading?** After a full queue or unconfirmed requests, a
-   sensor's next counter may not be newer than the last one that the collector has. SPEC.md puts
-   order first, so the relay reports such events missing until the counter is in order again. That
-   costs up to 129 readings after a full queue. After unconfirmed requests it costs up to 255, or
-   more if the few counters that would be in order are lost in the mesh.
-6. **Which unconfirmed events did the collector store?** The relay can't ask. Every event that it
-   sends is newer than the last one that it sent. While the unconfirmed ones span under 127 counters
-   from the last confirmed one, the next is also in order whichever of them were stored. Past that,
-   no counter is safe in every case. The relay goes on sending, since stopping would silence the
-   sensor for good, so a collector that stored only some of what it was sent could then see a step
-   out of order.
-9. **Should a restart remember each sensor's counter?** Nothing is saved, so after a restart every
-   sensor is new, and a late copy of an event from before it can be forwarded again.
+None.
 
 ## Rules that must always hold
+Order and copies go by the counter alone. README.md has the known limits that follow from that.
+
 1. A counter is newer than another exactly when it's 1 to 127 ahead, modulo 256. No two counters
    are each newer than the other.
 2. The collector gets each sensor's events in counter order, and none of them twice.
@@ -48,6 +23,8 @@
 - A sensor's first event waits out the hold time, in case an earlier one is on its way, and nothing
   before it counts as missing. It goes sooner if the held counters would span more than 127.
 - After that, an event with no gap before it is released at once.
+- The hold time only bounds the wait for earlier counters. A released event then waits for its turn
+  at the collector for as long as that takes.
 - A gap is only seen when a later event arrives, so a sensor that falls silent gets no record.
 - Events with the same sensor and counter are copies, whatever their readings. The first one wins.
 - An event that isn't newer than its sensor's last release, but is 1 to 64 counters ahead of the
@@ -58,6 +35,8 @@
 - An event is only sent if it's newer than both the sensor's last one sent and its last one
   confirmed (its first one sent, until one is). If no counter is newer than both, the last one sent
   decides. An event that isn't sent takes no turn.
+- An event that isn't confirmed is reported missing, and isn't sent again, since the collector may
+  have stored it. Its connection is reset.
 - Sensors with waiting events take turns at the collector, one event each. One request is sent at a
   time, so a collector that's slow to answer gets fewer than its limit.
 - A turn counts against the limit for 1.1 seconds from when it's sent, to allow for network delay.
@@ -76,6 +55,4 @@
   stop. After a full disk, that count may follow a cut-off or empty line, and may include up to 4 KB
   of lines that did get written. Each run of failures gets one warning.
 - SIGTERM or Ctrl-C releases every held event, gives the collector 3 seconds, and reports the rest.
-  No more datagrams are read in that time.
-- A crash, SIGHUP or a second Ctrl-C loses held and waiting events without a record, and the lines
-  that the reader hadn't taken.
+  No more datagrams are read from then on, and those aren't recorded.

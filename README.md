@@ -11,8 +11,12 @@ doesn't get through is written down.
 
 `--rate` is how many requests the collector allows each second. `--hold` is how long an event may
 wait for earlier counters, 2s by default. A hold ends early if a sensor runs more than 127 counters
-past its last release. Senders aren't authenticated, so listen only on a network that you trust. To
-try it, run a stand-in collector in a second terminal:
+past its last release. Senders aren't authenticated, so listen only on a network that you trust.
+
+Closing the relay's terminal loses its waiting events, with no record, unless it runs under `nohup`
+or a service manager. Stop it with SIGTERM or Ctrl-C.
+
+To try it, run a stand-in collector in a second terminal:
 
     python3 -c 'import socket
     c, _ = socket.create_server(("127.0.0.1", 7001)).accept()
@@ -31,8 +35,9 @@ and gets no reply. The name is 1 to 63 ASCII letters, digits and `-_.:`. The cou
 decimal. The reading is 1 to 512 bytes of UTF-8, with no ASCII control characters.
 
 The collector gets the same text as a line, over a TCP connection. It has 10 seconds to answer with
-the line `ok`, or with `busy` to get the event again after a second. It may close a connection
-that's idle, but a request that crosses with the close is left unconfirmed.
+the line `ok`, or with `busy` to get the event again after a second. It must keep the connection
+open after an answer, since the next request may follow at once. It may close one that's idle, but a
+request that crosses with the close is left unconfirmed.
 
 ## The record
 
@@ -54,7 +59,7 @@ Each line on standard output, after `listening on …`, is a UTC time and then o
 A gap whose counters turn up later as `stale` was the mesh's doing, and the address names the last
 repeater. The same goes for the odd duplicate. Gaps in one sensor that never turn up point to that
 sensor, and gaps in many at once to a repeater that they share. If all of a sensor's events are
-dropped for a while, its counter has probably started again, or jumped ahead (see NOTES.md).
+dropped for a while, its counter has probably started again, or jumped ahead (see below).
 
 A slow reader holds nothing up. Up to 100,000 lines wait for it, each with the time when the thing
 happened, and further ones are left out and counted. A file loses none that way, and none is left
@@ -66,11 +71,35 @@ error, goes on forwarding, and exits with 1 when it's stopped.
 
 ## Known limits
 
+Of a one-byte counter:
+
 - A reading that's 128 or more past its sensor's last release is only saved if it's 1 to 64 ahead of
   the newest held one. So if the mesh loses 64 or more in a row while a gap is open, or 127 at any
   time, the readings after those can be dropped too, and one that's a lap ahead can fill the gap.
 - A copy that's more than 128 behind the last release, or 192 or more behind the newest held event,
-  can pass for a fresh reading. It's forwarded again, and makes real ones stale.
+  can pass for a fresh reading. It's forwarded again, and makes up to 127 real ones stale.
+- If a sensor's counter starts again, as after a new battery, up to 129 readings are dropped, each
+  with a record, until it's newer again.
+- Counter order comes before a fresh reading. After a full queue, up to 129 more are reported
+  `out_of_order`. After unconfirmed requests it's up to 255, or more if the few counters that would
+  be in order are lost in the mesh.
+
+At the collector:
+
+- One that accepts connections and then hangs up, as a tunnel to a dead collector does, costs an
+  `unconfirmed` event for each attempt.
+- The relay can't ask which unconfirmed events were stored. Once those span 127 counters from the
+  last confirmed one, a collector that stored only some can see a step out of order. So can one
+  that stores an unconfirmed request after later ones.
+- `--rate` limits sending. A collector that reads late can count more than that in a second.
+
+Of the relay's process:
+
+- Nothing is saved. After a restart every sensor is new, so a late copy can be forwarded again.
+- A crash, SIGHUP or a second Ctrl-C loses held and waiting events without a record, and the lines
+  that the reader hadn't taken.
+- If the relay is suspended past the hold time, an event that came in time can be recorded as a gap,
+  and then as `stale`.
 
 ## What's proved
 
@@ -83,7 +112,7 @@ Putting events in order:
 - Any other is only accepted if it's newer than its sensor's last release, and its counter isn't
   held already. It then always is, unless the table of sensors is full, or it's too far from a new
   sensor's first events.
-- A copy is still refused just after its original's release, even one that came early to make room.
+- A copy is still refused just after its original's hold ends, on time or early for one just ahead.
 - However many sensors there are, each one's releases are its own held events, oldest first. Each is
   newer than the one before it, and comes with exactly the counters skipped.
 - Each time the timers are run, no event that's due stays held.
@@ -95,6 +124,14 @@ Losing nothing without a record:
 - The queue keeps each sensor's events in order, and neither loses nor repeats one that it took.
 - Each event that leaves the queue is either confirmed with `ok` or reported missing, and not both.
   At a shutdown, all that are still in it are reported.
+
+Writing the record:
+
+- A line that's handed to the queue of waiting lines goes last. It's only left out if that queue is
+  full, and is then counted in that place. Lines leave in order, and none is lost or repeated there.
+- Each batch that leaves the queue gets one write. If that fails, its lines are added to a count.
+  The relay only treats a stop as clean if no write failed.
+- Apart from `--help`, nothing is printed by a call that blocks or drops output.
 
 At the collector:
 
@@ -114,7 +151,8 @@ too large to reach.
 ## Where the proofs stop
 
 - They say what may happen, and not how soon. A relay that stalled would satisfy them.
-- They don't cover a crash, whether a record's line gets written, or when the limiter grants a turn.
+- They don't cover a crash, or when the limiter grants a turn. Nor do they cover how the record's
+  lines are made and handed to their queue, or the bytes that a write holds.
 - "Newer", "stale" and "copy" go by the counter alone. Once an event is 128 or more readings from its
   sensor's last release, a fresh one can be dropped, and an old one forwarded again (see above).
 - Order is proved for what's sent. The relay can't know which unconfirmed events were stored.
@@ -127,12 +165,15 @@ plain model of three sensors, or on real sockets at the largest sizes:
 - The collector is sent no more requests than `--rate` allows, even across a restart. One that closes
   idle connections still gets its rate.
 - Holds last as long as `--hold` says, and timeouts, retries and shutdowns keep to their times.
-- A sensor that sends in order loses only what the mesh lost, at any pace, if that's under 64 in a row.
+- At any pace, readings that come in order all get through, if under 64 in a row are lost.
 - Releases are queued in the order that they came, and their gaps are recorded.
 - An unconfirmed request's connection is reset.
 - The sizes of the limits, and sensors taking turns.
+- The record's lines reach a slow reader with their own times, and it holds nothing up. A file loses
+  none, the limit is lifted at a stop, and the count of failed lines is written once it can be.
+- A failed write gives a warning, and the exit codes are as above.
 - Reading datagrams, telling `duplicate` from `stale`, and the wording of the record.
 
 That the clock never goes back is checked at run time. So is that each timer's sensor is known, that
-a sensor whose turn has come has an event waiting, and that a free turn is still free once the relay
-has connected.
+a sensor whose turn has come has an event waiting, that a free turn is still free once the relay has
+connected, and that the count of unwritten lines fits its type.

@@ -15,9 +15,10 @@ ten in about 11 seconds, since it's up and has turns to spare. It got one in 20 
 relay connected 18 times, with nothing in the record or the log. At `--rate 2`, a collector that
 hangs up after half a second got 18 requests in 20 seconds, where 36 were allowed. This is fixed.
 
-### For the owner to decide
+### Other findings
 
-Each of these was tried. The costliest come first.
+Each of these was tried. The costliest come first. The owner has since decided them all: 1 and 3 are
+mended, and the rest stand, as rules in NOTES.md or known limits in README.md.
 
 1. **One lost datagram can cost a fast sensor hundreds of readings.** It takes 128 readings within
    one hold time, such as one a second with `--hold 3m`. Readings 0 to 399 were sent in order, all
