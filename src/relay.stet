@@ -21,10 +21,12 @@ pub fn run(
   hold_time: Duration,
   wait_for_stop: concurrent fn(),
 ) -> End {
-  // A clean end means that no write failed, and the printer isn't closed while lines may still
-  // come.
-  claim if result is :canceled { printer.run returned true }
+  // The printer is closed last, when no more lines can come.
+  claim relay_events called and Printer.close called
   claim before Printer.close() { relay_events returned _ }
+
+  // A clean end means that no write failed.
+  claim if result is :canceled { printer.run returned true }
 
   (intake_end, was_written) = tasks.all(() => {
     end = relay_events(socket, address, hold_time, () => {
