@@ -50,8 +50,9 @@ const file: Path = "record.txt"
 fn wait_for_growth(size: Int) {
   deadline = Clock.monotonic() + 30s
   while (io.stat(file)?.size else 0) <= size {
-    if Clock.monotonic() > deadline { panic("the record didn't grow") }
-    _ = tasks.sleep(100us)
+    if tasks.sleep(100us) is not :woke or Clock.monotonic() > deadline {
+      panic("the record didn't grow")
+    }
   }
 }
 
