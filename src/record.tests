@@ -1,5 +1,5 @@
 // The record, on its way from a running relay to a reader that takes its time.
-import fake_net
+import fake_net { Network }
 import net
 import rate_limit
 import settings
@@ -88,7 +88,7 @@ fn recorded() -> List<Happening> {
 }
 
 fn is_prompt(effect: Happening, cause: Happening) -> Bool {
-  effect.text == cause.text and 0s <= effect.at - cause.at <= 10ms
+  effect.text == cause.text and 0s <= effect.at - cause.at <= 1ms
 }
 
 // Runs the relay, and stops it when `traffic` returns. Returns the requests.
@@ -131,6 +131,9 @@ fn Step.duration(self) -> Duration {
 
 // Returns what the reader should get. The collector has to get each reading at once.
 fn play(steps: [Step]) -> List<Happening> {
+  // With no delays of the simulator's or the network's, any lateness is the relay's own.
+  sim.set_max_delay(0ms)
+  Network.set_faults(fake_net.no_faults)
   var readings = List<Happening>(), lines = List<Happening>(), at = Clock.now() + 1s
   for i, step in steps {
     if step is :junk { lines.push(Happening { at, text: "malformed" }) }
