@@ -1,7 +1,8 @@
 # Notes
 
 ## Open questions
-None.
+- Is "byte order of address" the order of the address as it's printed? The relay takes it so, as it
+  does for names, which puts 10.0.0.10 before 10.0.0.2.
 
 ## Rules that must always hold
 Order and copies go by the counter alone. README.md has the known limits that follow from that.
@@ -18,6 +19,10 @@ Order and copies go by the counter alone. README.md has the known limits that fo
 8. While the record can be written, each of its lines reaches the reader, in order, or is counted in
    an `unrecorded` line. None is left out at a stop.
 9. A slow or stalled reader never holds up receiving, holds or forwarding.
+10. In every sensor's line, `accepted` is exactly `forwarded` + `waiting` + `lost`, and each count
+    is exact, even when the record leaves lines out.
+11. Asking never changes what's accepted or forwarded, and a slow or stalled client never holds up
+    the relay, its stop or another client.
 
 ## Other rules
 - A sensor's first event waits out the hold time, in case an earlier one is on its way, and nothing
@@ -25,7 +30,8 @@ Order and copies go by the counter alone. README.md has the known limits that fo
 - After that, an event with no gap before it is released at once.
 - The hold time only bounds the wait for earlier counters. A released event then waits for its turn
   at the collector for as long as that takes.
-- A gap is only seen when a later event arrives, so a sensor that falls silent gets no record.
+- A gap is only seen when a later event arrives, so a sensor that falls silent gets no record
+  without `--silence`.
 - Events with the same sensor and counter are copies, whatever their readings. The first one wins.
 - An event that isn't newer than its sensor's last release, but is 1 to 64 counters ahead of the
   newest one held, is a fresh reading. The oldest holds end early, with their gaps recorded, just
@@ -56,3 +62,15 @@ Order and copies go by the counter alone. README.md has the known limits that fo
   of lines that did get written. Each run of failures gets one warning.
 - SIGTERM or Ctrl-C releases every held event, gives the collector 3 seconds, and reports the rest.
   No more datagrams are read from then on, and those aren't recorded.
+- Each change to `silent`, `stuck` or `back` is recorded once, when it happens, and none after a stop
+  signal. `back` comes before any gap that its event reveals.
+- Only an accepted event makes a sensor known, or changes its `via` or its `age`. One that was turned
+  away as `too_many_sensors` is an unknown sensor.
+- A sensor has `loss=0/0` until its first release. An event that's lost after its release isn't a gap.
+- A stuck sensor is one of its repeater's `sensors`, but is neither failing nor ok.
+- A request is matched exactly. `sensor` with anything but one space and a valid name is a bad
+  request. Text with no line ending isn't a request, and the 256 bytes don't include the ending.
+- A client may send requests ahead, or close its sending side, and gets every answer in order. The
+  relay reads up to 64 KB ahead, and doesn't count what's sent beyond that as a sign of life.
+- A client has taken something when its system has. It's closed within half a second of its 30
+  seconds' end. An answer that's cut off, then or at a stop, has no `end`.
