@@ -1,0 +1,66 @@
+// What's known of one sensor: when it was last heard from, and what became of its events.
+import addr { Addr }
+import ./sequencer { Refusal }
+
+// `loss` is out of this many of a sensor's latest counters.
+const loss_window = 100
+const min_lossy_gaps = 5
+
+// Something that happened to one of a sensor's events.
+pub type Fact =
+  | accepted(via: Addr, at: MonotonicTime)
+  | dropped(Refusal)
+  | released(gaps: Size)  // with that many counters given up on just before it
+  | forwarded
+  | lost
+
+pub type State = ok | lossy
+
+pub data Counts {
+  accepted: Size = 0,
+  forwarded: Size = 0,
+  waiting: Size = 0,
+  lost: Size = 0,
+  gaps: Size = 0,
+  duplicates: Size = 0,
+  stale: Size = 0,
+}
+
+pub type Vitals {
+  pub readonly via: Addr,
+  pub readonly heard_at: MonotonicTime,
+  pub readonly counts: Counts = Counts {},
+  pub readonly recent: List<Bool> = [],  // whether each of the latest counters was a gap
+}
+
+pub fn Vitals.new(via: Addr, heard_at: MonotonicTime) -> Vitals { Vitals { via, heard_at } }
+
+pub fn Vitals.note(edit self, fact: Fact) {
+  match fact {
+    :accepted(via, at) => {
+      @via = via
+      @heard_at = at
+      @counts.accepted += 1
+      @counts.waiting += 1
+    }
+    :dropped(:duplicate) => @counts.duplicates += 1
+    :dropped(:stale) => @counts.stale += 1
+    :released(gaps) => {
+      @counts.gaps += gaps
+      @recent.grow_by(gaps, true)
+      @recent.push(false)
+      @recent.remove_range(0, max(@recent.size - loss_window, 0))
+    }
+    :forwarded | :lost => {
+      if @counts.waiting == 0 { panic("an event waits before it's forwarded or lost") }
+      @counts.waiting -= 1
+      if fact is :forwarded { @counts.forwarded += 1 } else { @counts.lost += 1 }
+    }
+  }
+}
+
+pub fn Vitals.recent_gaps(self) -> Int { @recent.count(is_gap => is_gap) }
+
+pub fn Vitals.state(self) -> State {
+  if @recent_gaps() >= min_lossy_gaps { :lossy } else { :ok }
+}
