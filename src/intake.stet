@@ -3,6 +3,7 @@ import net
 import tasks
 import ./backlog { Backlog }
 import ./event { Event }
+import ./monitor { Monitor }
 import ./record
 import ./sensors { Sensors }
 import ./sequencer { Release }
@@ -72,8 +73,11 @@ fn take_in(
 
   arrived = event.parse(datagram) else return record.malformed(sender)
   match sensors.receive(arrived, now, edit releases) {
-    :accepted => {}
-    :refused(refusal) => record.dropped(arrived, refusal.name, sender)
+    :accepted => Monitor.note(arrived.sensor, :accepted(record.endpoint_of(sender).address, now))
+    :refused(refusal) => {
+      Monitor.note(arrived.sensor, :dropped(refusal))
+      record.dropped(arrived, refusal.name, sender)
+    }
     :too_many_sensors => record.dropped(arrived, "too_many_sensors", sender)
   }
 }
@@ -110,8 +114,10 @@ fn pass_on(releases: [Release]) {
   }
 
   for Release { event: released, missing } in releases {
+    Monitor.note(released.sensor, :released(missing.size))
     if not missing.is_empty() { record.missing(released.sensor, missing, :gap) }
     if not Backlog.push(released) {
+      Monitor.note(released.sensor, :lost)
       record.missing(released.sensor, [released.counter], :backlog)
     }
   }

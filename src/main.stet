@@ -12,6 +12,7 @@ import ./backlog { Backlog }
 import ./collector
 import ./intake
 import ./ledger
+import ./monitor { Monitor }
 import ./pace { Pace }
 import ./printer { Printer }
 import ./record
@@ -48,7 +49,10 @@ fn main() {
   _serving = serving.begin()
   socket = net.listen_udp(options.listen.host, options.listen.port)
   port = LocalPort.of_socket(socket) else panic("a listening socket has a port")
-  with Backlog = backlog.new(), Pace = pace.new(options.rate), Printer = printer.new() {
+  with Backlog = backlog.new(),
+      Pace = pace.new(options.rate),
+      Printer = printer.new(),
+      Monitor = monitor.new() {
     record.listening(options.listen.line_with_port(port))
     end = relay.run(socket, options.collector, options.hold, () => { _ = Signal.wait_for_term() })
     match end {

@@ -1,4 +1,5 @@
 // The growers' record, on standard output: a line for each thing that didn't reach the collector.
+import addr
 import net
 import tasks
 import ./event { Event, SensorName }
@@ -20,13 +21,13 @@ pub fn missing(sensor: SensorName, counters: [u8], cause: Cause) {
 
 // The sender is the last repeater that handled the datagram.
 pub fn dropped(event: Event, reason: Str, sender: net.Peer) {
-  write("dropped {event.sensor} {event.counter} {reason} from {address_of(sender)}")
+  write("dropped {event.sensor} {event.counter} {reason} from {endpoint_of(sender)}")
 }
 
-pub fn malformed(sender: net.Peer) { write("malformed from {address_of(sender)}") }
+pub fn malformed(sender: net.Peer) { write("malformed from {endpoint_of(sender)}") }
 
-fn address_of(sender: net.Peer) -> Text {
-  "{sender.endpoint() else panic("a UDP sender has an address")}"
+pub fn endpoint_of(sender: net.Peer) -> addr.Endpoint {
+  sender.endpoint() else panic("a UDP sender has an address")
 }
 
 fn write(line: Str) {

@@ -9,6 +9,7 @@ import tasks
 import test_peers { with_peers }
 import time
 import ./backlog { Backlog }
+import ./monitor { Monitor }
 import ./pace { Pace }
 import ./printer { Printer }
 import ./relay
@@ -70,7 +71,7 @@ Pipe is Stdout {
   }
 }
 
-with Reader = SlowReader {}, Stdout = Pipe {}
+with Reader = SlowReader {}, Stdout = Pipe {}, Monitor = monitor.new()
 with fake_net, Printer = printer.new(), Backlog = backlog.new(), Pace = pace.new(1000)
 
 // Something that was sent, read or recorded, and when.

@@ -5,6 +5,7 @@ import tasks
 import ./backlog { Backlog }
 import ./collector
 import ./intake
+import ./monitor { Monitor }
 import ./printer { Printer }
 import ./record
 
@@ -78,5 +79,8 @@ fn report_leftovers() {
       and record.missing.calls.size + 1 == Backlog.pop.calls.size
   }
 
-  while Backlog.pop() is some(event) { record.missing(event.sensor, [event.counter], :shutdown) }
+  while Backlog.pop() is some(event) {
+    Monitor.note(event.sensor, :lost)
+    record.missing(event.sensor, [event.counter], :shutdown)
+  }
 }

@@ -5,8 +5,10 @@ import rate_limit
 import sim
 import system { FakeStdout }
 import test_peers { with_peers }
+import ./event { SensorName }
 import ./outbox
 import ./pace { Pace }
+import ./vitals { Counts }
 
 const host: Host = "127.0.0.1"
 const plants: List<Text> = ["fern", "moss"]
@@ -22,7 +24,7 @@ fn RequestLog.add(edit self, take request: Request) { @requests.push(request) }
 fn RequestLog.all(self) -> List<Request> { @requests }
 
 with fake_net, Heard = RequestLog {}, Backlog = backlog.new(), Printer = printer.new()
-with Stdout = FakeStdout.new()
+with Stdout = FakeStdout.new(), Monitor = monitor.new()
 
 // This includes the lines whose write met a simulated fault.
 fn lines_printed() -> List<Text> {
@@ -378,6 +380,10 @@ test "whatever befalls the collector, each event is forwarded or reported missin
       or was_recorded("dropped fern {number} stale")
     expect is_accounted_for == is_owed
   }
+
+  counts = counts_of("fern")
+  expect counts.waiting == 0 and counts.forwarded <= numbers_heard("fern").size
+  expect counts.accepted + counts.duplicates + counts.stale == received.size
 }
 
 // Generated traffic, to a collector with generated answers, through a backlog that soon fills.
@@ -513,4 +519,30 @@ test "any traffic is forwarded in order or recorded, and only requests take turn
     .map(exchange => "{exchange.request.sensor} {exchange.request.counter}")
   sent = datagrams.filter_map(datagram => datagram.map(sent => "{sent.sensor} {sent.counter}"))
   expect (confirmed + events_recorded()).sorted() == sent.sorted()
+
+  // The counts agree with what the collector and the record saw.
+  for plant in Plant.all {
+    forwarded = confirmed.count(event => event.starts_with(plant.name))
+    expect counts_of(plant.name) == counts_recorded(plant.name, forwarded)
+  }
+}
+
+fn counts_of(sensor: SensorName) -> Counts { Monitor.snapshot().get(sensor)?.counts else Counts {} }
+
+// What a sensor's counts should be once none of its events is waiting.
+fn counts_recorded(sensor: Str, forwarded: Size) -> Counts {
+  var counts = Counts { forwarded }
+  for line in lines_printed() {
+    [_, kind, name, counters, reason, ..] = line.words().list()[..] else continue
+    if name != sensor { continue }
+    match (kind, reason) {
+      ("missing", "gap") => counts.gaps += counters.split(',').count()
+      ("missing", _) => counts.lost += 1
+      ("dropped", "duplicate") => counts.duplicates += 1
+      ("dropped", "stale") => counts.stale += 1
+      else => panic("unexpected record: {line}")
+    }
+  }
+
+  Counts { ..counts, accepted: forwarded + counts.lost }
 }
