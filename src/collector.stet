@@ -82,7 +82,7 @@ fn forward(event: Event, edit link: Link, edit ledger: Ledger) {
 
   outcome = if ledger.allows(event) { link.deliver(event) } else { :out_of_order }
   if outcome is none | some(:unconfirmed) { ledger.note_sent(event, is_confirmed: outcome is none) }
-  Monitor.note(event.sensor, if outcome is none { :forwarded } else { :lost })
+  _ = Monitor.note(event.sensor, if outcome is none { :forwarded } else { :lost })
   if outcome is some(cause) { record.missing(event.sensor, [event.counter], cause) }
 }
 

@@ -2,11 +2,12 @@
 import net
 import tasks
 import ./backlog { Backlog }
-import ./event { Event }
+import ./event { Event, SensorName }
 import ./monitor { Monitor }
 import ./record
 import ./sensors { Sensors }
 import ./sequencer { Release }
+import ./vitals { Change }
 
 // Any datagram fits, so that one that's too long is recorded and not silently lost.
 const max_datagram_size = 65_536
@@ -37,10 +38,11 @@ pub fn run(socket: net.Socket, hold_time: Duration) -> End {
     invariant Backlog.push.calls.size + sensors.held_count() == accepted_count()
 
     datagram.clear()
-    wait = if sensors.next_due() is some(due) { due - Clock.monotonic() } else { forever }
+    wait = min(time_until(sensors.next_due()), time_until(Monitor.next_due()))
     received = tasks.limit_waits(wait, () => Udp.receive(socket, edit datagram, max_datagram_size))
     if received is :closed | :malformed { break }
     now = Clock.monotonic()
+    record_silences(now)
     var releases = sensors.release_due(now)
     if received is :ok(_, sender) { take_in(edit sensors, datagram, sender, now, edit releases) }
     pass_on(releases)
@@ -52,6 +54,18 @@ pub fn run(socket: net.Socket, hold_time: Duration) -> End {
   prove every _, sequencer in sensors.sequencers { sequencer.held.size == 0 }
   prove sensors.held_count() == 0
   if tasks.is_canceled() { :canceled } else { :socket_failed }
+}
+
+fn time_until(time: MonotonicTime?) -> Duration {
+  if time is some(due) { due - Clock.monotonic() } else { forever }
+}
+
+fn record_silences(now: MonotonicTime) {
+  while Monitor.next_silent(now) is some(sensor) { record_change(sensor, :silent) }
+}
+
+fn record_change(sensor: SensorName, change: Change?) {
+  if change is some(kind) and not tasks.is_canceled() { record.changed(sensor, kind) }
 }
 
 spec fn was_accepted(event: Event) -> Bool { Sensors.receive(event: event) returned :accepted }
@@ -73,10 +87,14 @@ fn take_in(
 
   arrived = event.parse(datagram) else return record.malformed(sender)
   match sensors.receive(arrived, now, edit releases) {
-    :accepted => Monitor.note(arrived.sensor, :accepted(record.endpoint_of(sender).address, now))
+    :accepted => {
+      change = Monitor.note(arrived.sensor, :accepted(record.endpoint_of(sender).address, now))
+      record_change(arrived.sensor, change)
+    }
     :refused(refusal) => {
-      Monitor.note(arrived.sensor, :dropped(refusal))
+      change = Monitor.note(arrived.sensor, :dropped(refusal))
       record.dropped(arrived, refusal.name, sender)
+      record_change(arrived.sensor, change)
     }
     :too_many_sensors => record.dropped(arrived, "too_many_sensors", sender)
   }
@@ -114,10 +132,10 @@ fn pass_on(releases: [Release]) {
   }
 
   for Release { event: released, missing } in releases {
-    Monitor.note(released.sensor, :released(missing.size))
+    _ = Monitor.note(released.sensor, :released(missing.size))
     if not missing.is_empty() { record.missing(released.sensor, missing, :gap) }
     if not Backlog.push(released) {
-      Monitor.note(released.sensor, :lost)
+      _ = Monitor.note(released.sensor, :lost)
       record.missing(released.sensor, [released.counter], :backlog)
     }
   }

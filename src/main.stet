@@ -1,4 +1,4 @@
-// relay --listen HOST:PORT --collector HOST:PORT --rate N [--hold 2s]
+// relay --listen HOST:PORT --collector HOST:PORT --rate N [--hold 2s] [--silence 15m]
 
 must only panic explicitly
 
@@ -37,10 +37,11 @@ claim never uses Printer.pop_batch except [printer.run]
 
 // Relays sensors' events to a collector, in counter order and without duplicates.
 data Options is cli.Cli {
-  listen: net.Address,       // where the sensors send their datagrams
-  collector: settings.Peer,  // where to forward the events
-  rate: pace.Rate,           // how many requests the collector allows each second
-  hold: Duration = 2s,       // how long an event may wait for earlier counters
+  listen: net.Address,        // where the sensors send their datagrams
+  collector: settings.Peer,   // where to forward the events
+  rate: pace.Rate,            // how many requests the collector allows each second
+  hold: Duration = 2s,        // how long an event may wait for earlier counters
+  silence: monitor.Silence?,  // how long a sensor may go without an accepted event
 }
 
 // The exit code is 2 for a bad option, and 1 for any other failure.
@@ -52,7 +53,7 @@ fn main() {
   with Backlog = backlog.new(),
       Pace = pace.new(options.rate),
       Printer = printer.new(),
-      Monitor = monitor.new() {
+      Monitor = monitor.new(options.silence) {
     record.listening(options.listen.line_with_port(port))
     end = relay.run(socket, options.collector, options.hold, () => { _ = Signal.wait_for_term() })
     match end {

@@ -73,6 +73,68 @@ test "copies and malformed datagrams are recorded with their sender" {
   })
 }
 
+test "--silence records a sensor that falls silent, gets stuck and comes back" {
+  with_relay("--rate 5 --hold 200ms --silence 2s", () => {
+    since = checkpoint()
+    send(["fern 60 a"])
+    wait(1s)
+    send(["fern 60 a"])
+    wait(2s)
+    send(["fern 0 b", "fern 1 c", "fern 61 d"])
+    wait(1h)
+    expect records(since) == [
+      "dropped fern 60 duplicate from 127.0.0.1",
+      "silent fern",
+      "dropped fern 0 stale from 127.0.0.1",
+      "stuck fern",
+      "dropped fern 1 stale from 127.0.0.1",
+      "back fern",
+      "silent fern",
+    ]
+  })
+}
+
+test "a sensor can fall silent while its event is still held" {
+  with_relay("--rate 5 --hold 1m --silence 2s", () => {
+    since = checkpoint()
+    send(["fern 1 a"])
+    wait(1950ms)
+    expect records(since).is_empty()
+    wait(100ms)
+    expect records(since) == ["silent fern"]
+  })
+}
+
+test "without --silence, no sensor is ever silent" {
+  with_relay(() => {
+    since = checkpoint()
+    send(["fern 1 a"])
+    wait(1h)
+    send(["fern 1 a", "fern 2 b"])
+    expect records(since) == ["dropped fern 1 duplicate from 127.0.0.1"]
+  })
+}
+
+test "no sensor falls silent during a shutdown" {
+  with_relay("--rate 5 --silence 1s", () => {
+    since = checkpoint()
+    send(["fern 1 a"])
+    send_sigterm()
+    expect records(since) == ["missing fern 1 shutdown"] and checkpoint().at - since.at >= 3000
+  })
+}
+
+test "--silence must be above zero" {
+  silence = each("0s", "-1s")
+  scenarios.run(main, autostart: false, () => {
+    result = scenarios.run_command(
+      "--listen 127.0.0.1:8090 --collector 127.0.0.1:9000 --rate 5 --silence {silence}"
+    )
+
+    expect result.exit_code == 2 and result.stdout == "" and result.stderr.contains("--silence")
+  })
+}
+
 // Sends the collector's answer, if there is one, and returns the next request.
 fn answer(text: Str, limit: Duration = 3s) -> Text {
   write_bytes("collector", text, limit).bytes().utf8_lossy()

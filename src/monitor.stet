@@ -1,14 +1,50 @@
-// Hears what happens to every event, from the tasks that receive and forward them.
+// Hears what happens to every event, from the tasks that receive and forward them, and works out
+// when a sensor has fallen silent.
 import ./event { SensorName }
 import ./roster { Roster }
-import ./vitals { Fact }
+import ./vitals { Change, Fact }
 
-pub shared port Monitor = Watch { note, snapshot }
+pub type Silence = Duration where it > 0s, "must be above zero"
 
-pub type Watch { roster: Roster }
+pub shared port Monitor = Watch { note, next_due, next_silent, snapshot }
 
-pub fn new() -> Watch { Watch { roster: Roster() } }
+// A sensor that's being heard has one timer, however many events it sends. A timer that turns out
+// to be from an earlier event is set again from the latest.
+data Timer { sensor: SensorName, heard_at: MonotonicTime }
 
-pub fn Watch.note(edit self, sensor: SensorName, fact: Fact) { @roster.note(sensor, fact) }
+fn is_sooner(a: Timer, b: Timer) -> Bool { a.heard_at < b.heard_at }
+
+pub type Watch { roster: Roster, silence: Silence?, timers: Heap<Timer> = Heap() }
+
+pub fn new(silence: Silence? = none) -> Watch { Watch { roster: Roster(), silence } }
+
+pub fn Watch.note(edit self, sensor: SensorName, fact: Fact) -> ignorable Change? {
+  if @silence is not none
+      and fact is :accepted(_, heard_at)
+      and @roster.get(sensor)?.presence != :heard {
+    @timers.push(Timer { sensor, heard_at }, is_sooner)
+  }
+
+  @roster.note(sensor, fact)
+}
+
+// When `next_silent` should next be called.
+pub fn Watch.next_due(self) -> MonotonicTime? { (try @timers.peek()).heard_at + (try @silence) }
+
+// Marks one more sensor as silent, if any has been for long enough, and returns it.
+pub fn Watch.next_silent(edit self, now: MonotonicTime) -> SensorName? {
+  while @next_due() is some(due) and due <= now {
+    timer = @timers.pop(is_sooner) else panic("there's a timer to fire")
+    heard_at = @roster.get(timer.sensor)?.heard_at else panic("a sensor is never forgotten")
+    if heard_at == timer.heard_at {
+      _ = @roster.note(timer.sensor, :fell_silent)
+      return timer.sensor
+    }
+
+    @timers.push(Timer { ..timer, heard_at }, is_sooner)
+  }
+
+  none
+}
 
 pub fn Watch.snapshot(self) -> Roster { @roster }

@@ -1,9 +1,11 @@
-// The growers' record, on standard output: a line for each thing that didn't reach the collector.
+// The growers' record, on standard output: a line for each thing that didn't reach the collector,
+// and for each sensor that goes quiet or comes back.
 import addr
 import net
 import tasks
 import ./event { Event, SensorName }
 import ./printer { Printer }
+import ./vitals { Change }
 
 pub type Cause =
   | gap           // it didn't arrive before the hold ended
@@ -25,6 +27,8 @@ pub fn dropped(event: Event, reason: Str, sender: net.Peer) {
 }
 
 pub fn malformed(sender: net.Peer) { write("malformed from {endpoint_of(sender)}") }
+
+pub fn changed(sensor: SensorName, change: Change) { write("{change.name} {sensor}") }
 
 pub fn endpoint_of(sender: net.Peer) -> addr.Endpoint {
   sender.endpoint() else panic("a UDP sender has an address")

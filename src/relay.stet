@@ -80,7 +80,7 @@ fn report_leftovers() {
   }
 
   while Backlog.pop() is some(event) {
-    Monitor.note(event.sensor, :lost)
+    _ = Monitor.note(event.sensor, :lost)
     record.missing(event.sensor, [event.counter], :shutdown)
   }
 }

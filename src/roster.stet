@@ -2,7 +2,7 @@
 // two share their shards, and a later change copies only its own shard.
 import fnv
 import ./event { SensorName }
-import ./vitals { Fact, Vitals }
+import ./vitals { Change, Fact, Vitals }
 
 const shard_count = 256
 
@@ -20,7 +20,7 @@ pub fn Roster.get(self, sensor: SensorName) -> read Vitals? {
   @shards[shard_of(sensor)].value.get(sensor)
 }
 
-pub fn Roster.note(edit self, sensor: SensorName, fact: Fact) {
+pub fn Roster.note(edit self, sensor: SensorName, fact: Fact) -> ignorable Change? {
   @shards[shard_of(sensor)].edit_value(shard => {
     edit vitals = shard.get_or_insert_by(sensor, () => {
       :accepted(via, at) = fact else panic("a sensor's first event is accepted")

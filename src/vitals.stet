@@ -6,15 +6,22 @@ import ./sequencer { Refusal }
 const loss_window = 100
 const min_lossy_gaps = 5
 
-// Something that happened to one of a sensor's events.
+// Something that happened to a sensor, or to one of its events.
 pub type Fact =
   | accepted(via: Addr, at: MonotonicTime)
   | dropped(Refusal)
   | released(gaps: Size)  // with that many counters given up on just before it
   | forwarded
   | lost
+  | fell_silent
 
-pub type State = ok | lossy
+// A stuck sensor has sent something since it fell silent, but nothing that was accepted.
+pub type Presence = heard | silent | stuck
+
+// A change of presence, as the record words it.
+pub type Change = silent | stuck | back
+
+pub type State = ok | lossy | silent | stuck
 
 pub data Counts {
   accepted: Size = 0,
@@ -29,13 +36,14 @@ pub data Counts {
 pub type Vitals {
   pub readonly via: Addr,
   pub readonly heard_at: MonotonicTime,
+  pub readonly presence: Presence = :heard,
   pub readonly counts: Counts = Counts {},
   pub readonly recent: List<Bool> = [],  // whether each of the latest counters was a gap
 }
 
 pub fn Vitals.new(via: Addr, heard_at: MonotonicTime) -> Vitals { Vitals { via, heard_at } }
 
-pub fn Vitals.note(edit self, fact: Fact) {
+pub fn Vitals.note(edit self, fact: Fact) -> ignorable Change? {
   match fact {
     :accepted(via, at) => {
       @via = via
@@ -56,11 +64,27 @@ pub fn Vitals.note(edit self, fact: Fact) {
       @counts.waiting -= 1
       if fact is :forwarded { @counts.forwarded += 1 } else { @counts.lost += 1 }
     }
+    :fell_silent => {}
   }
+
+  (presence, change) = try transition(@presence, fact)
+  @presence = presence
+  change
+}
+
+table transition(presence: Presence, fact: Fact) -> (Presence, Change)? {
+  :heard            | :fell_silent    => (:silent, :silent)
+  :silent           | :dropped(_)     => (:stuck, :stuck)
+  :silent or :stuck | :accepted(_, _) => (:heard, :back)
+  _                 | _               => none
 }
 
 pub fn Vitals.recent_gaps(self) -> Int { @recent.count(is_gap => is_gap) }
 
 pub fn Vitals.state(self) -> State {
-  if @recent_gaps() >= min_lossy_gaps { :lossy } else { :ok }
+  match @presence {
+    :heard => if @recent_gaps() >= min_lossy_gaps { :lossy } else { :ok }
+    :silent => :silent
+    :stuck => :stuck
+  }
 }

@@ -1,0 +1,61 @@
+fn at(time: Duration) -> MonotonicTime { MonotonicTime.distant_past() + time }
+
+type Plant = fern | moss | ivy
+type Tenths = Int where 0 <= it <= 30
+type Step = accept(Plant) | drop(Plant) | wait(Tenths)
+
+// The model looks at every sensor, every tenth of a second. The watch is only asked when it's due.
+test "each change comes once, when it happens, as in a plain model" (steps: List<Step>) {
+  var watch = new(2s), now = 0s
+  var heard_at = Map<Plant, Duration>(), states = Map<Plant, Text>()
+  for step in steps {
+    match step {
+      :accept(plant) => {
+        change = watch.note(plant.name, :accepted(:v4(1), at(now)))
+        expect change == if states.swap_remove(plant) is none { none } else { some(Change.back) }
+        heard_at[plant] = now
+      }
+      :drop(plant) => if heard_at.has(plant) {
+        change = watch.note(plant.name, :dropped(:stale))
+        expect change == if states.get(plant) == "silent" { some(Change.stuck) } else { none }
+        if states.has(plant) { states[plant] = "stuck" }
+      }
+      :wait(tenths) => for _ in 0..tenths {
+        now += 100ms
+        overdue = Plant.all.filter(plant => heard_at.get(plant) == now - 2s)
+        for plant in overdue { states[plant] = "silent" }
+        expect watch.silent_by(now).sorted() == overdue.map(plant => copy plant.name).sorted()
+      }
+    }
+
+    for plant, _ in heard_at {
+      expect watch.roster.get(plant.name)?.state().name == (states.get(plant) else "ok")
+    }
+
+    expect watch.timers.size == heard_at.size - states.size
+  }
+}
+
+fn Watch.silent_by(edit self, time: Duration) -> List<Text> {
+  var sensors = List<Text>()
+  if @next_due() is some(due) and due <= at(time) {
+    while @next_silent(at(time)) is some(sensor) { sensors.push(sensor) }
+  }
+
+  sensors
+}
+
+test "sensors that are overdue together fall silent in the order that they were last heard" {
+  var watch = new(2s)
+  for i, plant in [Plant.fern, :moss, :ivy, :fern] {
+    watch.note(plant.name, :accepted(:v4(1), at(100ms * i)))
+  }
+
+  expect watch.silent_by(1h) == ["moss", "ivy", "fern"] and watch.next_due() is none
+}
+
+test "a silence that's past the clock's range doesn't wrap" {
+  var watch = new(24h * 365 * 100_000)
+  watch.note("fern", :accepted(:v4(1), at(0s)))
+  expect watch.silent_by(24h * 365 * 100).is_empty()
+}
