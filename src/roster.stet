@@ -6,9 +6,9 @@ import ./vitals { Change, Fact, Vitals }
 
 const shard_count = 256
 
-type Shard = Frozen<Map<SensorName, Vitals>>
+pub type Shard = Frozen<Map<SensorName, Vitals>>
 
-pub type Roster { shards: List<Shard> } where shards.size == shard_count
+pub type Roster { pub readonly shards: List<Shard> } where shards.size == shard_count
 
 pub fn Roster.new() -> Roster {
   Roster { shards: List.filled_by(shard_count, _ => Frozen.of(Map<SensorName, Vitals>())) }
