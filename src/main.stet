@@ -1,4 +1,5 @@
 // relay --listen HOST:PORT --collector HOST:PORT --rate N [--hold 2s] [--silence 15m]
+//   [--status HOST:PORT]
 
 must only panic explicitly
 
@@ -8,6 +9,7 @@ import io
 import net
 import serving
 import settings
+import tasks
 import ./backlog { Backlog }
 import ./collector
 import ./intake
@@ -16,7 +18,9 @@ import ./monitor { Monitor }
 import ./pace { Pace }
 import ./printer { Printer }
 import ./record
+import ./client
 import ./relay
+import ./status
 
 // An event has one way through the relay, so the claims on these functions cover every event.
 claim never uses Backlog.push except [intake.pass_on]
@@ -26,7 +30,7 @@ claim never uses collector.forward except [collector.run]
 claim never uses collector.Link.deliver except [collector.forward]
 claim never uses Pace.try_take except [collector.Link.deliver]
 claim never uses collector.ask except [collector.Link.deliver]
-claim never uses Net.write except [collector.ask]
+claim never uses Net.write except [collector.ask, client.Client.send]
 claim never uses ledger.Ledger.note_sent except [collector.forward]
 claim never uses record.missing except [intake.pass_on, collector.forward, relay.report_leftovers]
 
@@ -42,6 +46,7 @@ data Options is cli.Cli {
   rate: pace.Rate,            // how many requests the collector allows each second
   hold: Duration = 2s,        // how long an event may wait for earlier counters
   silence: monitor.Silence?,  // how long a sensor may go without an accepted event
+  status: net.Address?,       // where to answer requests for a report
 }
 
 // The exit code is 2 for a bad option, and 1 for any other failure.
@@ -50,12 +55,31 @@ fn main() {
   _serving = serving.begin()
   socket = net.listen_udp(options.listen.host, options.listen.port)
   port = LocalPort.of_socket(socket) else panic("a listening socket has a port")
+  listener = if options.status is some(address) {
+    some(net.listen(address.host, address.port))
+  } else {
+    none
+  }
+
   with Backlog = backlog.new(),
       Pace = pace.new(options.rate),
       Printer = printer.new(),
       Monitor = monitor.new(options.silence) {
     record.listening(options.listen.line_with_port(port))
-    end = relay.run(socket, options.collector, options.hold, () => { _ = Signal.wait_for_term() })
+    if options.status is some(address) and listener is some(open) {
+      status_port = LocalPort.of_conn(open) else panic("a listening socket has a port")
+      record.status_on(address.line_with_port(status_port))
+    }
+
+    end = tasks.cancel_when(
+      () => relay.run(socket, options.collector, options.hold, wait_for_stop),
+      () => {
+        // The clients get the stop signal for themselves, so the relay's stop never waits for them.
+        if listener is some(open) { tasks.cancel_when(() => status.run(open), wait_for_stop) }
+        _ = tasks.sleep(forever)
+      },
+    )
+
     match end {
       :canceled => {}
       :socket_failed => fail error.other("the sensors' socket failed")
@@ -63,3 +87,5 @@ fn main() {
     }
   }
 }
+
+fn wait_for_stop() { _ = Signal.wait_for_term() }

@@ -14,8 +14,10 @@ pub type Cause =
   | out_of_order  // after earlier losses, the collector couldn't have followed its counter
   | shutdown      // the relay stopped before it could be sent
 
-// The first line, and the only one without a time.
+// The first lines, and the only ones without a time.
 pub fn listening(address: LogLine) { Printer.push(Clock.now(), "listening on {address}") }
+
+pub fn status_on(address: LogLine) { Printer.push(Clock.now(), "status on {address}") }
 
 pub fn missing(sensor: SensorName, counters: [u8], cause: Cause) {
   write("missing {sensor} {counters.map(counter => "{counter}").join(",")} {cause.name}")

@@ -1,0 +1,57 @@
+// Answers the status clients' requests. It only ever reads the relay's state.
+import cores
+import net
+import tasks
+import ./client { Client }
+import ./monitor { Monitor }
+import ./report
+
+const max_clients = 16
+
+shared port Seats = SeatCount { try_take, give_back }
+
+type SeatCount { free: Int = max_clients }
+
+fn SeatCount.try_take(edit self) -> Bool {
+  if @free == 0 { return false }
+  @free -= 1
+  true
+}
+
+fn SeatCount.give_back(edit self) { @free += 1 }
+
+// Runs until the task is canceled, and then closes the listener and every connection.
+pub fn run(listener: net.Conn) {
+  // With a task to spare, there's always one to turn a further client away.
+  with Seats = SeatCount {} {
+    tasks.each_index(max_clients + 1, _ => take_clients(listener))
+  }
+
+  Net.close(listener)
+}
+
+fn take_clients(listener: net.Conn) {
+  while Net.accept(listener) is :ok(connection) {
+    var client = Client(connection.id())
+
+    // The pause lets a client that has only just left give its seat back.
+    if Seats.try_take() or (tasks.sleep(1ms) is :woke and Seats.try_take()) {
+      serve(edit client)
+      Seats.give_back()
+    }
+
+    client.close()
+  }
+}
+
+fn serve(edit client: Client) {
+  while client.next_request() is some(line) {
+    request = report.parse(line)
+    roster = Monitor.snapshot()
+    now = Clock.monotonic()
+
+    // An answer may go through 100,000 sensors, so it's worked out on another thread.
+    answer = cores.compute(() => Frozen.of(report.answer(request, roster, now))) else return
+    if not client.send(answer.value) { return }
+  }
+}

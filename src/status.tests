@@ -1,0 +1,220 @@
+// These tests ask the real main for its status, on a simulated network and clock.
+import fake_net
+import test_peers
+import server/scenarios { checkpoint, send_sigterm, wait }
+import ./main as program
+
+with scenarios
+
+const host: Host = "127.0.0.1"
+const a = "127.0.0.2"
+const b = "127.0.0.3"
+const addresses = "--listen 127.0.0.1:8090 --collector 127.0.0.1:9000 --rate 1000"
+
+// Confirms every request.
+fn run_collector() {
+  listener = net.listen(host, 9000) catch _ { panic("the port is free") }
+  while Net.accept(listener) is :ok(connection) {
+    var input = List<u8>()
+    while Net.read(connection, edit input, 1024) is :ok(_) {
+      while test_peers.read_line(edit input) is not none { _ = Net.write(connection, "ok\n") }
+    }
+  }
+}
+
+fn with_relay(options: Str = "", collector: concurrent fn() = run_collector, scene: fn()) {
+  arguments = "{addresses} --status 127.0.0.1:7002 --hold 200ms {options}"
+  scenarios.run(program.main, settings: arguments.words().list(), beside: collector, () => {
+    wait(1s)
+    scene()
+  })
+}
+
+// Each datagram comes from a port of its own.
+fn send(sensor: Str, counters: [Int], from: Str = a) {
+  fake_net.at(from)
+  for counter in counters {
+    :ok(socket) = Udp.connect(host, 8090) else panic("the mesh is up")
+    expect Udp.write(socket, "{sensor} {counter} x") is :sent
+  }
+}
+
+fn connect() -> net.Conn {
+  :ok(connection) = Net.connect(host, 7002) else panic("the relay is listening")
+  connection
+}
+
+// Returns the lines before `end`, or none if the connection is closed first.
+fn next_answer(connection: net.Conn) -> List<Text>? {
+  var input = List<u8>()
+  while input != "end\n" and not input.ends_with("\nend\n") {
+    read = tasks.limit_waits(5s, () => Net.read(connection, edit input, 1))
+    expect read is not :timed_out
+    if read is not :ok(_) { return none }
+  }
+
+  input[..input.size - 4].utf8_lossy().lines().map(line => copy line)
+}
+
+fn exchange(connection: net.Conn, text: Str) -> List<Text>? {
+  _ = Net.write(connection, text)
+  next_answer(connection)
+}
+
+// Asks once the holds have ended.
+fn ask(request: Str) -> List<Text> {
+  wait(300ms)
+  exchange(connect(), "{request}\n") else panic("there's no answer")
+}
+
+fn fern_has(parts: [Str]) -> Bool {
+  [line] = ask("sensor fern")[..] else return false
+  parts.all(part => "{line} ".contains(" {part} "))
+}
+
+test "a report counts a sensor's copies and gaps, and goes by its latest accepted event" {
+  with_relay(() => {
+    send("fern", [254, 255, 255, 2])
+    wait(1s)
+    send("fern", [1], from: b)
+    wait(200ms)
+    expect ask("problems").is_empty()
+    expect ask("report") == [
+      "repeater 127.0.0.2 ok sensors=1 failing=0",
+      "sensor fern ok blame=none via=127.0.0.2 age=1 loss=2/5 accepted=3 forwarded=3 waiting=0 "
+        + "lost=0 gaps=2 duplicates=1 stale=1",
+    ]
+  })
+}
+
+test "a sensor is lossy until its fifth-latest gap is 100 counters back" {
+  with_relay(() => {
+    send("fern", [0, 5])
+    expect fern_has(["ok", "loss=4/6"])
+    send("fern", [7])
+    expect fern_has(["lossy blame=unclear", "loss=5/8"])
+    send("fern", List.filled_by(93, i => 8 + i))
+    expect fern_has(["lossy", "loss=5/100"])
+    send("fern", [101])
+    expect fern_has(["ok", "loss=4/100 accepted=97", "gaps=5"])
+  })
+}
+
+fn outline(request: Str) -> List<Text> { ask(request).map(line => copy line.cut_text(" via=").0) }
+
+test "blame follows a sensor that moves to another repeater" {
+  with_relay(() => {
+    for sensor in ["a1", "a2", "a3", "b1", "b2", "b3"] {
+      counters = [0, if sensor is "a1" | "b1" | "b2" { 6 } else { 1 }]
+      send(sensor, counters, from: if sensor.starts_with("a") { a } else { b })
+    }
+
+    expect outline("problems") == [
+      "repeater 127.0.0.3 suspect sensors=3 failing=2",
+      "sensor a1 lossy blame=sensor",
+      "sensor b1 lossy blame=repeater",
+      "sensor b2 lossy blame=repeater",
+    ]
+
+    send("b2", [7])
+    expect outline("report") == [
+      "repeater 127.0.0.2 ok sensors=4 failing=2",
+      "repeater 127.0.0.3 ok sensors=2 failing=1",
+      "sensor a1 lossy blame=sensor",
+      "sensor a2 ok blame=none",
+      "sensor a3 ok blame=none",
+      "sensor b1 lossy blame=sensor",
+      "sensor b2 lossy blame=sensor",
+      "sensor b3 ok blame=none",
+    ]
+  })
+}
+
+test "a report shows a sensor that's silent, then stuck, and then back" {
+  with_relay("--silence 2s", () => {
+    since = checkpoint()
+    send("fern", [60])
+    wait(1s)
+    send("fern", [60])
+    wait(1050ms)
+    expect since.output().ends_with(" silent fern\n")
+    expect fern_has(["silent blame=unclear"])
+    wait(650ms)
+    send("fern", [0, 1])
+    expect fern_has(["stuck blame=counter", "age=3"])
+    expect ask("report")[0] == "repeater 127.0.0.2 ok sensors=1 failing=0"
+    wait(350ms)
+    send("fern", [61])
+    expect fern_has(["ok"])
+    wait(650ms)
+    send_sigterm()
+    expect since.output().lines().map(line => line.cut(' ').1?.cut_text(" from ").0) == [
+      "dropped fern 60 duplicate",
+      "silent fern",
+      "dropped fern 0 stale",
+      "stuck fern",
+      "dropped fern 1 stale",
+      "back fern",
+    ]
+  })
+}
+
+test "events that the collector hasn't confirmed are waiting or lost, and aren't gaps" {
+  with_relay(collector: scenarios.no_service, () => {
+    listener = net.listen(host, 9000) catch _ { panic("the port is free") }
+    send("fern", [0, 1, 2, 3])
+    :ok(first) = Net.accept(listener) else panic("the relay connects")
+    reply(first, "fern 0 x", "ok\n")
+    reply(first, "fern 1 x", "")
+    Net.close(first)
+    :ok(second) = Net.accept(listener) else panic("the relay connects again")
+    for _ in 0..3 { reply(second, "fern 2 x", "busy\n") }
+    expect fern_has(["ok", "loss=0/4 accepted=4 forwarded=1 waiting=2 lost=1 gaps=0"])
+    reply(second, "fern 2 x", "ok\n")
+    reply(second, "fern 3 x", "")
+    expect fern_has(["forwarded=2 waiting=1 lost=1"])
+    expect Net.write(second, "ok\n") is :sent
+    expect fern_has(["forwarded=3 waiting=0 lost=1"])
+  })
+}
+
+fn reply(connection: net.Conn, request: Str, text: Str) {
+  var input = List<u8>()
+  while not input.has('\n') { expect Net.read(connection, edit input, 1024) is :ok(_) }
+  expect input == "{request}\n" and Net.write(connection, text) is :sent
+}
+
+test "a connection stays open after an error" {
+  ending = each("\n", "\r\n")
+  with_relay(() => {
+    send("moss", [256])
+    connection = connect()
+    expect exchange(connection, "report{ending}") == []
+    expect exchange(connection, "sensor moss{ending}") == ["error unknown sensor"]
+    for request in ["hello", "sensor", "", "GET / HTTP/1.1"] {
+      expect exchange(connection, "{request}{ending}") == ["error bad request"]
+    }
+  })
+}
+
+test "`status on` comes straight after `listening on`, with the real port" {
+  scenarios.run(program.main, autostart: false, () => {
+    process = scenarios.start_command("{addresses} --status 127.0.0.1:0")
+    wait(1s)
+    ["listening on 127.0.0.1:8090", line] = process.stdout().lines()[..] else panic("no two lines")
+    port = line.strip_prefix("status on 127.0.0.1:")?.to_int() else panic("there's no port")
+    connection = net.connect(host, net.Port.of(port) else panic("it's a port")) catch _ {
+      panic("the relay is listening")
+    }
+
+    expect exchange(connection, "report\n") == []
+  })
+}
+
+test "if the status port is taken, the relay doesn't start" {
+  scenarios.run(program.main, autostart: false, beside: run_collector, () => {
+    wait(1s)
+    result = scenarios.run_command("{addresses} --status 127.0.0.1:9000")
+    expect result.exit_code == 1 and result.stdout == ""
+  })
+}
