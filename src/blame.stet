@@ -16,6 +16,17 @@ pub fn Repeater.add(edit self, state: State) {
   }
 }
 
+pub fn Repeater.remove(edit self, state: State) {
+  @sensors = one_fewer(@sensors)
+  match state {
+    :ok => @ok = one_fewer(@ok)
+    :lossy | :silent => @failing = one_fewer(@failing)
+    :stuck => {}
+  }
+}
+
+fn one_fewer(count: Size) -> Size { Size.of(count - 1) else panic("the sensor was counted") }
+
 pub fn Repeater.is_suspect(self) -> Bool { @failing >= 2 and @failing > @sensors / 2 }
 
 pub fn Repeater.blame_for(self, state: State) -> Blame {

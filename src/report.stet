@@ -15,6 +15,9 @@ pub fn parse(line: [u8]) -> Request {
   :sensor(SensorName.of(name) else return :bad)
 }
 
+// Whether its answer has to go through every sensor.
+pub fn Request.is_long(self) -> Bool { self is :report | :problems }
+
 // `now` is when the roster's snapshot was taken.
 pub fn answer(request: Request, roster: Roster, now: MonotonicTime) -> Text {
   var text = match request {
@@ -28,32 +31,20 @@ pub fn answer(request: Request, roster: Roster, now: MonotonicTime) -> Text {
   text
 }
 
-fn repeaters_of(roster: Roster) -> Map<Addr, Repeater> {
-  var repeaters = Map<Addr, Repeater>()
-  for shard in roster.shards {
-    for _, vitals in shard.value {
-      repeaters.get_or_insert(vitals.via, Repeater {}).add(vitals.state())
-    }
-  }
-
-  repeaters
-}
-
 fn lookup(name: SensorName, roster: Roster, now: MonotonicTime) -> Text? {
-  sensor_line(name, try roster.get(name), repeaters_of(roster), now)
+  sensor_line(name, try roster.get(name), roster, now)
 }
 
 fn listing(roster: Roster, now: MonotonicTime, with_ok: Bool) -> Text {
-  repeaters = repeaters_of(roster)
   var repeater_lines = List<Text>(), sensor_lines = List<Text>()
-  for address, repeater in repeaters {
+  for address, repeater in roster.repeaters.value {
     if with_ok or repeater.is_suspect() { repeater_lines.push(repeater_line(address, repeater)) }
   }
 
   for shard in roster.shards {
     for name, vitals in shard.value {
       if with_ok or vitals.state() is not :ok {
-        sensor_lines.push(sensor_line(name, vitals, repeaters, now))
+        sensor_lines.push(sensor_line(name, vitals, roster, now))
       }
     }
   }
@@ -69,13 +60,8 @@ fn repeater_line(address: Addr, repeater: Repeater) -> Text {
   "repeater {address} {state} sensors={repeater.sensors} failing={repeater.failing}\n"
 }
 
-fn sensor_line(
-  name: SensorName,
-  vitals: Vitals,
-  repeaters: Map<Addr, Repeater>,
-  now: MonotonicTime,
-) -> Text {
-  repeater = repeaters.get(vitals.via) else panic("every sensor's repeater is counted")
+fn sensor_line(name: SensorName, vitals: Vitals, roster: Roster, now: MonotonicTime) -> Text {
+  repeater = roster.repeaters.value.get(vitals.via) else panic("every sensor's repeater is counted")
   state = vitals.state()
   counts = vitals.counts
   "sensor {name} {state.name} blame={repeater.blame_for(state).word()} via={vitals.via} "

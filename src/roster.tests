@@ -12,3 +12,43 @@ test "each sensor has its own counts, and a snapshot keeps those of its moment" 
     expect roster.get("bay-{sensor}")?.counts.waiting == sensor % 2
   }
 }
+
+type Few = u32 where it <= 3
+type Gaps = Int where 0 <= it <= 6
+type Happening = heard(via: Few) | gaps(Gaps) | recovers | falls_silent | is_dropped
+type Steps = List<(Few, Happening)> where it.size <= 60
+
+fn Happening.facts(self) -> List<Fact> {
+  match self {
+    :heard(via) => [:accepted(:v4(via), MonotonicTime.distant_past())]
+    :gaps(count) => [:released(count)]
+    :recovers => List.filled(100, Fact.released(0))
+    :falls_silent => [:fell_silent]
+    :is_dropped => [:dropped(:stale)]
+  }
+}
+
+fn Roster.counted_afresh(self) -> Map<Addr, Repeater> {
+  sensors = @shards.flat_map(shard => shard.value.values())
+  Map.of(sensors, sensor => {
+    states = sensors.filter(other => other.via == sensor.via).map(other => other.state())
+    failing = states.count(state => state is :silent | :lossy)
+    (
+      sensor.via,
+      Repeater { sensors: states.size, failing, ok: states.count(state => state is :ok) },
+    )
+  })
+}
+
+test "the repeaters' counts are always those of their sensors, in a snapshot too" (steps: Steps) {
+  var roster = Roster()
+  for (number, happening) in steps {
+    snapshot = copy roster
+    if happening is :heard(_) or roster.get("bay-{number}") is not none {
+      for fact in happening.facts() { roster.note("bay-{number}", fact) }
+    }
+
+    expect roster.repeaters.value == roster.counted_afresh()
+    expect snapshot.repeaters.value == snapshot.counted_afresh()
+  }
+}

@@ -46,12 +46,16 @@ fn take_clients(listener: net.Conn) {
 
 fn serve(edit client: Client) {
   while client.next_request() is some(line) {
-    request = report.parse(line)
-    roster = Monitor.snapshot()
-    now = Clock.monotonic()
-
-    // An answer may go through 100,000 sensors, so it's worked out on another thread.
-    answer = cores.compute(() => Frozen.of(report.answer(request, roster, now))) else return
+    answer = answer_to(report.parse(line)) else return
     if not client.send(answer.value) { return }
   }
+}
+
+// Returns none if the task is canceled. Going through 100,000 sensors would hold up the relay, so
+// that's left to another thread. A short answer doesn't queue there behind the long ones.
+fn answer_to(request: report.Request) -> Frozen<Text>? {
+  roster = Monitor.snapshot()
+  now = Clock.monotonic()
+  if not request.is_long() { return Frozen.of(report.answer(request, roster, now)) }
+  cores.compute(() => Frozen.of(report.answer(request, roster, now)))
 }
