@@ -64,7 +64,7 @@ fn main() {
   with Backlog = backlog.new(),
       Pace = pace.new(options.rate),
       Printer = printer.new(),
-      Monitor = monitor.new(options.silence) {
+      Monitor = monitor_for(options) {
     record.listening(options.listen.line_with_port(port))
     if options.status is some(address) and listener is some(open) {
       status_port = LocalPort.of_conn(open) else panic("a listening socket has a port")
@@ -86,6 +86,11 @@ fn main() {
       :record_failed => fail error.other("some of the record couldn't be written")
     }
   }
+}
+
+fn monitor_for(options: Options) -> monitor.Watch {
+  is_needed = options.silence is not none or options.status is not none
+  if is_needed { monitor.new(options.silence) } else { monitor.off() }
 }
 
 fn wait_for_stop() { _ = Signal.wait_for_term() }

@@ -14,11 +14,20 @@ data Timer { sensor: SensorName, heard_at: MonotonicTime }
 
 fn is_sooner(a: Timer, b: Timer) -> Bool { a.heard_at < b.heard_at }
 
-pub type Watch { roster: Roster, silence: Silence?, timers: Heap<Timer> = Heap() }
+pub type Watch {
+  is_on: Bool = true,
+  roster: Roster,
+  silence: Silence?,
+  timers: Heap<Timer> = Heap(),
+}
 
 pub fn new(silence: Silence? = none) -> Watch { Watch { roster: Roster(), silence } }
 
+// One that keeps nothing, and so costs nothing, for a relay that has no use for it.
+pub fn off() -> Watch { Watch { is_on: false, roster: Roster(), silence: none } }
+
 pub fn Watch.note(edit self, sensor: SensorName, fact: Fact) -> ignorable Change? {
+  if not @is_on { return none }
   if @silence is not none
       and fact is :accepted(_, heard_at)
       and @roster.get(sensor)?.presence != :heard {

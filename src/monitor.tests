@@ -59,3 +59,9 @@ test "a silence that's past the clock's range doesn't wrap" {
   watch.note("fern", :accepted(:v4(1), at(0s)))
   expect watch.silent_by(24h * 365 * 100).is_empty()
 }
+
+test "a watch that's off keeps nothing" {
+  var watch = off()
+  for fact in [Fact.accepted(:v4(1), at(0s)), :released(9), :forwarded] { watch.note("fern", fact) }
+  expect watch.snapshot().get("fern") is none and watch.next_due() is none
+}
