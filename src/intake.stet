@@ -1,5 +1,6 @@
 // Receives the sensors' datagrams, and passes their events on in order. It never sends a reply.
 import net
+import serving
 import tasks
 import ./backlog { Backlog }
 import ./event { Event, SensorName }
@@ -65,8 +66,11 @@ fn record_silences(now: MonotonicTime) {
 }
 
 fn record_change(sensor: SensorName, change: Change?) {
-  if change is some(kind) and not tasks.is_canceled() { record.changed(sensor, kind) }
+  if change is some(kind) and not is_stopping() { record.changed(sensor, kind) }
 }
+
+// A timer or a datagram can wake this task after a stop signal, but before that has canceled it.
+fn is_stopping() -> Bool { tasks.is_canceled() or serving.is_shutting_down() }
 
 spec fn was_accepted(event: Event) -> Bool { Sensors.receive(event: event) returned :accepted }
 

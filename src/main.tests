@@ -124,6 +124,16 @@ test "no sensor falls silent during a shutdown" {
   })
 }
 
+test "nor does one whose time runs out just as a suspended relay gets its stop signal" {
+  with_relay("--rate 5 --hold 0s --silence 1s", () => {
+    since = checkpoint()
+    send(["fern 1 a"])
+    scenarios.main_host().pause(2s)
+    send_sigterm()
+    expect records(since) == ["missing fern 1 shutdown"]
+  })
+}
+
 test "--silence must be above zero" {
   silence = each("0s", "-1s")
   scenarios.run(main, autostart: false, () => {
