@@ -21,9 +21,14 @@ pub type Relay {
   mesh: net.Socket,
 }
 
-pub fn command(port: net.Port, collector_port: net.Port, hold: Str) -> exec.Command {
+pub fn command(
+  port: net.Port,
+  collector_port: net.Port,
+  hold: Str,
+  more: [Text] = [],
+) -> exec.Command {
   program = Env.get("PROGRAM") else panic("PROGRAM isn't set")
-  exec.any_program(program, [
+  arguments: List<Text> = [
     "--listen",
     "127.0.0.1:{port}",
     "--collector",
@@ -32,11 +37,18 @@ pub fn command(port: net.Port, collector_port: net.Port, hold: Str) -> exec.Comm
     "1000000",
     "--hold",
     hold,
-  ])
+  ]
+
+  exec.any_program(program, arguments + more)
 }
 
-pub fn Relay.start(port: net.Port, collector_port: net.Port, hold: Str = "2s") -> Relay {
-  :started(process) = exec.start(command(port, collector_port, hold), exec.Start {
+pub fn Relay.start(
+  port: net.Port,
+  collector_port: net.Port,
+  hold: Str = "2s",
+  more: [Text] = [],
+) -> Relay {
+  :started(process) = exec.start(command(port, collector_port, hold, more), exec.Start {
     output: :pipe,
     error: :inherit,
   }) else panic("the relay didn't start")

@@ -1,0 +1,129 @@
+// Checks the built relay's status port on real sockets, at its largest sizes.
+import exec
+import net
+import streams
+import tasks
+import ./harness { Relay, confirm, host }
+
+const max_sensors = 100_000
+
+type Client { connection: net.Conn, lines: streams.LineReader }
+
+fn Client.new(port: net.Port) -> Client {
+  Client { connection: net.connect(host, port), lines: streams.LineReader.new(1024) }
+}
+
+// Returns how many lines came before `end`, and the last of them, or none if it's cut off.
+fn Client.ask(edit self, request: Str) -> (Int, Text)? {
+  @connection.add("{request}\n") catch _ { return none }
+  var count = 0, last = List<u8>()
+  while (tasks.limit_waits(30s, () => @connection.next_line(edit @lines)) catch _ { false }) {
+    if @lines.line() == "end" { return (count, last.utf8_lossy()) }
+    count += 1
+    last = copy @lines.line()
+  }
+
+  none
+}
+
+// Also returns the status port, and the collector's connection once fern's 0 has been confirmed.
+fn start(edit requests: streams.LineReader) -> (Relay, net.Port, net.Conn) {
+  (port, collector_port) = harness.ports()
+  listener = net.listen(host, collector_port)
+  var relay = Relay.start(port, collector_port, hold: "200ms", more: ["--status", "127.0.0.1:0"])
+  number = relay.next_record()?.strip_prefix("status on 127.0.0.1:")?.to_int()
+    else panic("there's no status line")
+  relay.send("fern 0 x")
+  :ok(collector) = tasks.limit_waits(30s, () => Net.accept(listener)) else panic("no connection")
+  confirm(collector, edit requests, "fern 0 x")
+  (relay, net.Port.of(number) else panic("it's a port"), collector)
+}
+
+// The record's reader takes nothing, so most of these copies' lines are left out.
+fn check_counts_without_record() {
+  var requests = streams.LineReader.new(1024)
+  var (relay, status_port, collector) = start(edit requests)
+  for number in 0..1500 {
+    for _ in 0..100 { relay.send("fern 0 x") }
+
+    // Waiting for this one keeps the socket's buffer from overflowing.
+    relay.send("moss {number % 256} x")
+    confirm(collector, edit requests, "moss {number % 256} x")
+  }
+
+  var client = Client(status_port)
+  asked_at = Clock.monotonic()
+  (_, line) = client.ask("sensor fern") else panic("there's no answer")
+  if Clock.monotonic() - asked_at > 1s { panic("the answer was held up") }
+  if not line.contains(" accepted=1 ") or not line.contains(" duplicates=150000 ") {
+    panic("the counts are wrong: {line}")
+  }
+
+  var record = ""
+  while not record.contains(" unrecorded ") {
+    record = relay.next_record() else panic("no line was left out")
+  }
+
+  relay.stop()
+}
+
+// The others have the longest names.
+fn fill_table(edit relay: Relay, collector: net.Conn, edit requests: streams.LineReader) {
+  lines = List.filled_by(max_sensors - 1, sensor => "{sensor.zero_pad(63)} 0 x")
+  for batch in lines.chunks(10_000) {
+    for i, line in batch {
+      relay.send(line)
+      if i % 100 == 99 {
+        relay.send("sync")
+        relay.expect_record(" malformed ")
+      }
+    }
+
+    for line in batch { confirm(collector, edit requests, line) }
+  }
+}
+
+// Returns how many reports it got before the relay stopped.
+fn ask_for_reports(status_port: net.Port) -> Int {
+  var client = Client(status_port), reports = 0
+  while client.ask("report") is some((count, last)) {
+    if count != max_sensors + 1 or not last.starts_with("sensor fern ok ") {
+      panic("a report has {count} lines, and ends with {last}")
+    }
+
+    reports += 1
+  }
+
+  reports
+}
+
+// One client reads none of its report, and another asks for one after another.
+fn check_full_table() {
+  var requests = streams.LineReader.new(1024)
+  var (relay, status_port, collector) = start(edit requests)
+  fill_table(edit relay, collector, edit requests)
+  stalled = Client(status_port)
+  stalled.connection.add("report\n")
+  (_, reports) = tasks.all(
+    () => {
+      started_at = Clock.monotonic()
+      for number in 1..=500 {
+        _ = tasks.sleep(started_at + 10ms * number - Clock.monotonic())
+        sent_at = Clock.monotonic()
+        relay.send("fern {number % 256} x")
+        confirm(collector, edit requests, "fern {number % 256} x")
+        if Clock.monotonic() - sent_at > 500ms { panic("reading {number} was held up") }
+      }
+
+      if exec.stop(relay.process, :term, 4s) is not :exited(0) { panic("it didn't stop in time") }
+    },
+    () => ask_for_reports(status_port),
+  )
+
+  if reports == 0 { panic("no report was finished") }
+}
+
+fn main() {
+  check_counts_without_record()
+  check_full_table()
+}
