@@ -27,9 +27,23 @@ pub fn Repeater.remove(edit self, state: State) {
 
 fn one_fewer(count: Size) -> Size { Size.of(count - 1) else panic("the sensor was counted") }
 
-pub fn Repeater.is_suspect(self) -> Bool { @failing >= 2 and @failing > @sensors / 2 }
+pub fn Repeater.is_suspect(self) -> Bool {
+  claim result == (@failing >= 2 and 2 * @failing > @sensors)
+
+  @failing >= 2 and @failing > @sensors / 2
+}
 
 pub fn Repeater.blame_for(self, state: State) -> Blame {
+  spec is_failing = state is :lossy | :silent
+  claim (result is :nobody) == (state is :ok) and (result is :counter) == (state is :stuck)
+  claim (result is :repeater) == (is_failing and @is_suspect())
+  claim (result is :sensor) == (is_failing and not @is_suspect() and @ok > 0)
+
+  // Nobody is sent to a repeater over one sensor, or to a sensor whose repeater shows no sign of
+  // life.
+  claim if result is :repeater { @failing > 1 }
+  claim if result is :sensor { @ok > 0 }
+
   match state {
     :ok => :nobody
     :stuck => :counter

@@ -80,6 +80,10 @@ fn forward(event: Event, edit link: Link, edit ledger: Ledger) {
     noted == event and is_confirmed == Link.deliver returned none
   }
 
+  // It's counted once, and as forwarded exactly if the collector confirmed it.
+  claim Monitor.note.calls.size == 1
+  claim Monitor.note(event.sensor, if ask returned :stored { :forwarded } else { :lost }) called
+
   outcome = if ledger.allows(event) { link.deliver(event) } else { :out_of_order }
   if outcome is none | some(:unconfirmed) { ledger.note_sent(event, is_confirmed: outcome is none) }
   _ = Monitor.note(event.sensor, if outcome is none { :forwarded } else { :lost })

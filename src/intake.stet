@@ -89,6 +89,19 @@ fn take_in(
   claim record.dropped.calls.size + record.malformed.calls.size == 1 - accepted_count()
   claim before Sensors.receive(_, arrived) { event.parse(datagram) == arrived }
 
+  // An event that's accepted or refused is counted once, as that, for its own sensor.
+  claim Monitor.note.calls.size
+    == if Sensors.receive returned :accepted | :refused(_) { 1 } else { 0 }
+  claim before Monitor.note(sensor, fact) {
+    last Sensors.receive(_, arrived) returned verdict
+      and sensor == arrived.sensor
+      and match verdict {
+        :accepted => fact is :accepted(_, at) and at == now
+        :refused(refusal) => fact == :dropped(refusal)
+        :too_many_sensors => false
+      }
+  }
+
   arrived = event.parse(datagram) else return record.malformed(sender)
   match sensors.receive(arrived, now, edit releases) {
     :accepted => {
@@ -132,6 +145,19 @@ fn pass_on(releases: [Release]) {
       last Backlog.push(offered) returned false
         and sensor == offered.sensor
         and counters == [offered.counter]
+    }
+  }
+
+  // Each release is counted once, with its gaps, and so is each event that there's no room for.
+  claim Monitor.note.calls.size
+    == releases.size + Backlog.push.calls.count(call => call.result is some(false))
+  claim before Monitor.note(sensor, fact) {
+    if fact is :released(gaps) {
+      releases.get(Backlog.push.calls.size) is some(release)
+        and sensor == release.event.sensor
+        and gaps == release.missing.size
+    } else {
+      fact is :lost and last Backlog.push(offered) returned false and sensor == offered.sensor
     }
   }
 

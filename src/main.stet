@@ -34,6 +34,15 @@ claim never uses Net.write except [collector.ask, client.Client.send]
 claim never uses ledger.Ledger.note_sent except [collector.forward]
 claim never uses record.missing except [intake.pass_on, collector.forward, relay.report_leftovers]
 
+claim never uses Monitor.note except [
+  intake.take_in,
+  intake.pass_on,
+  collector.forward,
+  relay.report_leftovers,
+]
+
+claim never uses client.Client.send except [status.run]
+
 // Any other way to print would block the relay for a slow reader, and then drop what it printed.
 claim never uses Stdout except [io.write_stdout, cli.read]
 claim never uses io.write_stdout except [printer.run]

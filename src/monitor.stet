@@ -27,6 +27,14 @@ pub fn new(silence: Silence? = none) -> Watch { Watch { roster: Roster(), silenc
 pub fn off() -> Watch { Watch { is_on: false, roster: Roster(), silence: none } }
 
 pub fn Watch.note(edit self, sensor: SensorName, fact: Fact) -> ignorable Change? {
+  claim if @is_on {
+    vitals.counted((old @roster).counts_of(sensor), fact, @roster.counts_of(sensor))
+  }
+
+  claim every other: SensorName {
+    other == sensor or @roster.get(other) == (old @roster).get(other)
+  }
+
   if not @is_on { return none }
   if @silence is not none
       and fact is :accepted(_, heard_at)
@@ -42,6 +50,15 @@ pub fn Watch.next_due(self) -> MonotonicTime? { (try @timers.peek()).heard_at + 
 
 // Marks one more sensor as silent, if any has been for long enough, and returns it.
 pub fn Watch.next_silent(edit self, now: MonotonicTime) -> SensorName? {
+  claim every sensor: SensorName { @roster.counts_of(sensor) == (old @roster).counts_of(sensor) }
+
+  // No sensor falls silent early, or without a limit on silence.
+  claim if result is some(sensor) {
+    @silence is some(silence)
+      and @roster.get(sensor) is some(quiet)
+      and quiet.heard_at + silence <= now
+  }
+
   while @next_due() is some(due) and due <= now {
     timer = @timers.pop(is_sooner) else panic("there's a timer to fire")
     heard_at = @roster.get(timer.sensor)?.heard_at else panic("a sensor is never forgotten")

@@ -79,6 +79,12 @@ fn report_leftovers() {
       and record.missing.calls.size + 1 == Backlog.pop.calls.size
   }
 
+  // Each is counted once, as lost.
+  claim Monitor.note.calls.size + 1 == Backlog.pop.calls.size
+  claim before Monitor.note(sensor, fact) {
+    last Backlog.pop returned some(event) and sensor == event.sensor and fact is :lost
+  }
+
   while Backlog.pop() is some(event) {
     _ = Monitor.note(event.sensor, :lost)
     record.missing(event.sensor, [event.counter], :shutdown)

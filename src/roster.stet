@@ -5,7 +5,7 @@ import addr { Addr }
 import fnv
 import ./blame { Repeater }
 import ./event { SensorName }
-import ./vitals { Change, Fact, State, Vitals }
+import ./vitals { Change, Counts, Fact, State, Vitals }
 
 const shard_count = 256
 
@@ -29,12 +29,19 @@ pub fn Roster.get(self, sensor: SensorName) -> read Vitals? {
   @shards[shard_of(sensor)].value.get(sensor)
 }
 
+pub spec fn Roster.counts_of(self, sensor: SensorName) -> Counts {
+  @get(sensor)?.counts else Counts {}
+}
+
 // How a sensor counts among the repeaters.
 data Standing { via: Addr, state: State }
 
 fn standing_of(vitals: Vitals) -> Standing { Standing { via: vitals.via, state: vitals.state() } }
 
 pub fn Roster.note(edit self, sensor: SensorName, fact: Fact) -> ignorable Change? {
+  claim vitals.counted((old self).counts_of(sensor), fact, @counts_of(sensor))
+  claim every other: SensorName { other == sensor or @get(other) == (old self).get(other) }
+
   (before, change, after) =
     @shards[shard_of(sensor)].edit_value(shard => { note_in(edit shard, sensor, fact) })
 
@@ -51,16 +58,16 @@ fn note_in(
   sensor: SensorName,
   fact: Fact,
 ) -> (Standing?, Change?, Standing) {
-  if edit shard.get(sensor) is some(vitals) {
-    before = standing_of(vitals)
-    change = vitals.note(fact)
-    return (before, change, standing_of(vitals))
+  if edit shard.get(sensor) is some(known) {
+    before = standing_of(known)
+    change = known.note(fact)
+    return (before, change, standing_of(known))
   }
 
   :accepted(via, at) = fact else panic("a sensor's first event is accepted")
-  edit vitals = shard.get_or_insert(sensor, Vitals(via, at))
-  change = vitals.note(fact)
-  (none, change, standing_of(vitals))
+  edit first = shard.get_or_insert(sensor, Vitals(via, at))
+  change = first.note(fact)
+  (none, change, standing_of(first))
 }
 
 fn recount(edit repeaters: Map<Addr, Repeater>, before: Standing?, after: Standing) {

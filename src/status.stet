@@ -2,8 +2,11 @@
 import cores
 import net
 import tasks
+import ./backlog { Backlog }
 import ./client { Client }
 import ./monitor { Monitor }
+import ./pace { Pace }
+import ./printer { Printer }
 import ./report
 
 const max_clients = 16
@@ -22,6 +25,14 @@ fn SeatCount.give_back(edit self) { @free += 1 }
 
 // Runs until the task is canceled, and then closes the listener and every connection.
 pub fn run(listener: net.Conn) {
+  // Asking can't touch an event, a turn, a count or the record.
+  claim never uses Udp
+  claim never uses Net.connect
+  claim never uses Backlog
+  claim never uses Pace
+  claim never uses Printer
+  claim never uses Monitor except [Monitor.snapshot]
+
   // With a task to spare, there's always one to turn a further client away.
   with Seats = SeatCount {} {
     tasks.each_index(max_clients + 1, _ => take_clients(listener))

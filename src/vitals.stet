@@ -40,10 +40,53 @@ pub type Vitals {
   pub readonly counts: Counts = Counts {},
   pub readonly recent: List<Bool> = [],  // whether each of the latest counters was a gap
 }
+  claim @counts.accepted == @counts.forwarded + @counts.waiting + @counts.lost
 
 pub fn Vitals.new(via: Addr, heard_at: MonotonicTime) -> Vitals { Vitals { via, heard_at } }
 
+spec fn one_if(condition: Bool) -> Int {
+  if condition { 1 } else { 0 }
+}
+
+// The fact added to its own count, and to no other.
+pub spec fn counted(before: Counts, fact: Fact, after: Counts) -> Bool {
+  after.accepted == before.accepted + one_if(fact is :accepted(_, _))
+    and after.forwarded == before.forwarded + one_if(fact is :forwarded)
+    and after.lost == before.lost + one_if(fact is :lost)
+    and after.gaps == before.gaps + (if fact is :released(gaps) { gaps } else { 0 })
+    and after.duplicates == before.duplicates + one_if(fact is :dropped(:duplicate))
+    and after.stale == before.stale + one_if(fact is :dropped(:stale))
+}
+
 pub fn Vitals.note(edit self, fact: Fact) -> ignorable Change? {
+  claim counted(old @counts, fact, @counts)
+  claim if fact is :accepted(via, at) {
+    @via == via and @heard_at == at
+  } else {
+    @via == old @via and @heard_at == old @heard_at
+  }
+
+  claim if fact is :released(gaps) {
+    @recent == (old @recent + List.filled(gaps, true) + [false]).last_items(100)
+  } else {
+    @recent == old @recent
+  }
+
+  claim @presence == match fact {
+    :accepted(_, _) => Presence.heard
+    :dropped(_) if old @presence is :silent => :stuck
+    :fell_silent if old @presence is :heard => :silent
+    else => old @presence
+  }
+
+  // Every change is returned, and nothing else is.
+  claim match result {
+    none => @presence == old @presence
+    some(:silent) => @presence is :silent and old @presence is not :silent
+    some(:stuck) => @presence is :stuck and old @presence is not :stuck
+    some(:back) => @presence is :heard and old @presence is not :heard
+  }
+
   match fact {
     :accepted(via, at) => {
       @via = via
@@ -54,7 +97,7 @@ pub fn Vitals.note(edit self, fact: Fact) -> ignorable Change? {
     :dropped(:duplicate) => @counts.duplicates += 1
     :dropped(:stale) => @counts.stale += 1
     :released(gaps) => {
-      @counts.gaps += gaps
+      @counts.gaps = Size.of(@counts.gaps + gaps) else panic("no count of gaps is that large")
       @recent.grow_by(gaps, true)
       @recent.push(false)
       @recent.remove_range(0, max(@recent.size - loss_window, 0))
@@ -82,6 +125,10 @@ table transition(presence: Presence, fact: Fact) -> (Presence, Change)? {
 pub fn Vitals.recent_gaps(self) -> Int { @recent.count(is_gap => is_gap) }
 
 pub fn Vitals.state(self) -> State {
+  claim (result is :silent) == (@presence is :silent)
+    and (result is :stuck) == (@presence is :stuck)
+  claim (result is :lossy) == (@presence is :heard and @recent.count(is_gap => is_gap) >= 5)
+
   match @presence {
     :heard => if @recent_gaps() >= min_lossy_gaps { :lossy } else { :ok }
     :silent => :silent
