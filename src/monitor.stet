@@ -20,6 +20,22 @@ pub type Watch {
   silence: Silence?,
   timers: Heap<Timer> = Heap(),
 }
+  claim is_heap(@timers.items(), is_sooner)
+
+  // Every sensor that could fall silent has a timer, which isn't late.
+  claim every sensor: SensorName {
+    if @silence is not none and @roster.get(sensor) is some(known) and known.presence is :heard {
+      any timer in @timers.items() { timer.sensor == sensor and timer.heard_at <= known.heard_at }
+    }
+  }
+
+// It has had no accepted event for the whole silence, but hasn't been marked as silent yet.
+spec fn Watch.is_overdue(self, sensor: SensorName, now: MonotonicTime) -> Bool {
+  @silence is some(silence)
+    and @roster.get(sensor) is some(known)
+    and known.presence is :heard
+    and known.heard_at + silence <= now
+}
 
 pub fn new(silence: Silence? = none) -> Watch { Watch { roster: Roster(), silence } }
 
@@ -46,7 +62,14 @@ pub fn Watch.note(edit self, sensor: SensorName, fact: Fact) -> ignorable Change
 }
 
 // When `next_silent` should next be called.
-pub fn Watch.next_due(self) -> MonotonicTime? { (try @timers.peek()).heard_at + (try @silence) }
+pub fn Watch.next_due(self) -> MonotonicTime? {
+  claim every sensor: SensorName, time: MonotonicTime {
+    if @is_overdue(sensor, time) { result is some(due) and due <= time }
+  }
+
+  proof heap_root_is_minimum(@timers.items(), is_sooner)
+  (try @timers.peek()).heard_at + (try @silence)
+}
 
 // Marks one more sensor as silent, if any has been for long enough, and returns it.
 pub fn Watch.next_silent(edit self, now: MonotonicTime) -> SensorName? {
@@ -57,6 +80,11 @@ pub fn Watch.next_silent(edit self, now: MonotonicTime) -> SensorName? {
     @silence is some(silence)
       and @roster.get(sensor) is some(quiet)
       and quiet.heard_at + silence <= now
+  }
+
+  // Nor is any passed over.
+  claim if result is none {
+    every sensor: SensorName { not @is_overdue(sensor, now) }
   }
 
   while @next_due() is some(due) and due <= now {

@@ -89,6 +89,7 @@ pub fn Vitals.note(edit self, fact: Fact) -> ignorable Change? {
 
   match fact {
     :accepted(via, at) => {
+      if at < @heard_at { panic("the clock never goes back") }
       @via = via
       @heard_at = at
       @counts.accepted += 1
