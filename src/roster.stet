@@ -15,6 +15,41 @@ pub type Roster {
   pub readonly shards: List<Shard>,
   pub readonly repeaters: Frozen<Map<Addr, Repeater>>,
 } where shards.size == shard_count
+  // The repeaters' counts are never out of date.
+  claim every address: Addr, group: Group {
+    kept_count(@repeaters.value, address, group) == true_count(@shards, address, group)
+  }
+
+// Each of a repeater's counts is of one group of its sensors.
+type Group = sensors | failing | ok
+
+spec fn kept_count(repeaters: Map<Addr, Repeater>, address: Addr, group: Group) -> Int {
+  repeater = repeaters.get(address) else return 0
+  match group {
+    :sensors => repeater.sensors
+    :failing => repeater.failing
+    :ok => repeater.ok
+  }
+}
+
+spec fn true_count(shards: [Shard], address: Addr, group: Group) -> Int {
+  shards.sum(shard => count_in(shard.value, address, group))
+}
+
+spec fn count_in(shard: Map<SensorName, Vitals>, address: Addr, group: Group) -> Int {
+  shard.values().sum(sensor => share(standing_of(sensor), address, group))
+}
+
+spec fn share(standing: Standing?, address: Addr, group: Group) -> Int {
+  Standing { via, state } = standing else return 0
+  is_in_group = match group {
+    :sensors => true
+    :failing => state is :lossy | :silent
+    :ok => state is :ok
+  }
+
+  if via == address and is_in_group { 1 } else { 0 }
+}
 
 pub fn Roster.new() -> Roster {
   Roster {
@@ -43,7 +78,11 @@ pub fn Roster.note(edit self, sensor: SensorName, fact: Fact) -> ignorable Chang
   claim every other: SensorName { other == sensor or @get(other) == (old self).get(other) }
 
   (before, change, after) =
-    @shards[shard_of(sensor)].edit_value(shard => { note_in(edit shard, sensor, fact) })
+    @shards[shard_of(sensor)].edit_value(shard => note_in(edit shard, sensor, fact))
+  prove every address: Addr, group: Group {
+    true_count(@shards, address, group) + share(before, address, group)
+      == true_count(old @shards, address, group) + share(after, address, group)
+  }
 
   if before != after {
     @repeaters.edit_value(repeaters => recount(edit repeaters, before, after))
@@ -58,6 +97,11 @@ fn note_in(
   sensor: SensorName,
   fact: Fact,
 ) -> (Standing?, Change?, Standing) {
+  claim every address: Addr, group: Group {
+    count_in(shard, address, group) + share(result.0, address, group)
+      == count_in(old shard, address, group) + share(result.2, address, group)
+  }
+
   if edit shard.get(sensor) is some(known) {
     before = standing_of(known)
     change = known.note(fact)
@@ -71,10 +115,15 @@ fn note_in(
 }
 
 fn recount(edit repeaters: Map<Addr, Repeater>, before: Standing?, after: Standing) {
+  claim every address: Addr, group: Group {
+    kept_count(repeaters, address, group) + share(before, address, group)
+      == kept_count(old repeaters, address, group) + share(after, address, group)
+  }
+
   if before is some(Standing { via, state }) {
     edit repeater = repeaters.get(via) else panic("every sensor's repeater is counted")
     repeater.remove(state)
-    if repeater.sensors == 0 { _ = repeaters.swap_remove(via) }
+    if repeater == (Repeater {}) { _ = repeaters.swap_remove(via) }
   }
 
   repeaters.get_or_insert(after.via, Repeater {}).add(after.state)
