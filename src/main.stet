@@ -11,6 +11,7 @@ import serving
 import settings
 import tasks
 import ./backlog { Backlog }
+import ./client
 import ./collector
 import ./intake
 import ./ledger
@@ -18,7 +19,6 @@ import ./monitor { Monitor }
 import ./pace { Pace }
 import ./printer { Printer }
 import ./record
-import ./client
 import ./relay
 import ./status
 

@@ -67,7 +67,6 @@ pub fn Watch.next_due(self) -> MonotonicTime? {
     if @is_overdue(sensor, time) { result is some(due) and due <= time }
   }
 
-  proof heap_root_is_minimum(@timers.items(), is_sooner)
   (try @timers.peek()).heard_at + (try @silence)
 }
 
