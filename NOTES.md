@@ -70,7 +70,8 @@ Order and copies go by the counter alone. README.md has the known limits that fo
 - A stuck sensor is one of its repeater's `sensors`, but is neither failing nor ok.
 - A request is matched exactly. `sensor` with anything but one space and a valid name is a bad
   request. Text with no line ending isn't a request, and the 256 bytes don't include the ending.
-- A client may send requests ahead, or close its sending side, and gets every answer in order. The
-  relay reads up to 64 KB ahead, and doesn't count what's sent beyond that as a sign of life.
+- A client may send requests ahead, or close its sending side, and gets every answer in order. One
+  that's too long closes the connection when its turn comes. The relay reads up to 64 KB ahead, and
+  doesn't count what's sent beyond that as a sign of life.
 - A client has taken something when its system has. It's closed within half a second of its 30
   seconds' end. An answer that's cut off, then or at a stop, has no `end`.

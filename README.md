@@ -2,7 +2,7 @@
 
 Takes greenhouse sensors' readings over UDP, puts each sensor's in counter order, drops copies and
 stale events, and forwards the rest to a collector without going over its request limit. Whatever
-doesn't get through is written down.
+doesn't get through is written down, and it can say which sensor or repeater needs attention.
 
 ## Running it
 
@@ -12,6 +12,9 @@ doesn't get through is written down.
 `--rate` is how many requests the collector allows each second. `--hold` is how long an event may
 wait for earlier counters, 2s by default. A hold ends early if a sensor runs more than 127 counters
 past its last release. Senders aren't authenticated, so listen only on a network that you trust.
+
+`--silence 15m` has the record say when a sensor goes quiet. `--status 127.0.0.1:7002` answers
+requests for a report, from anyone who can connect. See "What needs attention" for both.
 
 Closing the relay's terminal loses its waiting events, with no record, unless it runs under `nohup`
 or a service manager. Stop it with SIGTERM or Ctrl-C.
@@ -41,7 +44,8 @@ request that crosses with the close is left unconfirmed.
 
 ## The record
 
-Each line on standard output, after `listening on …`, is a UTC time and then one of these.
+Each line on standard output, after `listening on …` and any `status on …`, is a UTC time and then
+one of these.
 
 | Line | Meaning |
 |-|-|
@@ -54,6 +58,9 @@ Each line on standard output, after `listening on …`, is a UTC time and then o
 | `dropped fern 7 stale from ADDRESS` | The relay had already moved on without it. |
 | `dropped fern 7 too_many_sensors from ADDRESS` | The table of sensors is full. |
 | `malformed from ADDRESS` | The datagram isn't an event. |
+| `silent fern` | Its latest accepted event arrived as long ago as `--silence` says. |
+| `stuck fern` | It was silent, and the event on the line before was dropped. |
+| `back fern` | It was silent or stuck, and now an event has been accepted. |
 | `unrecorded 12` | That many lines were left out here. |
 
 A gap whose counters turn up later as `stale` was the mesh's doing, and the address names the last
@@ -68,6 +75,58 @@ however long that takes. A second Ctrl-C ends it at once.
 
 If the record can't be written, as on a full disk or a closed pipe, the relay warns on standard
 error, goes on forwarding, and exits with 1 when it's stopped.
+
+## What needs attention
+
+With `--status HOST:PORT`, the relay takes TCP connections there. If it can't, it exits with 1.
+
+    echo problems | nc -N 127.0.0.1 7002
+
+A request is a line that ends in LF or CRLF. Each answer describes one moment, and ends with the line
+`end`. The connection stays open.
+
+| Request | Answer |
+|-|-|
+| `report` | Every repeater and then every sensor, in byte order of address or name. |
+| `problems` | The report's lines that aren't `ok`. |
+| `sensor fern` | That sensor's line, or `error unknown sensor`. |
+| anything else | `error bad request` |
+
+    repeater 10.0.0.2 suspect sensors=10 failing=9
+    sensor fern lossy blame=repeater via=10.0.0.2 age=3 loss=6/100 accepted=194 forwarded=190 waiting=3 lost=1 gaps=8 duplicates=21 stale=2
+
+A sensor is `silent` or `stuck` as in the record, which needs `--silence`. Otherwise it's `lossy` if
+`loss` has 5 or more gaps, and `ok` if not. The counts are since the relay started, and include
+whatever the record left out.
+
+| Field | Meaning |
+|-|-|
+| `via`, `age` | Where its latest accepted event came from, and how many whole seconds ago. |
+| `loss` | How many of its latest 100 counters, released or given up on, were gaps. At first it's out of fewer. |
+| `accepted` | Always `forwarded` + `waiting` + `lost`. |
+| `forwarded` | The collector confirmed these with `ok`. |
+| `waiting` | These are held, queued or awaiting an answer. |
+| `lost` | These were accepted and then reported missing. That's no fault of the sensor or the mesh. |
+| `gaps` | The counters that didn't arrive in time. |
+| `duplicates`, `stale` | The events that were dropped as those. |
+
+A repeater is any address that's now some sensor's `via`. Its silent and lossy sensors are `failing`,
+and it's `suspect` if at least two, and more than half, are.
+
+| `blame` | When | What to do |
+|-|-|-|
+| `none` | The sensor is ok. | Nothing. |
+| `counter` | It's stuck. | It can be heard, but its counter has probably started again, as after a new battery. Leave it: it's back within 129 readings. If it stays stuck, its counter isn't moving or a repeater is replaying old events, so restart the one and then the other. |
+| `repeater` | It's failing, and its repeater is suspect. | Check the power and position of the repeater at `via`, and of those that feed it, before touching any sensor. |
+| `sensor` | It's failing, but its repeater isn't suspect, and has an ok sensor. | Check the sensor's battery, antenna and position. |
+| `unclear` | It's failing, and its repeater is neither suspect nor has an ok sensor. | Check both, or put a working sensor beside it and ask again. |
+
+Blame is a hint, since the relay only sees the last repeater. A fault earlier in the mesh can look
+like that repeater's, or like several sensors'. A sensor that moves takes its recent gaps with it.
+
+Sixteen clients may be connected, and a further one is closed at once. So is one whose request passes
+256 bytes, or that neither sends nor takes anything for 30 seconds. A stop signal closes them all.
+A report of 100,000 sensors is up to about 20 MB, which the relay holds until its client has taken it.
 
 ## Known limits
 
@@ -99,7 +158,10 @@ Of the relay's process:
 - A crash, SIGHUP or a second Ctrl-C loses held and waiting events without a record, and the lines
   that the reader hadn't taken.
 - If the relay is suspended past the hold time, an event that came in time can be recorded as a gap,
-  and then as `stale`.
+  and then as `stale`. Past `--silence`, a sensor can likewise be recorded as `silent` and `back`.
+- A sensor that hasn't been heard since the relay started isn't known, so it's never `silent`.
+- A stop signal that arrives in the same instant as a silence ends, as when a suspended relay is
+  resumed, may be noticed just after that line is recorded.
 
 ## What's proved
 
@@ -145,6 +207,21 @@ At the collector:
 - No run of losses leaves a sensor with no counter that may be sent, and after a confirmation, every
   newer one may be.
 
+Counting and blaming, with `--status` or `--silence`:
+
+- A sensor's `accepted` is always `forwarded` + `waiting` + `lost`.
+- Each event that's accepted, or dropped as a duplicate or as stale, is counted once, as that, for its
+  own sensor. So is each release, with its gaps, and each event that's forwarded or lost. One counts
+  as forwarded exactly if the collector confirmed it. No count depends on the record being written.
+- Each release adds its gaps and itself to a sensor's latest 100 counters. A sensor that's neither
+  silent nor stuck is lossy exactly if 5 or more of those are gaps.
+- The silence timers never name a sensor early, or without `--silence`, and pass over none that's
+  overdue. A drop makes a silent sensor stuck, and an accepted event ends either state.
+- Each repeater's counts are those of the sensors that now come through it. From those counts,
+  `suspect` and `blame` follow the rules above.
+- The code that serves clients can only take a copy of the counts. It can't touch the sensors' socket,
+  the queue, the collector's turns or the record, or open a connection.
+
 `stet release` also proves that no index or sum in the relay's own code can fail, apart from counts
 too large to reach.
 
@@ -153,6 +230,7 @@ too large to reach.
 - They say what may happen, and not how soon. A relay that stalled would satisfy them.
 - They don't cover a crash, or when the limiter grants a turn. Nor do they cover how the record's
   lines are made and handed to their queue, or the bytes that a write holds.
+- They don't cover how an answer's lines are made from the counts, or which address is taken as `via`.
 - "Newer", "stale" and "copy" go by the counter alone. Once an event is 128 or more readings from its
   sensor's last release, a fresh one can be dropped, and an old one forwarded again (see above).
 - Order is proved for what's sent. The relay can't know which unconfirmed events were stored.
@@ -173,7 +251,12 @@ plain model of three sensors, or on real sockets at the largest sizes:
   none, the limit is lifted at a stop, and the count of failed lines is written once it can be.
 - A failed write gives a warning, and the exit codes are as above.
 - Reading datagrams, telling `duplicate` from `stale`, and the wording of the record.
+- `silent`, `stuck` and `back` are each recorded once, on time, and not after a stop.
+- Reading requests, the wording and order of answers, and that each describes one moment.
+- The limits on clients, and that a slow, stalled or busy one holds up nothing, with 100,000 sensors.
 
 That the clock never goes back is checked at run time. So is that each timer's sensor is known, that
 a sensor whose turn has come has an event waiting, that a free turn is still free once the relay has
-connected, and that the count of unwritten lines fits its type.
+connected, and that the counts of unwritten lines and of gaps fit their type. So is that a sensor's
+first event is accepted, that an event was waiting before it's forwarded or lost, and that each
+sensor's repeater is known.
