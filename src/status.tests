@@ -295,6 +295,13 @@ fn has_a_client() -> Bool {
   is_closed(clients[15])
 }
 
+test "a client that leaves in the middle of an answer gives its seat back" {
+  with_relay(() => {
+    net.reset(stalled_client())
+    expect not has_a_client()
+  })
+}
+
 type Activity = sends | takes
 
 test "a client that's behind with its answers stays while it sends or takes anything" {
