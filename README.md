@@ -116,7 +116,7 @@ and it's `suspect` if at least two, and more than half, are.
 | `blame` | When | What to do |
 |-|-|-|
 | `none` | The sensor is ok. | Nothing. |
-| `counter` | It's stuck. | It can be heard, but its counter has probably started again, as after a new battery. Leave it: it's back within 129 readings. If it stays stuck, its counter isn't moving or a repeater is replaying old events, so restart the one and then the other. |
+| `counter` | It's stuck. | It can be heard, but its counter has probably started again, as after a new battery. Leave it: it's back after at most 129 dropped readings. If it stays stuck, its counter isn't moving or a repeater is replaying old events, so restart the one and then the other. |
 | `repeater` | It's failing, and its repeater is suspect. | Check the power and position of the repeater at `via`, and of those that feed it, before touching any sensor. |
 | `sensor` | It's failing, but its repeater isn't suspect, and has an ok sensor. | Check the sensor's battery, antenna and position. |
 | `unclear` | It's failing, and its repeater is neither suspect nor has an ok sensor. | Check both, or put a working sensor beside it and ask again. |
@@ -231,6 +231,8 @@ too large to reach.
 - They don't cover a crash, or when the limiter grants a turn. Nor do they cover how the record's
   lines are made and handed to their queue, or the bytes that a write holds.
 - They don't cover how an answer's lines are made from the counts, or which address is taken as `via`.
+  The rules for `loss` and for a sensor's state are proved of one sensor's entry. That the table
+  keeps those parts of it, and not just its counts, is only tested.
 - "Newer", "stale" and "copy" go by the counter alone. Once an event is 128 or more readings from its
   sensor's last release, a fresh one can be dropped, and an old one forwarded again (see above).
 - Order is proved for what's sent. The relay can't know which unconfirmed events were stored.
