@@ -1,11 +1,12 @@
 # Notes
 
 ## Open questions
-- Is "byte order of address" the order of the address as it's printed? The relay takes it so, as it
-  does for names, which puts 10.0.0.10 before 10.0.0.2.
+- Should `forget` discard the sensor's events that are still held or waiting? The relay takes it
+  that rule 4 comes first, and forwards them. See the last lines below.
 
 ## Rules that must always hold
 Order and copies go by the counter alone. README.md has the known limits that follow from that.
+Both start afresh for a sensor that's forgotten.
 
 1. A counter is newer than another exactly when it's 1 to 127 ahead, modulo 256. No two counters
    are each newer than the other.
@@ -21,8 +22,12 @@ Order and copies go by the counter alone. README.md has the known limits that fo
 9. A slow or stalled reader never holds up receiving, holds or forwarding.
 10. In every sensor's line, `accepted` is exactly `forwarded` + `waiting` + `lost`, and each count
     is exact, even when the record leaves lines out.
-11. Asking never changes what's accepted or forwarded, and a slow or stalled client never holds up
-    the relay, its stop or another client.
+11. No request but `forget` changes what's accepted or forwarded, and a slow or stalled client never
+    holds up the relay, its stop or another client.
+12. Once `forget` has been answered, no new event of that sensor is dropped, or kept from the
+    collector, because of a counter from before.
+13. Forgetting a sensor never changes what's accepted, forwarded or counted for another that the
+    relay knows.
 
 ## Other rules
 - A sensor's first event waits out the hold time, in case an earlier one is on its way, and nothing
@@ -53,7 +58,7 @@ Order and copies go by the counter alone. README.md has the known limits that fo
   after each failure.
 - Up to 100,000 events may wait for the collector, and 10,000 from one sensor. Later ones are
   reported missing.
-- The relay knows up to 100,000 sensors, and forgets none while it runs.
+- The relay knows up to 100,000 sensors, and only forgets one when it's asked to.
 - If more than 100,000 events are held within one hold time, the oldest holds end early.
 - An `unrecorded` line has the time of the first line that it stands for, and takes one place among
   those that wait. The 100,000 don't include what's in the pipe, or the 4 KB on its way there.
@@ -68,10 +73,16 @@ Order and copies go by the counter alone. README.md has the known limits that fo
   away as `too_many_sensors` is an unknown sensor.
 - A sensor has `loss=0/0` until its first release. An event that's lost after its release isn't a gap.
 - A stuck sensor is one of its repeater's `sensors`, but is neither failing nor ok.
-- A request is matched exactly. `sensor` with anything but one space and a valid name is a bad
-  request. Text with no line ending isn't a request, and the 256 bytes don't include the ending.
+- Addresses sort as they're printed, which puts 10.0.0.10 before 10.0.0.2.
+- A request is matched exactly. `sensor` or `forget` with anything but one space and a valid name is
+  a bad request. Text with no line ending isn't a request, and the 256 bytes don't include the ending.
 - A client may send requests ahead, or close its sending side, and gets every answer in order. One
   that's too long closes the connection when its turn comes. The relay reads up to 64 KB ahead, and
   doesn't count what's sent beyond that as a sign of life.
 - A client has taken something when its system has. It's closed within half a second of its 30
   seconds' end. An answer that's cut off, then or at a stop, has no `end`.
+- `forget` ends the sensor's holds, and any gaps among them are recorded before `forgotten`.
+- Its events that are waiting then still go to the collector, or are reported missing, ahead of any
+  new one. They keep their room in the queue, within the sensor's 10,000, but are in no report.
+- `forget` is answered without waiting for the collector or the record's reader. One that's cut off
+  before its answer may still have taken effect, and is then recorded.
