@@ -12,7 +12,7 @@ pub data Limits {
   max_timers: Size = 100_000,  // how many events may have been held within one hold time
 }
 
-// A timer stays until it's due, even if its event is released sooner.
+// A timer stays until it's due, even if its event is released sooner or its sensor is forgotten.
 pub data Timer { sensor: SensorName, due: MonotonicTime }
 
 pub type Verdict = accepted | refused(Refusal) | too_many_sensors
@@ -169,6 +169,12 @@ fn Sensors.take_in(edit self, event: Event, now: MonotonicTime) -> (Refusal?, Li
   (refusal, releases)
 }
 
+// Frees the sensor's place, and releases all that it held. Returns none if it isn't known.
+pub fn Sensors.forget(edit self, sensor: SensorName) -> List<Release>? {
+  var sequencer = try @sequencers.swap_remove(sensor)
+  sequencer.release(MonotonicTime.distant_future())
+}
+
 // When `release_due` should next be called.
 pub fn Sensors.next_due(self) -> MonotonicTime? {
   claim every _, sequencer in @sequencers {
@@ -212,7 +218,7 @@ fn Sensors.fire_first_timer(edit self) -> List<Release> {
 
   timer = @timers.pop_front() else panic("there's a timer to fire")
   prove every i in 0..@timers.size { @timers[i] == (old @timers)[i + 1] }
-  edit sequencer = @sequencers.get(timer.sensor) else panic("a sensor is never forgotten")
+  edit sequencer = @sequencers.get(timer.sensor) else return []
   releases = sequencer.release(timer.due)
   proof all_from_one_sensor(timer.sensor, releases)
   releases

@@ -47,6 +47,31 @@ test "a flood is more than 100,000 events that are held within one hold time" {
   expect sensors.accept("fern", 0, 0s).size == 100
 }
 
+test "forgetting a sensor releases what it held, and frees its place" {
+  var sensors = Sensors(2s, Limits { max_sensors: 1 })
+  expect sensors.accept("fern", 3, 0s).is_empty() and sensors.accept("fern", 1, 0s).is_empty()
+  expect sensors.forget("moss") is none
+  releases = sensors.forget("fern") else panic("fern is known")
+  expect story_of("fern", releases) == ["forward 1 x", "miss 2", "forward 3 x"]
+  expect sensors.forget("fern") is none and sensors.accept("moss", 0, 1s).is_empty()
+  expect lines(sensors.release_due(at(3s))) == ["moss 0 x"]
+}
+
+test "a hold from before a sensor was forgotten doesn't cut a new one short" {
+  var sensors = Sensors(2s)
+  expect sensors.accept("fern", 7, 0s).is_empty() and sensors.forget("fern") is not none
+  expect sensors.accept("fern", 7, 1s).is_empty() and sensors.release_due(at(2999ms)).is_empty()
+  expect lines(sensors.release_due(at(3s))) == ["fern 7 x"]
+}
+
+test "in a flood, forgetting a sensor doesn't change when another's hold ends" {
+  var sensors = Sensors(2s, Limits { max_timers: 2 })
+  expect sensors.accept("moss", 0, 0ms).is_empty() and sensors.accept("fern", 0, 1ms).is_empty()
+  if each(false, true) { _ = sensors.forget("fern") }
+  expect sensors.accept("ivy", 0, 2ms) == ["moss 0 x"]
+  expect not sensors.accept("ivy", 1, 3ms).has("ivy 0 x")
+}
+
 // The model of one sensor knows each event's true number, so it has no timers and compares no
 // counters. It's written from SPEC.md and NOTES.md, and calls nothing of the code's.
 type Model {
@@ -103,6 +128,14 @@ fn Model.step(edit self) {
   }
 }
 
+// Nothing that's held vanishes, and then it's as if the sensor had never been heard of.
+fn Model.forget(edit self) -> Bool {
+  was_known = @last is not none or not @held.is_empty()
+  while not @held.is_empty() { @step() }
+  self = Model { story: @story }
+  was_known
+}
+
 fn story_of(sensor: Str, releases: [Release]) -> List<Text> {
   releases.filter(release => release.event.sensor == sensor).flat_map(release => {
     release.missing.map(counter => "miss {counter}")
@@ -115,7 +148,7 @@ fn story_of(sensor: Str, releases: [Release]) -> List<Text> {
 type NearOffset = Int where -3 <= it <= 5
 type Tenths = Int where 0 <= it <= 25
 type Plant = fern | moss | ivy
-type Step = near(Plant, NearOffset) | anywhere(Plant, i8) | wait(Tenths)
+type Step = near(Plant, NearOffset) | anywhere(Plant, i8) | wait(Tenths) | forget(Plant)
 
 // Each event has a reading of its own, so a copy can't pass for its original.
 fn expect_agreement(steps: [Step]) {
@@ -128,6 +161,12 @@ fn expect_agreement(steps: [Step]) {
       :wait(tenths) => {
         now += 100ms * tenths
         releases = sensors.release_due(at(now))
+        none
+      }
+      :forget(plant) => {
+        set_free = sensors.forget(plant.name)
+        expect (set_free is not none) == models[Int(plant)].forget()
+        releases = set_free else []
         none
       }
     }
@@ -154,6 +193,11 @@ test "new sensors agree with a model that has no wrapping" (steps: List<Step>) {
 
 test "sensors that have had a release agree with that model" (steps: List<Step>) {
   expect_agreement(Plant.all.map(plant => Step.near(plant, 0)) + [:wait(20)] + steps + [:wait(20)])
+}
+
+test "a sensor that's forgotten agrees with that model, whatever its next counter" {
+  start = [Step.near(:fern, 0), :wait(20), :near(:fern, each(1, 3)), :forget(:fern)]
+  expect_agreement(start + [Step.anywhere(:fern, i8(each(-128..128))), :wait(19), :wait(1)])
 }
 
 test "a new sensor's first events may span 127 counters, and one more ends their hold" {
