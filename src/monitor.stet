@@ -6,7 +6,7 @@ import ./vitals { Change, Fact }
 
 pub type Silence = Duration where it > 0s, "must be above zero"
 
-pub shared port Monitor = Watch { note, next_due, next_silent, snapshot }
+pub shared port Monitor = Watch { note, forget, next_due, next_silent, snapshot }
 
 // A sensor that's being heard has one timer, however many events it sends. A timer that turns out
 // to be from an earlier event is set again from the latest.
@@ -19,6 +19,10 @@ pub type Watch {
   roster: Roster,
   silence: Silence?,
   timers: Heap<Timer> = Heap(),
+
+  // Forgotten sensors whose timers are still set, and when each was last heard. Finding a timer
+  // means going through them all, so it's left to run out, or to serve the sensor again.
+  leftovers: Map<SensorName, MonotonicTime> = Map(),
 }
   claim is_heap(@timers.items(), is_sooner)
 
@@ -55,10 +59,27 @@ pub fn Watch.note(edit self, sensor: SensorName, fact: Fact) -> ignorable Change
   if @silence is not none
       and fact is :accepted(_, heard_at)
       and @roster.get(sensor)?.presence != :heard {
-    @timers.push(Timer { sensor, heard_at }, is_sooner)
+    match @leftovers.swap_remove(sensor) {
+      none => @timers.push(Timer { sensor, heard_at }, is_sooner)
+      some(earlier) => if heard_at < earlier { panic("the clock never goes back") }
+    }
   }
 
   @roster.note(sensor, fact)
+}
+
+pub fn Watch.forget(edit self, sensor: SensorName) {
+  if @silence is not none and @roster.get(sensor) is some(known) and known.presence is :heard {
+    @leftovers[sensor] = known.heard_at
+  }
+
+  @roster.forget(sensor)
+
+  // A sweep now and then keeps them from piling up during a long silence.
+  if @leftovers.size > @timers.size / 2 {
+    @timers.retain(timer => not @leftovers.has(timer.sensor), is_sooner)
+    @leftovers.clear()
+  }
 }
 
 // When `next_silent` should next be called.
@@ -88,7 +109,8 @@ pub fn Watch.next_silent(edit self, now: MonotonicTime) -> SensorName? {
 
   while @next_due() is some(due) and due <= now {
     timer = @timers.pop(is_sooner) else panic("there's a timer to fire")
-    heard_at = @roster.get(timer.sensor)?.heard_at else panic("a sensor is never forgotten")
+    if @leftovers.swap_remove(timer.sensor) is not none { continue }
+    heard_at = @roster.get(timer.sensor)?.heard_at else panic("any other timer's sensor is known")
     if heard_at == timer.heard_at {
       _ = @roster.note(timer.sensor, :fell_silent)
       return timer.sensor

@@ -2,7 +2,7 @@ fn at(time: Duration) -> MonotonicTime { MonotonicTime.distant_past() + time }
 
 type Plant = fern | moss | ivy
 type Tenths = Int where 0 <= it <= 30
-type Step = accept(Plant) | drop(Plant) | wait(Tenths)
+type Step = accept(Plant) | drop(Plant) | forget(Plant) | wait(Tenths)
 
 // The model looks at every sensor, every tenth of a second. The watch is only asked when it's due.
 test "each change comes once, when it happens, as in a plain model" (steps: List<Step>) {
@@ -20,6 +20,12 @@ test "each change comes once, when it happens, as in a plain model" (steps: List
         expect change == if states.get(plant) == "silent" { some(Change.stuck) } else { none }
         if states.has(plant) { states[plant] = "stuck" }
       }
+      :forget(plant) => {
+        watch.forget(plant.name)
+        _ = heard_at.swap_remove(plant)
+        _ = states.swap_remove(plant)
+        expect watch.roster.get(plant.name) is none
+      }
       :wait(tenths) => for _ in 0..tenths {
         now += 100ms
         overdue = Plant.all.filter(plant => heard_at.get(plant) == now - 2s)
@@ -32,7 +38,7 @@ test "each change comes once, when it happens, as in a plain model" (steps: List
       expect watch.roster.get(plant.name)?.state().name == (states.get(plant) else "ok")
     }
 
-    expect watch.timers.size == heard_at.size - states.size
+    expect watch.timers.size - watch.leftovers.size == heard_at.size - states.size
   }
 }
 
@@ -52,6 +58,29 @@ test "sensors that are overdue together fall silent in the order that they were 
   }
 
   expect watch.silent_by(1h) == ["moss", "ivy", "fern"] and watch.next_due() is none
+}
+
+test "a sensor that's forgotten and heard again falls silent once, from its new event" {
+  var watch = new(2s)
+  for plant in Plant.all { watch.note(plant.name, :accepted(:v4(1), at(0s))) }
+  watch.forget("fern")
+  again = each(0s, 1s)
+  expect watch.note("fern", :accepted(:v4(1), at(again))) is none
+  expect not watch.silent_by(again + 1999ms).has("fern")
+  expect watch.silent_by(again + 2s).count(sensor => sensor == "fern") == 1
+  expect watch.next_due() is none
+}
+
+test "forgotten sensors' timers don't pile up during a long silence" {
+  var watch = new(24h)
+  for plant in Plant.all { watch.note(plant.name, :accepted(:v4(1), at(0s))) }
+  for sensor in 0..1000 {
+    watch.note("bay-{sensor}", :accepted(:v4(1), at(1s)))
+    watch.forget("bay-{sensor}")
+    expect watch.timers.size <= 6
+  }
+
+  expect watch.silent_by(48h).sorted() == ["fern", "ivy", "moss"]
 }
 
 test "a silence that's past the clock's range doesn't wrap" {

@@ -91,6 +91,17 @@ pub fn Roster.note(edit self, sensor: SensorName, fact: Fact) -> ignorable Chang
   change
 }
 
+// A repeater goes with its last sensor.
+pub fn Roster.forget(edit self, sensor: SensorName) {
+  before = @shards[shard_of(sensor)].edit_value(shard => remove_from(edit shard, sensor))
+  @repeaters.edit_value(repeaters => recount(edit repeaters, before, none))
+}
+
+// Returns the standing that the sensor had.
+fn remove_from(edit shard: Map<SensorName, Vitals>, sensor: SensorName) -> Standing? {
+  standing_of(try shard.swap_remove(sensor))
+}
+
 // Returns the change, between the sensor's standing before and after it.
 fn note_in(
   edit shard: Map<SensorName, Vitals>,
@@ -114,7 +125,7 @@ fn note_in(
   (none, change, standing_of(first))
 }
 
-fn recount(edit repeaters: Map<Addr, Repeater>, before: Standing?, after: Standing) {
+fn recount(edit repeaters: Map<Addr, Repeater>, before: Standing?, after: Standing?) {
   claim every address: Addr, group: Group {
     kept_count(repeaters, address, group) + share(before, address, group)
       == kept_count(old repeaters, address, group) + share(after, address, group)
@@ -126,5 +137,5 @@ fn recount(edit repeaters: Map<Addr, Repeater>, before: Standing?, after: Standi
     if repeater == (Repeater {}) { _ = repeaters.swap_remove(via) }
   }
 
-  repeaters.get_or_insert(after.via, Repeater {}).add(after.state)
+  if after is some(Standing { via, state }) { repeaters.get_or_insert(via, Repeater {}).add(state) }
 }

@@ -13,9 +13,20 @@ test "each sensor has its own counts, and a snapshot keeps those of its moment" 
   }
 }
 
+test "a forgotten sensor counts from zero, and an earlier snapshot still has it" {
+  var roster = Roster()
+  for fact in [accepted, :released(9), :lost] { roster.note("fern", fact) }
+  snapshot = copy roster
+  roster.forget("fern")
+  expect roster.get("fern") is none and roster.repeaters.value.is_empty()
+  roster.note("fern", accepted)
+  expect roster.get("fern")?.counts == Counts { accepted: 1, waiting: 1 }
+  expect roster.get("fern")?.state() == :ok and snapshot.get("fern")?.state() == :lossy
+}
+
 type Few = u32 where it <= 3
 type Gaps = Int where 0 <= it <= 6
-type Happening = heard(via: Few) | gaps(Gaps) | recovers | falls_silent | is_dropped
+type Happening = heard(via: Few) | gaps(Gaps) | recovers | falls_silent | is_dropped | is_forgotten
 type Steps = List<(Few, Happening)> where it.size <= 60
 
 fn Happening.facts(self) -> List<Fact> {
@@ -25,6 +36,7 @@ fn Happening.facts(self) -> List<Fact> {
     :recovers => List.filled(100, Fact.released(0))
     :falls_silent => [:fell_silent]
     :is_dropped => [:dropped(:stale)]
+    :is_forgotten => []
   }
 }
 
@@ -48,6 +60,7 @@ test "the repeaters' counts are always those of their sensors, in a snapshot too
       for fact in happening.facts() { roster.note("bay-{number}", fact) }
     }
 
+    if happening is :is_forgotten { roster.forget("bay-{number}") }
     expect roster.repeaters.value == roster.counted_afresh()
     expect snapshot.repeaters.value == snapshot.counted_afresh()
   }
