@@ -1,11 +1,11 @@
 // Hands released events from the task that receives them to the task that forwards them.
 import tasks
-import ./event { Event }
-import ./outbox { Limits, Outbox }
+import ./event { Event, SensorName }
+import ./outbox { Item, Limits, Outbox }
 
 const changed = tasks.Notify.new()
 
-pub shared port Backlog = Channel { push, pop, close, is_ready }
+pub shared port Backlog = Channel { push, forget, has_mark, pop, close, is_ready }
 
 pub type Channel { outbox: Outbox, is_closed: Bool = false }
 
@@ -19,7 +19,20 @@ pub fn Channel.push(edit self, event: Event) -> Bool {
   @outbox.push(event)
 }
 
-pub fn Channel.pop(edit self) -> Event? {
+pub fn Channel.forget(edit self, sensor: SensorName) {
+  claim Outbox.forget.calls.size == 1 and Outbox.forget(sensor: sensor) called
+
+  changed.wake_all()
+  @outbox.forget(sensor)
+}
+
+pub fn Channel.has_mark(self, sensor: SensorName) -> Bool {
+  claim result == @outbox.has_mark(sensor)
+
+  @outbox.has_mark(sensor)
+}
+
+pub fn Channel.pop(edit self) -> Item? {
   claim Outbox.pop.calls.size == 1 and Outbox.pop returned result
 
   @outbox.pop()
@@ -33,10 +46,10 @@ pub fn Channel.close(edit self) {
   changed.wake_all()
 }
 
-pub fn Channel.is_ready(self) -> Bool { @outbox.size > 0 or @is_closed }
+pub fn Channel.is_ready(self) -> Bool { not @outbox.is_empty() or @is_closed }
 
-// Waits for an event. Returns none once the backlog is closed and empty, or the task is canceled.
-pub fn next() -> Event? {
+// Waits for an item. Returns none once the backlog is closed and empty, or the task is canceled.
+pub fn next() -> Item? {
   claim Backlog.pop.calls.size <= 1
   claim if Backlog.pop called { Backlog.pop returned result } else { result is none }
 

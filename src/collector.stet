@@ -5,13 +5,14 @@ import net
 import settings
 import tasks
 import server/listener
-import ./backlog
+import ./backlog { Backlog }
 import ./counter { is_newer }
 import ./event { Event, SensorName }
 import ./ledger { Ledger }
 import ./monitor { Monitor }
 import ./pace { Pace }
 import ./record
+import ./vitals { Fact }
 
 const answer_timeout = 10s
 const max_answer_size = 256
@@ -29,35 +30,50 @@ type Link {
 pub fn run(address: settings.Peer) {
   // Each event that leaves the backlog is forwarded once, and nothing else is.
   claim before forward(event) {
-    last backlog.next returned some(taken)
+    last backlog.next returned some(:event(taken))
       and taken == event
-      and forward.calls.size + 1 == backlog.next.calls.size
+      and handled_count() + 1 == backlog.next.calls.size
   }
 
-  claim last backlog.next returned none and forward.calls.size + 1 == backlog.next.calls.size
+  // Each mark that leaves it clears its sensor's counters, and nothing else does.
+  claim before Ledger.forget(_, sensor) {
+    last backlog.next returned some(:forgotten(marked))
+      and marked == sensor
+      and handled_count() + 1 == backlog.next.calls.size
+  }
 
-  // Each event that's sent is newer than the last one that was sent for that sensor.
+  claim last backlog.next returned none and handled_count() + 1 == backlog.next.calls.size
+
+  // Each event that's sent is newer than the last one that was sent for that sensor, unless it was
+  // forgotten in between.
   claim before Link.deliver(_, event) {
     after Link.deliver(_, earlier) returned outcome {
       earlier.sensor != event.sensor
         or outcome == :shutdown
         or was_sent_since(earlier.sensor)
+        or Ledger.forget(sensor: earlier.sensor) called
         or is_newer(event.counter, earlier.counter)
     }
   }
 
   var link = Link { address }, ledger = Ledger()
-  while backlog.next() is some(event) {
+  while backlog.next() is some(item) {
     // The ledger has the counter that was sent last for each sensor.
     invariant after Link.deliver(_, earlier) returned outcome {
       outcome == :shutdown
         or was_sent_since(earlier.sensor)
+        or Ledger.forget(sensor: earlier.sensor) called
         or ledger.latest.get(earlier.sensor)?.sent == earlier.counter
     }
 
-    forward(event, edit link, edit ledger)
+    match item {
+      :event(event) => forward(event, edit link, edit ledger)
+      :forgotten(sensor) => ledger.forget(sensor)
+    }
   }
 }
+
+spec fn handled_count() -> Int { forward.calls.size + Ledger.forget.calls.size }
 
 // Inside `after`, this only sees later calls. An event that meets a shutdown was never taken.
 spec fn was_sent_since(sensor: SensorName) -> Bool {
@@ -81,13 +97,22 @@ fn forward(event: Event, edit link: Link, edit ledger: Ledger) {
   }
 
   // It's counted once, and as forwarded exactly if the collector confirmed it.
-  claim Monitor.note.calls.size == 1
-  claim Monitor.note(event.sensor, if ask returned :stored { :forwarded } else { :lost }) called
+  claim count_outcome.calls.size == 1
+  claim count_outcome(event.sensor, if ask returned :stored { :forwarded } else { :lost }) called
 
   outcome = if ledger.allows(event) { link.deliver(event) } else { :out_of_order }
   if outcome is none | some(:unconfirmed) { ledger.note_sent(event, is_confirmed: outcome is none) }
-  _ = Monitor.note(event.sensor, if outcome is none { :forwarded } else { :lost })
+  count_outcome(event.sensor, if outcome is none { :forwarded } else { :lost })
   if outcome is some(cause) { record.missing(event.sensor, [event.counter], cause) }
+}
+
+// Counts the sensor's event that left the backlog last, unless its counts have been forgotten.
+pub fn count_outcome(sensor: SensorName, fact: Fact) {
+  claim Monitor.note.calls.size == if Backlog.has_mark(sensor) returned false { 1 } else { 0 }
+  claim Backlog.has_mark(sensor) called
+  claim before Monitor.note(noted, what) { noted == sensor and what == fact }
+
+  if not Backlog.has_mark(sensor) { _ = Monitor.note(sensor, fact) }
 }
 
 // Returns none once the collector has stored the event, or else why it's missing.

@@ -61,6 +61,15 @@ pub fn Ledger.note_sent(edit self, event: Event, is_confirmed: Bool) {
   if is_confirmed { latest.confirmed = event.counter }
 }
 
+pub fn Ledger.forget(edit self, sensor: SensorName) {
+  claim not @latest.has(sensor)
+  claim every other: SensorName {
+    other == sensor or @latest.get(other) == (old @latest).get(other)
+  }
+
+  _ = @latest.swap_remove(sensor)
+}
+
 // Whichever of the unconfirmed events the collector stored last, the next one is newer, as long as
 // they span fewer than 127 counters.
 pub proof fn in_order_whatever_was_stored(ledger: Ledger, event: Event, stored: u8) {

@@ -34,3 +34,11 @@ test "if no counter could be in order both ways, the last event that was sent de
   sent = u8(each(127, 128, 129))
   expect ledger_after([0], [100, sent]).allowed() == counters(sent + 1, 127)
 }
+
+test "any counter may follow once its sensor is forgotten, but not once another is" {
+  var ledger = ledger_after([0], [50])
+  ledger.forget("moss")
+  expect ledger.allowed() == counters(51, 77)
+  ledger.forget("fern")
+  expect ledger.allowed().size == 256 and ledger.latest.is_empty()
+}

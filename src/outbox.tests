@@ -4,7 +4,13 @@ fn Outbox.offer(edit self, sensor: SensorName, counter: u8) -> Bool {
 
 fn Outbox.drain(edit self) -> List<Text> {
   var events = List<Text>()
-  while @pop() is some(event) { events.push("{event.sensor} {event.counter}") }
+  while @pop() is some(item) {
+    events.push(match item {
+      :event(event) => "{event.sensor} {event.counter}"
+      :forgotten(sensor) => "forgotten {sensor}"
+    })
+  }
+
   events
 }
 
@@ -32,6 +38,31 @@ test "there's room for 10,000 events from one sensor, and 100,000 in all" {
   }
 
   expect not outbox.offer("moss", 0)
+}
+
+test "a mark stands between a sensor's earlier and later events, and takes no turn" {
+  var outbox = Outbox()
+  expect outbox.offer("fern", 60) and outbox.offer("moss", 1) and outbox.offer("moss", 2)
+  outbox.forget("fern")
+  expect outbox.offer("fern", 0) and outbox.has_mark("fern") and not outbox.has_mark("moss")
+  expect outbox.drain() == ["fern 60", "moss 1", "forgotten fern", "fern 0", "moss 2"]
+  expect not outbox.has_mark("fern")
+}
+
+test "a mark needs no room, and makes none" {
+  var outbox = Outbox(Limits { max_events: 3, max_per_sensor: 2 })
+  expect outbox.offer("fern", 1)
+  outbox.forget("fern")
+  expect outbox.offer("fern", 1) and not outbox.offer("fern", 2) and outbox.offer("moss", 1)
+  outbox.forget("moss")
+  expect outbox.has_mark("moss") and not outbox.offer("moss", 1)
+}
+
+test "a sensor gets a mark just if it has had an event here since its last one" {
+  var outbox = Outbox(Limits { max_events: 1 })
+  expect outbox.offer("fern", 1) and not outbox.offer("moss", 1) and outbox.drain() == ["fern 1"]
+  for sensor in [Plant.fern, :moss, :fern] { outbox.forget(sensor.name) }
+  expect not outbox.is_empty() and outbox.drain() == ["forgotten fern"] and outbox.is_empty()
 }
 
 // A step is a push for one of three sensors, or none for a pop.

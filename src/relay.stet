@@ -5,7 +5,6 @@ import tasks
 import ./backlog { Backlog }
 import ./collector
 import ./intake
-import ./monitor { Monitor }
 import ./printer { Printer }
 import ./record
 
@@ -70,23 +69,28 @@ fn relay_events(
 }
 
 fn report_leftovers() {
-  // It takes events until there are none, and reports each one.
-  claim last Backlog.pop returned none and record.missing.calls.size + 1 == Backlog.pop.calls.size
+  // It takes items until there are none, and reports each event.
+  claim last Backlog.pop returned none and record.missing.calls.size == popped_event_count()
   claim before record.missing(sensor, counters, _) {
-    last Backlog.pop returned some(event)
+    last Backlog.pop returned some(:event(event))
       and sensor == event.sensor
       and counters == [event.counter]
-      and record.missing.calls.size + 1 == Backlog.pop.calls.size
+      and record.missing.calls.size + 1 == popped_event_count()
   }
 
   // Each is counted once, as lost.
-  claim Monitor.note.calls.size + 1 == Backlog.pop.calls.size
-  claim before Monitor.note(sensor, fact) {
-    last Backlog.pop returned some(event) and sensor == event.sensor and fact is :lost
+  claim collector.count_outcome.calls.size == popped_event_count()
+  claim before collector.count_outcome(sensor, fact) {
+    last Backlog.pop returned some(:event(event)) and sensor == event.sensor and fact is :lost
   }
 
-  while Backlog.pop() is some(event) {
-    _ = Monitor.note(event.sensor, :lost)
+  while Backlog.pop() is some(item) {
+    :event(event) = item else continue
+    collector.count_outcome(event.sensor, :lost)
     record.missing(event.sensor, [event.counter], :shutdown)
   }
+}
+
+spec fn popped_event_count() -> Int {
+  Backlog.pop.calls.count(call => call.result is some(some(:event(_))))
 }

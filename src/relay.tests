@@ -6,6 +6,7 @@ import sim
 import system { FakeStdout }
 import test_peers { with_peers }
 import ./event { SensorName }
+import ./monitor { Monitor }
 import ./outbox
 import ./pace { Pace }
 import ./vitals { Counts }
