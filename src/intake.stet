@@ -1,9 +1,11 @@
 // Receives the sensors' datagrams, and passes their events on in order. It never sends a reply.
+// It owns the sensors, so it's also the task that forgets one.
 import net
 import serving
 import tasks
 import ./backlog { Backlog }
 import ./event { Event, SensorName }
+import ./forgets { Forgets }
 import ./monitor { Monitor }
 import ./record
 import ./sensors { Sensors }
@@ -40,13 +42,16 @@ pub fn run(socket: net.Socket, hold_time: Duration) -> End {
 
     datagram.clear()
     wait = min(time_until(sensors.next_due()), time_until(Monitor.next_due()))
-    received = tasks.limit_waits(wait, () => Udp.receive(socket, edit datagram, max_datagram_size))
+    received = forgets.limit_wait(wait, () => Udp.receive(socket, edit datagram, max_datagram_size))
     if received is :closed | :malformed { break }
     now = Clock.monotonic()
     record_silences(now)
     var releases = sensors.release_due(now)
     if received is :ok(_, sender) { take_in(edit sensors, datagram, sender, now, edit releases) }
     pass_on(releases)
+    for request in Forgets.take_all() {
+      Forgets.answer(request.ticket, forget(edit sensors, request.sensor))
+    }
   }
 
   pass_on(sensors.release_due(MonotonicTime.distant_future()))
@@ -115,6 +120,18 @@ fn take_in(
     }
     :too_many_sensors => record.dropped(arrived, "too_many_sensors", sender)
   }
+}
+
+// Returns false if the sensor isn't known.
+fn forget(edit sensors: Sensors, sensor: SensorName) -> Bool {
+  pass_on(sensors.forget(sensor) else return false)
+
+  // With a wait between these two, an event could be counted for a sensor that's gone, or be left
+  // out of counts that a report still shows.
+  Backlog.forget(sensor)
+  Monitor.forget(sensor)
+  record.forgotten(sensor)
+  true
 }
 
 fn pass_on(releases: [Release]) {

@@ -13,6 +13,7 @@ import tasks
 import ./backlog { Backlog }
 import ./client
 import ./collector
+import ./forgets { Forgets }
 import ./intake
 import ./ledger
 import ./monitor { Monitor }
@@ -50,7 +51,7 @@ data Options is cli.Cli {
   rate: pace.Rate,            // how many requests the collector allows each second
   hold: Duration = 2s,        // how long an event may wait for earlier counters
   silence: monitor.Silence?,  // how long a sensor may go without an accepted event
-  status: net.Address?,       // where to answer requests for a report
+  status: net.Address?,       // where to take requests for a report, or to forget a sensor
 }
 
 // The exit code is 2 for a bad option, and 1 for any other failure.
@@ -66,6 +67,7 @@ fn main() {
   }
 
   with Backlog = backlog.new(),
+      Forgets = forgets.new(),
       Pace = pace.new(options.rate),
       Printer = printer.new(),
       Monitor = monitor_for(options) {

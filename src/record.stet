@@ -1,5 +1,5 @@
 // The growers' record, on standard output: a line for each thing that didn't reach the collector,
-// and for each sensor that goes quiet or comes back.
+// and for each sensor that goes quiet, comes back or is forgotten.
 import addr
 import net
 import tasks
@@ -31,6 +31,8 @@ pub fn dropped(event: Event, reason: Str, sender: net.Peer) {
 pub fn malformed(sender: net.Peer) { write("malformed from {endpoint_of(sender)}") }
 
 pub fn changed(sensor: SensorName, change: Change) { write("{change.name} {sensor}") }
+
+pub fn forgotten(sensor: SensorName) { write("forgotten {sensor}") }
 
 pub fn endpoint_of(sender: net.Peer) -> addr.Endpoint {
   sender.endpoint() else panic("a UDP sender has an address")

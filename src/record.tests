@@ -9,6 +9,7 @@ import tasks
 import test_peers { with_peers }
 import time
 import ./backlog { Backlog }
+import ./forgets { Forgets }
 import ./monitor { Monitor }
 import ./pace { Pace }
 import ./printer { Printer }
@@ -71,7 +72,7 @@ Pipe is Stdout {
   }
 }
 
-with Reader = SlowReader {}, Stdout = Pipe {}, Monitor = monitor.new()
+with Reader = SlowReader {}, Stdout = Pipe {}, Monitor = monitor.new(), Forgets = forgets.new()
 with fake_net, Printer = printer.new(), Backlog = backlog.new(), Pace = pace.new(1000)
 
 // Something that was sent, read or recorded, and when.

@@ -6,6 +6,7 @@ import sim
 import system { FakeStdout }
 import test_peers { with_peers }
 import ./event { SensorName }
+import ./forgets { Forgets }
 import ./monitor { Monitor }
 import ./outbox
 import ./pace { Pace }
@@ -25,7 +26,7 @@ fn RequestLog.add(edit self, take request: Request) { @requests.push(request) }
 fn RequestLog.all(self) -> List<Request> { @requests }
 
 with fake_net, Heard = RequestLog {}, Backlog = backlog.new(), Printer = printer.new()
-with Stdout = FakeStdout.new(), Monitor = monitor.new()
+with Stdout = FakeStdout.new(), Monitor = monitor.new(), Forgets = forgets.new()
 
 // This includes the lines whose write met a simulated fault.
 fn lines_printed() -> List<Text> {

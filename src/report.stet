@@ -5,31 +5,44 @@ import ./event { SensorName }
 import ./roster { Roster }
 import ./vitals { Vitals }
 
-pub type Request = report | problems | sensor(SensorName) | bad
+pub type Request = query(Query) | forget(SensorName)
+
+// A request that changes nothing.
+pub type Query = report | problems | sensor(SensorName) | bad
+
+const unknown_sensor = "error unknown sensor\n"
 
 // The line has no line ending.
 pub fn parse(line: [u8]) -> Request {
-  if line == "report" { return :report }
-  if line == "problems" { return :problems }
-  name = line.strip_prefix("sensor ")?.utf8() else return :bad
-  :sensor(SensorName.of(name) else return :bad)
+  if line == "report" { return :query(:report) }
+  if line == "problems" { return :query(:problems) }
+  if name_after("sensor ", line) is some(name) { return :query(:sensor(name)) }
+  if name_after("forget ", line) is some(name) { return :forget(name) }
+  :query(:bad)
+}
+
+fn name_after(prefix: Str, line: [u8]) -> SensorName? {
+  SensorName.of(try line.strip_prefix(prefix)?.utf8())
 }
 
 // Whether its answer has to go through every sensor.
-pub fn Request.is_long(self) -> Bool { self is :report | :problems }
+pub fn Query.is_long(self) -> Bool { self is :report | :problems }
 
 // `now` is when the roster's snapshot was taken.
-pub fn answer(request: Request, roster: Roster, now: MonotonicTime) -> Text {
-  var text = match request {
+pub fn answer(query: Query, roster: Roster, now: MonotonicTime) -> Text {
+  ended(match query {
     :report => listing(roster, now, with_ok: true)
     :problems => listing(roster, now, with_ok: false)
-    :sensor(name) => lookup(name, roster, now) else "error unknown sensor\n"
+    :sensor(name) => lookup(name, roster, now) else unknown_sensor
     :bad => "error bad request\n"
-  }
-
-  text.add("end\n")
-  text
+  })
 }
+
+pub fn answer_to_forget(name: SensorName, was_known: Bool) -> Text {
+  ended(if was_known { "forgotten {name}\n" } else { unknown_sensor })
+}
+
+fn ended(take lines: Text) -> Text { lines + "end\n" }
 
 fn lookup(name: SensorName, roster: Roster, now: MonotonicTime) -> Text? {
   sensor_line(name, try roster.get(name), roster, now)

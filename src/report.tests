@@ -9,7 +9,8 @@ fn Roster.hear(edit self, sensor: SensorName, via: Str, facts: [Fact] = []) {
 
 // Each line's first words.
 fn Roster.ask(self, request: Str, words: Size = 3) -> List<Text> {
-  answer(parse(request), self, start)
+  :query(query) = parse(request) else panic("it only asks")
+  answer(query, self, start)
     .lines()
     .map(line => { line.words().list().first_items(words).join(" ") })
 }
@@ -69,12 +70,18 @@ test "an address stops being a repeater when its last sensor moves" {
   expect roster.ask("report") == ["repeater 10.0.0.2 ok", "sensor fern ok", "end"]
 }
 
-test "anything but the three requests is bad" {
+test "anything but the four requests is bad" {
   request = each("", "hello", "Report", "report ", " problems", "sensor", "sensor ", "sensor a b")
   expect Roster().ask(request) == ["error bad request", "end"]
 }
 
-expect parse(concat(["sensor ", [u8(0xff)]])) == :bad
+test "`forget` takes one valid name" {
+  expect parse("forget fern") == :forget("fern")
+  rest = each("", " ", "fern", "  fern", " fern ", " fern moss", " fern!", " {"x".repeat(64)}")
+  expect parse("forget{rest}") == :query(:bad)
+}
+
+expect parse(concat(["sensor ", [u8(0xff)]])) == :query(:bad)
 expect Roster().ask("sensor moss") == ["error unknown sensor", "end"]
 expect Roster().ask("report") == ["end"] and Roster().ask("problems") == ["end"]
 

@@ -1,9 +1,11 @@
-// Answers the status clients' requests. It only ever reads the relay's state.
+// Answers the status clients' requests. It only ever reads the relay's state, and leaves a
+// `forget` to the intake.
 import cores
 import net
 import tasks
 import ./backlog { Backlog }
 import ./client { Client }
+import ./forgets
 import ./monitor { Monitor }
 import ./pace { Pace }
 import ./printer { Printer }
@@ -25,7 +27,7 @@ fn SeatCount.give_back(edit self) { @free += 1 }
 
 // Runs until the task is canceled, and then closes the listener and every connection.
 pub fn run(listener: net.Conn) {
-  // Asking can't touch an event, a turn, a count or the record.
+  // A client's task can't touch an event, a turn, a count or the record.
   claim never uses Udp
   claim never uses Net.connect
   claim never uses Backlog
@@ -62,11 +64,19 @@ fn serve(edit client: Client) {
   }
 }
 
-// Returns none if the task is canceled. Going through 100,000 sensors would hold up the relay, so
-// that's left to another thread. A short answer doesn't queue there behind the long ones.
+// Returns none if the task is canceled.
 fn answer_to(request: report.Request) -> Frozen<Text>? {
+  match request {
+    :query(query) => answer_to_query(query)
+    :forget(sensor) => Frozen.of(report.answer_to_forget(sensor, try forgets.ask(sensor)))
+  }
+}
+
+// Going through 100,000 sensors would hold up the relay, so that's left to another thread. A short
+// answer doesn't queue there behind the long ones.
+fn answer_to_query(query: report.Query) -> Frozen<Text>? {
   roster = Monitor.snapshot()
   now = Clock.monotonic()
-  if not request.is_long() { return Frozen.of(report.answer(request, roster, now)) }
-  cores.compute(() => Frozen.of(report.answer(request, roster, now)))
+  if not query.is_long() { return Frozen.of(report.answer(query, roster, now)) }
+  cores.compute(() => Frozen.of(report.answer(query, roster, now)))
 }

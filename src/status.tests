@@ -1,10 +1,19 @@
 // These tests ask the real main for its status, on a simulated network and clock.
 import fake_net { Network }
 import test_peers
-import server/scenarios { checkpoint, send_sigterm, wait }
+import time
+import server/scenarios { Checkpoint, checkpoint, send_sigterm, wait }
 import ./main as program
 
-with scenarios
+shared port Heard = RequestLog { add, all }
+
+// The sensor and counter of each request that the collector has had.
+type RequestLog { requests: List<Text> = [] }
+
+fn RequestLog.add(edit self, request: Str) { @requests.push(request.trim_suffix(" x")) }
+fn RequestLog.all(self) -> List<Text> { @requests }
+
+with scenarios, Heard = RequestLog {}
 
 const host: Host = "127.0.0.1"
 const a = "127.0.0.2"
@@ -17,7 +26,10 @@ fn run_collector() {
   while Net.accept(listener) is :ok(connection) {
     var input = List<u8>()
     while Net.read(connection, edit input, 1024) is :ok(_) {
-      while test_peers.read_line(edit input) is not none { _ = Net.write(connection, "ok\n") }
+      while test_peers.read_line(edit input) is some(request) {
+        Heard.add(request.utf8_lossy())
+        _ = Net.write(connection, "ok\n")
+      }
     }
   }
 }
@@ -397,5 +409,100 @@ test "clients that ask at the same time each see one moment, and change nothing"
 
     expect ask("report").count(line => line.contains(" accepted=20 forwarded=20 ")) == 5
     expect since.output() == ""
+  })
+}
+
+// The record's lines, without their times or their senders.
+fn records(since: Checkpoint) -> List<Text> {
+  since.output().lines().map(line => copy (line.cut(' ').1 else "").cut_text(" from ").0)
+}
+
+fn forget(sensor: Str) { expect ask("forget {sensor}") == ["forgotten {sensor}"] }
+
+test "a stuck sensor that's forgotten starts again, with any counter" {
+  with_relay("--silence 2s", () => {
+    since = checkpoint()
+    send("fern", [60])
+    wait(3s)
+    send("fern", [0])
+    forget("fern")
+    send("fern", [2, 1])
+    expect ask("sensor fern") == [
+      "sensor fern ok blame=none via=127.0.0.2 age=0 loss=0/2 accepted=2 forwarded=2 waiting=0 "
+        + "lost=0 gaps=0 duplicates=0 stale=0",
+    ]
+
+    expect Heard.all() == ["fern 60", "fern 1", "fern 2"]
+    expect records(since) == ["silent fern", "dropped fern 0 stale", "stuck fern", "forgotten fern"]
+  })
+}
+
+test "a forgotten sensor doesn't count for its repeater" {
+  with_relay(() => {
+    for sensor in ["bed1", "bed2", "bed3"] { send(sensor, [0]) }
+    send("bed4", [0], from: b)
+    for sensor in ["bed1", "bed2"] { send(sensor, [6]) }
+    expect ask("problems")[0] == "repeater 127.0.0.2 suspect sensors=3 failing=2"
+    for sensor in ["bed1", "bed4"] { forget(sensor) }
+    expect outline("report") == [
+      "repeater 127.0.0.2 ok sensors=2 failing=1",
+      "sensor bed2 lossy blame=sensor",
+      "sensor bed3 ok blame=none",
+    ]
+  })
+}
+
+test "a forgotten sensor only falls silent after a new event" {
+  with_relay("--silence 2s", () => {
+    since = checkpoint()
+    start = Clock.now()
+    for sensor in ["fern", "moss"] { send(sensor, [0]) }
+    wait(700ms)
+    forget("fern")
+    _ = tasks.sleep(start + 1500ms - Clock.now())
+    send("fern", [0])
+    wait(4500ms)
+    expect Heard.all() == ["fern 0", "moss 0", "fern 0"]
+    expect records(since) == ["forgotten fern", "silent moss", "silent fern"]
+    for i, line in since.output().lines() {
+      expect time.parse(line.cut(' ').0) is some(at)
+        and 0s <= at - start - [1s, 2s, 3500ms][i] < 50ms
+    }
+  })
+}
+
+test "copies and order start afresh for the forgotten sensor, and for no other" {
+  with_relay(() => {
+    since = checkpoint()
+    for sensor in ["fern", "moss"] { send(sensor, [10]) }
+    forget("fern")
+    for sensor in ["fern", "moss"] { send(sensor, [10, 9]) }
+    [moss] = ask("sensor moss")[..] else panic("there's one line")
+    expect ["accepted", "duplicates", "stale"].all(name => number_in(moss, name) == 1)
+    send("fern", [10])
+    wait(500ms)
+    expect Heard.all() == ["fern 10", "moss 10", "fern 9", "fern 10"]
+    expect records(since) == [
+      "forgotten fern",
+      "dropped moss 10 duplicate",
+      "dropped moss 9 stale",
+      "dropped fern 10 duplicate",
+    ]
+  })
+}
+
+test "only a known sensor is forgotten, and the next request already finds it gone" {
+  with_relay(() => {
+    since = checkpoint()
+    send("fern", [0])
+    expect ask("forget moss") == ["error unknown sensor"]
+    for request in ["forget", "forget fern moss", "forget fern!"] {
+      expect ask(request) == ["error bad request"]
+    }
+
+    connection = connect()
+    expect exchange(connection, "forget fern\nsensor fern\nforget fern\n") == ["forgotten fern"]
+    for _ in 0..2 { expect next_answer(connection) == ["error unknown sensor"] }
+    expect records(since) == ["forgotten fern"]
   })
 }

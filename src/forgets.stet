@@ -1,0 +1,56 @@
+// Hands `forget` requests from the clients' tasks to the intake's, which owns the sensors, and
+// hands the answers back. A client waits for its answer, so it has at most one here.
+import tasks
+import ./event { SensorName }
+
+const asked = tasks.Notify.new()
+const answered = tasks.Notify.new()
+
+// How soon the intake turns to a request that came while it was busy.
+const max_delay = 1ms
+
+pub shared port Forgets = Channel { push, is_empty, take_all, answer, take_answer }
+
+pub data Request { ticket: Size, sensor: SensorName }
+
+pub type Channel {
+  next_ticket: Size = 0,
+  requests: List<Request> = [],
+  answers: Map<Size, Bool> = Map(),
+}
+
+pub fn new() -> Channel { Channel {} }
+
+// Returns the request's ticket.
+pub fn Channel.push(edit self, sensor: SensorName) -> Size {
+  ticket = @next_ticket
+  @next_ticket += 1
+  @requests.push(Request { ticket, sensor })
+  asked.wake_all()
+  ticket
+}
+
+pub fn Channel.is_empty(self) -> Bool { @requests.is_empty() }
+
+pub fn Channel.take_all(edit self) -> List<Request> { replace(edit @requests, []) }
+
+pub fn Channel.answer(edit self, ticket: Size, was_known: Bool) {
+  @answers[ticket] = was_known
+  answered.wake_all()
+}
+
+pub fn Channel.take_answer(edit self, ticket: Size) -> Bool? { @answers.swap_remove(ticket) }
+
+// Has the sensor forgotten, and returns whether it was known, or none if the task is canceled.
+pub fn ask(sensor: SensorName) -> Bool? {
+  ticket = Forgets.push(sensor)
+  :ok(was_known) = answered.wait_for_item(() => Forgets.take_answer(ticket)) else return none
+  was_known
+}
+
+// Like `tasks.limit_waits`, but a request also ends the wait. One that's here already doesn't end
+// it at once, or a stream of them could keep the intake from its socket.
+pub inline fn limit_wait<R: Any>(limit: Duration, wait: fn() -> R) -> R {
+  duration = if Forgets.is_empty() { limit } else { min(limit, max_delay) }
+  tasks.cancel_on_wake(asked, () => tasks.limit_waits(duration, wait))
+}
