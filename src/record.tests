@@ -296,3 +296,24 @@ test "from a stop on, no line is left out, however long the reader takes"
   expect lines[5..25] == List.filled_by(20, sensor => "missing bay-{sensor} 1 gap")
   expect lines.size == 25 + 39 and lines[25..].all(line => line.ends_with(" shutdown"))
 }
+
+// With the record's queue full, the intake yields as it forgets, so requests come while it's busy.
+test "a stalled reader holds up no `forget`, and its line is counted"
+    with Printer = printer.new(Spool(1)) {
+  _ = run_relay(mesh => {
+    Reader.stall(1m)
+    send_all(mesh, List.filled_by(12, i => "bay-{i} 0 x"))
+    _ = tasks.sleep(1s)
+    start = Clock.now()
+    tasks.each_index(4, client => {
+      for _ in 0..client { _ = tasks.sleep(0s) }
+      for i in 0..3 { expect forgets.ask("bay-{3 * client + i}") == true }
+    })
+
+    expect Clock.now() - start < 100ms
+    _ = tasks.sleep(2m)
+  })
+
+  counts = recorded().map(line => line.text.strip_prefix("unrecorded ")?.to_int() else 1)
+  expect counts.size < 12 and counts.sum() == 12
+}

@@ -397,6 +397,7 @@ type Tenths = Int where 0 <= it <= 30
 // An event's counter is that far from the one that its sensor sent last.
 type Step = near(Plant, Nudge) | leap(Plant, Leap) | wait(Tenths)
 type Steps = List<Step> where it.size <= 40
+type Position = Int where 0 <= it < 40
 type Answer = ok | slow_ok | busy | busy_and_leave | silence | hang_up | nonsense
 
 // Each datagram's reading is its own, so a copy can't pass for its original.
@@ -440,7 +441,13 @@ fn Answer.steps(self) -> List<test_peers.Step> {
 }
 
 // Runs the relay until it has dealt with every step. Once the answers run out, the rest are `ok`.
-fn play(steps: [Step], datagrams: [Datagram?], answers: [Answer]) -> List<Exchange> {
+// Fern is forgotten just before each step whose position is in `forget_at`.
+fn play(
+  steps: [Step],
+  datagrams: [Datagram?],
+  answers: [Answer],
+  forget_at: [Position] = [],
+) -> List<Exchange> {
   socket = net.listen_udp(host, 8090)
   :ok(mesh) = Udp.connect(host, 8090) else panic("the mesh is up")
   var exchanges = List<Exchange>()
@@ -458,6 +465,7 @@ fn play(steps: [Step], datagrams: [Datagram?], answers: [Answer]) -> List<Exchan
     },
     () => run(socket, collector_address(), hold_time, () => {
       for i, step in steps {
+        if forget_at.any(at => at == i) { expect forgets.ask("fern") is not none }
         if datagrams[i] is some(datagram) { expect Udp.write(mesh, datagram.line()) is :sent }
         _ = tasks.sleep(if step is :wait(tenths) { 100ms * tenths } else { 10ms })
       }
@@ -548,3 +556,42 @@ fn counts_recorded(sensor: Str, forwarded: Size) -> Counts {
 
   Counts { ..counts, accepted: forwarded + counts.lost }
 }
+
+type Positions = List<Position> where 1 <= it.size <= 10
+
+test "whenever a sensor is forgotten, nothing vanishes and nothing from before is held against it" (
+  steps: Steps,
+  answers: Answers,
+  positions: Positions,
+) with Pace = pace.new(5) {
+  if steps.is_empty() { return }
+  forget_at: List<Position> = positions.map(at => at % steps.size)
+  datagrams = datagrams_for(steps)
+  exchanges = play(steps, datagrams, answers, forget_at).filter(each => not each.answer.is_busy())
+  sent = datagrams.filter_map(datagram => datagram)
+  confirmed = exchanges.filter(each => each.answer is :ok | :slow_ok).map(each => each.request)
+  expect (confirmed.map(each => "{each.sensor} {each.counter}") + events_recorded()).sorted()
+    == sent.map(each => "{each.sensor} {each.counter}").sorted()
+
+  for plant in Plant.all {
+    resets = if plant is :fern { copy forget_at } else { List<Position>() }
+    requests = exchanges.map(each => each.request).filter(each => each.sensor == plant.name)
+    own = sent.filter(each => each.sensor == plant.name)
+
+    // Every life gets through to the collector, in its turn and in its own counter order.
+    lives = requests.map(each => each.life(resets))
+    expect lives.is_sorted() and own.all(each => lives.has(each.life(resets)))
+    for i in 1..requests.size {
+      expect lives[i] != lives[i - 1]
+        or 1 <= (requests[i].counter - requests[i - 1].counter).floor_mod(256) <= 127
+    }
+
+    latest = own.filter(each => each.life(resets) == resets.size)
+    counts = counts_of(plant.name)
+    expect counts.accepted + counts.duplicates + counts.stale == latest.size
+    expect counts.forwarded == latest.count(each => confirmed.has(each)) and counts.waiting == 0
+  }
+}
+
+// It goes up each time that the datagram's sensor is forgotten.
+fn Datagram.life(self, forget_at: [Position]) -> Int { forget_at.count(at => at <= @reading) }

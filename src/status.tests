@@ -506,3 +506,88 @@ test "only a known sensor is forgotten, and the next request already finds it go
     expect records(since) == ["forgotten fern"]
   })
 }
+
+test "forgetting ends a sensor's holds, and a new first event waits out a whole one" {
+  with_relay(() => {
+    since = checkpoint()
+    connection = connect()
+    send("fern", [103, 101])
+    wait(100ms)
+    expect exchange(connection, "forget fern\n") == ["forgotten fern"]
+    send("fern", [101])
+    wait(150ms)
+    expect Heard.all() == ["fern 101", "fern 103"]
+    expect fern_has(["loss=0/1 accepted=1 forwarded=1 waiting=0 lost=0 gaps=0"])
+    expect Heard.all() == ["fern 101", "fern 103", "fern 101"]
+    expect records(since) == ["missing fern 102 gap", "forgotten fern"]
+  })
+}
+
+test "events from before still go to the collector first, but aren't counted or compared" {
+  with_relay(collector: scenarios.no_service, () => {
+    since = checkpoint()
+    listener = net.listen(host, 9000) catch _ { panic("the port is free") }
+    send("fern", [60, 61])
+    :ok(first) = Net.accept(listener) else panic("the relay connects")
+    reply(first, "fern 60 x", "")
+    forget("fern")
+    send("fern", [5])
+    forget("fern")
+    send("fern", [0])
+    Net.close(first)
+    :ok(second) = Net.accept(listener) else panic("the relay connects again")
+    reply(second, "fern 61 x", "ok\n")
+    reply(second, "fern 5 x", "ok\n")
+    reply(second, "fern 0 x", "")
+    expect fern_has(["accepted=1 forwarded=0 waiting=1 lost=0"])
+    expect Net.write(second, "ok\n") is :sent
+    expect fern_has(["accepted=1 forwarded=1 waiting=0 lost=0"])
+    expect records(since) == ["forgotten fern", "forgotten fern", "missing fern 60 unconfirmed"]
+  })
+}
+
+test "a stop reports a forgotten sensor's waiting events" {
+  with_relay(collector: scenarios.no_service, () => {
+    since = checkpoint()
+    send("fern", [1, 2])
+    forget("fern")
+    send("fern", [0])
+    forget("fern")
+    send_sigterm()
+    expect records(since)[2..] == [1, 2, 0].map(counter => "missing fern {counter} shutdown")
+    expect since.exit_codes() == [0]
+  })
+}
+
+test "a `forget` that comes after the socket has failed doesn't keep the relay running" {
+  with_relay(collector: scenarios.no_service, () => {
+    since = checkpoint()
+    Udp.receive.answer_next(:closed)
+    send("fern", [0])
+    wait(1s)
+    expect exchange(connect(), "forget fern\n") is none
+    wait(1s)
+    expect since.exit_codes() == [1] and records(since) == ["missing fern 0 shutdown"]
+  })
+}
+
+test "of the clients that forget a sensor at the same time, just one is told that it did" {
+  with_relay(() => {
+    since = checkpoint()
+    for sensor in 0..4 { send("bay-{sensor}", [0]) }
+    wait(100ms)
+    answers = simulate(only: [], () => tasks.map_index(12, client => {
+      exchange(connect(), "forget bay-{client % 4}\n") else panic("there's no answer")
+    }))
+
+    for client, answer in answers {
+      expect answer == ["forgotten bay-{client % 4}"] or answer == ["error unknown sensor"]
+    }
+
+    forgotten = List.filled_by(4, sensor => "forgotten bay-{sensor}")
+    expect answers.flat_map(lines => lines).filter(line => forgotten.has(line)).sorted()
+      == forgotten
+    expect records(since).sorted() == forgotten and ask("report").is_empty()
+    expect Heard.all().sorted() == List.filled_by(4, sensor => "bay-{sensor} 0")
+  })
+}
