@@ -27,10 +27,11 @@ fn Client.ask(edit self, request: Str) -> (Int, Text)? {
 }
 
 // Also returns the status port, and the collector's connection once fern's 0 has been confirmed.
-fn start(edit requests: streams.LineReader) -> (Relay, net.Port, net.Conn) {
+fn start(edit requests: streams.LineReader, more: [Text] = []) -> (Relay, net.Port, net.Conn) {
   (port, collector_port) = harness.ports()
   listener = net.listen(host, collector_port)
-  var relay = Relay.start(port, collector_port, hold: "200ms", more: ["--status", "127.0.0.1:0"])
+  options: List<Text> = ["--status", "127.0.0.1:0"]
+  var relay = Relay.start(port, collector_port, hold: "200ms", more: options + more)
   number = relay.next_record()?.strip_prefix("status on 127.0.0.1:")?.to_int()
     else panic("there's no status line")
   relay.send("fern 0 x")
@@ -97,6 +98,18 @@ fn ask_for_reports(status_port: net.Port) -> Int {
   reports
 }
 
+// Fern sends 100 readings a second, and the collector has to get each one promptly.
+fn keep_sending(relay: Relay, collector: net.Conn, edit requests: streams.LineReader) {
+  started_at = Clock.monotonic()
+  for number in 1..=500 {
+    _ = tasks.sleep(started_at + 10ms * number - Clock.monotonic())
+    sent_at = Clock.monotonic()
+    relay.send("fern {number % 256} x")
+    confirm(collector, edit requests, "fern {number % 256} x")
+    if Clock.monotonic() - sent_at > 500ms { panic("reading {number} was held up") }
+  }
+}
+
 // One client reads none of its report, and another asks for one after another.
 fn check_full_table() {
   var requests = streams.LineReader.new(1024)
@@ -106,15 +119,7 @@ fn check_full_table() {
   stalled.connection.add("report\n")
   (_, reports) = tasks.all(
     () => {
-      started_at = Clock.monotonic()
-      for number in 1..=500 {
-        _ = tasks.sleep(started_at + 10ms * number - Clock.monotonic())
-        sent_at = Clock.monotonic()
-        relay.send("fern {number % 256} x")
-        confirm(collector, edit requests, "fern {number % 256} x")
-        if Clock.monotonic() - sent_at > 500ms { panic("reading {number} was held up") }
-      }
-
+      keep_sending(relay, collector, edit requests)
       if exec.stop(relay.process, :term, 4s) is not :exited(0) { panic("it didn't stop in time") }
     },
     () => ask_for_reports(status_port),
@@ -123,7 +128,53 @@ fn check_full_table() {
   if reports == 0 { panic("no report was finished") }
 }
 
+fn Client.forget(edit self, sensor: Str) {
+  if @ask("forget {sensor}") != (1, "forgotten {sensor}") { panic("{sensor} wasn't forgotten") }
+}
+
+fn check_freed_place() {
+  var requests = streams.LineReader.new(1024)
+  var (relay, status_port, collector) = start(edit requests)
+  fill_table(edit relay, collector, edit requests)
+  relay.send("moss 0 x")
+  relay.expect_record(" dropped moss 0 too_many_sensors ")
+  var client = Client(status_port)
+  asked_at = Clock.monotonic()
+  client.forget("fern")
+  if Clock.monotonic() - asked_at > 1s { panic("the answer was held up") }
+  relay.expect_record(" forgotten fern")
+  relay.send("moss 1 x")
+  confirm(collector, edit requests, "moss 1 x")
+  relay.send("fern 1 x")
+  relay.expect_record(" dropped fern 1 too_many_sensors ")
+  relay.stop()
+}
+
+// Nine clients forget all the other sensors as fast as they can, while the record isn't read.
+fn check_forgetting_all() {
+  var requests = streams.LineReader.new(1024)
+  var (relay, status_port, collector) = start(edit requests, more: ["--silence", "1h"])
+  fill_table(edit relay, collector, edit requests)
+  _ = tasks.all(
+    () => keep_sending(relay, collector, edit requests),
+    () => {
+      tasks.each_index(9, first => {
+        var client = Client(status_port)
+        for sensor in first..max_sensors - 1 by 9 { client.forget(sensor.zero_pad(63)) }
+      })
+    },
+  )
+
+  var client = Client(status_port)
+  (count, last) = client.ask("report") else panic("there's no answer")
+  if count != 2 or not last.contains(" accepted=501 ") { panic("the report ends with {last}") }
+  for _ in 1..max_sensors { relay.expect_record(" forgotten ") }
+  relay.stop()
+}
+
 fn main() {
   check_counts_without_record()
   check_full_table()
+  check_freed_place()
+  check_forgetting_all()
 }
