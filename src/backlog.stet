@@ -27,7 +27,7 @@ pub fn Channel.forget(edit self, sensor: SensorName) {
 }
 
 pub fn Channel.has_mark(self, sensor: SensorName) -> Bool {
-  claim result == @outbox.has_mark(sensor)
+  claim Outbox.has_mark(sensor: sensor) returned result
 
   @outbox.has_mark(sensor)
 }

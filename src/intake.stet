@@ -27,18 +27,21 @@ pub fn run(socket: net.Socket, hold_time: Duration) -> End {
   claim every event: Event { not was_accepted(event) or Backlog.push(event) called }
   claim Backlog.push.calls.size == accepted_count()
 
+  // A sensor is only forgotten on request, and that's only answered once it has been.
+  claim before forget(_, sensor) {
+    last Forgets.take_all returned requests and requests.any(request => request.sensor == sensor)
+  }
+
+  claim before Forgets.answer(ticket, was_known) {
+    last forget(_, sensor) returned outcome
+      and outcome == was_known
+      and last Forgets.take_all returned requests
+      and requests.has(forgets.Request { ticket, sensor })
+  }
+
   var sensors = Sensors(hold_time), datagram = List<u8>()
   while not tasks.is_canceled() {
-    // The events that were accepted are those that are held or have been offered.
-    invariant every event: Event {
-      if sensors.holds(event) { was_accepted(event) }
-    }
-
-    invariant every event: Event {
-      not was_accepted(event) or sensors.holds(event) or Backlog.push(event) called
-    }
-
-    invariant Backlog.push.calls.size + sensors.held_count() == accepted_count()
+    invariant is_accounted_for(sensors)
 
     datagram.clear()
     wait = min(time_until(sensors.next_due()), time_until(Monitor.next_due()))
@@ -50,6 +53,8 @@ pub fn run(socket: net.Socket, hold_time: Duration) -> End {
     if received is :ok(_, sender) { take_in(edit sensors, datagram, sender, now, edit releases) }
     pass_on(releases)
     for request in Forgets.take_all() {
+      invariant is_accounted_for(sensors)
+
       Forgets.answer(request.ticket, forget(edit sensors, request.sensor))
     }
   }
@@ -81,6 +86,17 @@ spec fn was_accepted(event: Event) -> Bool { Sensors.receive(event: event) retur
 
 spec fn accepted_count() -> Int {
   Sensors.receive.calls.count(call => call.result is some(:accepted))
+}
+
+// The events that were accepted are those that are held or have been offered.
+spec fn is_accounted_for(sensors: Sensors) -> Bool {
+  (every event: Event {
+    if sensors.holds(event) { was_accepted(event) }
+  })
+    and (every event: Event {
+      not was_accepted(event) or sensors.holds(event) or Backlog.push(event) called
+    })
+    and Backlog.push.calls.size + sensors.held_count() == accepted_count()
 }
 
 fn take_in(
@@ -124,6 +140,27 @@ fn take_in(
 
 // Returns false if the sensor isn't known.
 fn forget(edit sensors: Sensors, sensor: SensorName) -> Bool {
+  claim result == (old sensors.sequencers).has(sensor) and not sensors.sequencers.has(sensor)
+
+  // What it held is offered to the backlog, and nothing else is.
+  claim before Backlog.push(offered) { (old sensors).holds(offered) }
+  claim every event: Event {
+    if sensors.holds(event) { (old sensors).holds(event) }
+  }
+
+  claim every event: Event {
+    not (old sensors).holds(event) or sensors.holds(event) or Backlog.push(event) called
+  }
+
+  claim Backlog.push.calls.size + sensors.held_count() == (old sensors).held_count()
+
+  // After those, a known sensor is marked, uncounted and recorded, once. No other sensor is.
+  spec times = if result { 1 } else { 0 }
+  claim before Backlog.push(_) { Backlog.forget never called and Monitor.forget never called }
+  claim Backlog.forget.calls.size == times and Backlog.forget(sensor).calls.size == times
+  claim Monitor.forget.calls.size == times and Monitor.forget(sensor).calls.size == times
+  claim record.forgotten.calls.size == times and record.forgotten(sensor).calls.size == times
+
   pass_on(sensors.forget(sensor) else return false)
 
   // With a wait between these two, an event could be counted for a sensor that's gone, or be left

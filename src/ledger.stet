@@ -63,6 +63,7 @@ pub fn Ledger.note_sent(edit self, event: Event, is_confirmed: Bool) {
 
 pub fn Ledger.forget(edit self, sensor: SensorName) {
   claim not @latest.has(sensor)
+  claim every event: Event { event.sensor != sensor or @allows(event) }
   claim every other: SensorName {
     other == sensor or @latest.get(other) == (old @latest).get(other)
   }

@@ -21,6 +21,7 @@ import ./pace { Pace }
 import ./printer { Printer }
 import ./record
 import ./relay
+import ./sensors
 import ./status
 
 // An event has one way through the relay, so the claims on these functions cover every event.
@@ -34,10 +35,19 @@ claim never uses collector.ask except [collector.Link.deliver]
 claim never uses Net.write except [collector.ask, client.Client.send]
 claim never uses ledger.Ledger.note_sent except [collector.forward]
 claim never uses record.missing except [intake.pass_on, collector.forward, relay.report_leftovers]
-claim never uses ledger.Ledger.forget except [collector.run]
 claim never uses Monitor.note except [intake.take_in, intake.pass_on, collector.count_outcome]
 claim never uses collector.count_outcome except [collector.forward, relay.report_leftovers]
 claim never uses client.Client.send except [status.run]
+
+// There's one way to have a sensor forgotten, too.
+claim never uses Forgets.push except [status.answer_to]
+claim never uses Forgets.take_all except [intake.run]
+claim never uses Forgets.answer except [intake.run]
+claim never uses intake.forget except [intake.run]
+claim never uses sensors.Sensors.forget except [intake.forget]
+claim never uses Backlog.forget except [intake.forget]
+claim never uses Monitor.forget except [intake.forget]
+claim never uses ledger.Ledger.forget except [collector.run]
 
 // Any other way to print would block the relay for a slow reader, and then drop what it printed.
 claim never uses Stdout except [io.write_stdout, cli.read]

@@ -33,6 +33,13 @@ pub type Watch {
     }
   }
 
+  // A leftover timer isn't late either, and its sensor isn't one of those.
+  claim every sensor, heard_at in @leftovers {
+    @silence is not none
+      and @roster.get(sensor) is none
+      and any timer in @timers.items() { timer.sensor == sensor and timer.heard_at <= heard_at }
+  }
+
 // It has had no accepted event for the whole silence, but hasn't been marked as silent yet.
 spec fn Watch.is_overdue(self, sensor: SensorName, now: MonotonicTime) -> Bool {
   @silence is some(silence)
@@ -69,6 +76,11 @@ pub fn Watch.note(edit self, sensor: SensorName, fact: Fact) -> ignorable Change
 }
 
 pub fn Watch.forget(edit self, sensor: SensorName) {
+  claim @roster.get(sensor) is none
+  claim every other: SensorName {
+    other == sensor or @roster.get(other) == (old @roster).get(other)
+  }
+
   if @silence is not none and @roster.get(sensor) is some(known) and known.presence is :heard {
     @leftovers[sensor] = known.heard_at
   }

@@ -56,6 +56,10 @@ pub fn Outbox.push(edit self, event: Event) -> Bool {
         + if result and sensor == event.sensor { [Item.event(event)] } else { [] }
   }
 
+  claim every sensor: SensorName {
+    @unmarked.has(sensor) == ((old @unmarked).has(sensor) or (result and sensor == event.sensor))
+  }
+
   queued = @queues.get(event.sensor)?.event_count else 0
   if @size >= @limits.max_events or queued >= @limits.max_per_sensor { return false }
   edit queue = @queues.get_or_insert(event.sensor, Queue {})
@@ -69,6 +73,16 @@ pub fn Outbox.push(edit self, event: Event) -> Bool {
 
 // Puts a mark behind all of the sensor's events so far, including those that have left.
 pub fn Outbox.forget(edit self, sensor: SensorName) {
+  claim every other: SensorName {
+    is_marked = other == sensor and (old @unmarked).has(sensor)
+    @waiting(other)
+      == (old self).waiting(other) + if is_marked { [Item.forgotten(sensor)] } else { [] }
+  }
+
+  claim every other: SensorName {
+    @unmarked.has(other) == (other != sensor and (old @unmarked).has(other))
+  }
+
   if not @unmarked.swap_remove(sensor) { return }
   edit queue = @queues.get_or_insert(sensor, Queue {})
   if queue.items.is_empty() { @rotation.push_back(sensor) }
@@ -77,6 +91,8 @@ pub fn Outbox.forget(edit self, sensor: SensorName) {
 
 // If it has, the sensor's event that left last is from before it was forgotten.
 pub fn Outbox.has_mark(self, sensor: SensorName) -> Bool {
+  claim result == @waiting(sensor).any(item => item is :forgotten(_))
+
   @queues.get(sensor) is some(queue) and queue.items.size > queue.event_count
 }
 
@@ -84,6 +100,7 @@ pub fn Outbox.has_mark(self, sensor: SensorName) -> Bool {
 pub fn Outbox.pop(edit self) -> Item? {
   claim (result is none) == (old self).is_empty()
   claim if result is none { @size == 0 }
+  claim identical(@unmarked, old @unmarked)
   claim every sensor: SensorName {
     (old self).waiting(sensor)
       == if result is some(item) and item.sensor() == sensor {

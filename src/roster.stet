@@ -93,12 +93,25 @@ pub fn Roster.note(edit self, sensor: SensorName, fact: Fact) -> ignorable Chang
 
 // A repeater goes with its last sensor.
 pub fn Roster.forget(edit self, sensor: SensorName) {
+  claim @get(sensor) is none
+  claim every other: SensorName { other == sensor or @get(other) == (old self).get(other) }
+
   before = @shards[shard_of(sensor)].edit_value(shard => remove_from(edit shard, sensor))
+  prove every address: Addr, group: Group {
+    true_count(@shards, address, group) + share(before, address, group)
+      == true_count(old @shards, address, group)
+  }
+
   @repeaters.edit_value(repeaters => recount(edit repeaters, before, none))
 }
 
 // Returns the standing that the sensor had.
 fn remove_from(edit shard: Map<SensorName, Vitals>, sensor: SensorName) -> Standing? {
+  claim every address: Addr, group: Group {
+    count_in(shard, address, group) + share(result, address, group)
+      == count_in(old shard, address, group)
+  }
+
   standing_of(try shard.swap_remove(sensor))
 }
 

@@ -3,8 +3,8 @@ part proofs/sensors
 
 import ./event { Event, SensorName }
 import ./sequencer {
-  Held, Refusal, Release, Sequencer, released, released_from, releases_after_arrival, took_in,
-  with_arrival,
+  Held, Refusal, Release, Sequencer, is_step, last_of, released, released_from,
+  releases_after_arrival, took_in, with_arrival,
 }
 
 pub data Limits {
@@ -171,6 +171,32 @@ fn Sensors.take_in(edit self, event: Event, now: MonotonicTime) -> (Refusal?, Li
 
 // Frees the sensor's place, and releases all that it held. Returns none if it isn't known.
 pub fn Sensors.forget(edit self, sensor: SensorName) -> List<Release>? {
+  claim (result is none) == not (old @sequencers).has(sensor)
+  claim not @sequencers.has(sensor)
+  claim @sequencers.size == old @sequencers.size - if result is none { 0 } else { 1 }
+
+  // Other sensors keep their events, and when those are due.
+  claim every other: SensorName {
+    other == sensor or identical(@sequencers.get(other), (old @sequencers).get(other))
+  }
+
+  claim identical(@timers, old @timers)
+
+  // Its held events all become releases, in counter order.
+  claim if result is some(releases) {
+    before = (old self).of_sensor(sensor)
+    releases.size == before.held.size and every i in 0..releases.size {
+      releases[i].event == before.held[i].event
+        and is_step(last_of(before.last, releases[..i]), releases[i])
+    }
+  }
+
+  claim @held_count() + (result?.size else 0) == (old self).held_count()
+  claim every event: Event {
+    (old self).holds(event)
+      == (@holds(event) or (result is some(releases) and has_event(releases, event)))
+  }
+
   var sequencer = try @sequencers.swap_remove(sensor)
   sequencer.release(MonotonicTime.distant_future())
 }
@@ -222,4 +248,13 @@ fn Sensors.fire_first_timer(edit self) -> List<Release> {
   releases = sequencer.release(timer.due)
   proof all_from_one_sensor(timer.sensor, releases)
   releases
+}
+
+// Only for its claim: whatever a sensor sent before it was forgotten, its next event isn't refused.
+pub fn refuses_after_forgetting(take sensors: Sensors, event: Event, now: MonotonicTime) -> Bool {
+  claim not result
+
+  var later = sensors, releases = List<Release>()
+  _ = later.forget(event.sensor)
+  later.receive(event, now, edit releases) is :refused(_)
 }

@@ -5,7 +5,7 @@ import net
 import tasks
 import ./backlog { Backlog }
 import ./client { Client }
-import ./forgets
+import ./forgets { Forgets }
 import ./monitor { Monitor }
 import ./pace { Pace }
 import ./printer { Printer }
@@ -34,6 +34,7 @@ pub fn run(listener: net.Conn) {
   claim never uses Pace
   claim never uses Printer
   claim never uses Monitor except [Monitor.snapshot]
+  claim never uses Forgets except [answer_to]
 
   // With a task to spare, there's always one to turn a further client away.
   with Seats = SeatCount {} {
@@ -66,6 +67,10 @@ fn serve(edit client: Client) {
 
 // Returns none if the task is canceled.
 fn answer_to(request: report.Request) -> Frozen<Text>? {
+  // No other request has a sensor forgotten.
+  claim before Forgets.push(sensor) { request == :forget(sensor) }
+  claim never uses Forgets except [Forgets.push, Forgets.take_answer]
+
   match request {
     :query(query) => answer_to_query(query)
     :forget(sensor) => Frozen.of(report.answer_to_forget(sensor, try forgets.ask(sensor)))
