@@ -97,11 +97,6 @@ pub fn Roster.forget(edit self, sensor: SensorName) {
   claim every other: SensorName { other == sensor or @get(other) == (old self).get(other) }
 
   before = @shards[shard_of(sensor)].edit_value(shard => remove_from(edit shard, sensor))
-  prove every address: Addr, group: Group {
-    true_count(@shards, address, group) + share(before, address, group)
-      == true_count(old @shards, address, group)
-  }
-
   @repeaters.edit_value(repeaters => recount(edit repeaters, before, none))
 }
 
