@@ -81,6 +81,8 @@ Both start afresh for a sensor that's forgotten.
   doesn't count what's sent beyond that as a sign of life.
 - A client has taken something when its system has. It's closed within half a second of its 30
   seconds' end. An answer that's cut off, then or at a stop, has no `end`.
+- `forget` comes after the datagrams that have already reached the relay. In a flood, it waits for
+  the relay to read those for at most 100 ms.
 - `forget` ends the sensor's holds, and any gaps among them are recorded before `forgotten`.
 - Its events that are waiting then still go to the collector, or are reported missing, ahead of any
   new one. They keep their room in the queue, within the sensor's 10,000, but are in no report.

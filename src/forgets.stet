@@ -6,12 +6,9 @@ import ./event { SensorName }
 const asked = tasks.Notify.new()
 const answered = tasks.Notify.new()
 
-// How soon the intake turns to a request that came while it was busy.
-const max_delay = 1ms
+pub shared port Forgets = Channel { push, waiting_since, take_all, answer, take_answer }
 
-pub shared port Forgets = Channel { push, is_empty, take_all, answer, take_answer }
-
-pub data Request { ticket: Size, sensor: SensorName }
+pub data Request { ticket: Size, sensor: SensorName, at: MonotonicTime }
 
 pub type Channel {
   next_ticket: Size = 0,
@@ -25,12 +22,12 @@ pub fn new() -> Channel { Channel {} }
 pub fn Channel.push(edit self, sensor: SensorName) -> Size {
   ticket = @next_ticket
   @next_ticket += 1
-  @requests.push(Request { ticket, sensor })
+  @requests.push(Request { ticket, sensor, at: Clock.monotonic() })
   asked.wake_all()
   ticket
 }
 
-pub fn Channel.is_empty(self) -> Bool { @requests.is_empty() }
+pub fn Channel.waiting_since(self) -> MonotonicTime? { @requests.first()?.at }
 
 pub fn Channel.take_all(edit self) -> List<Request> { replace(edit @requests, []) }
 
@@ -48,9 +45,5 @@ pub fn ask(sensor: SensorName) -> Bool? {
   was_known
 }
 
-// Like `tasks.limit_waits`, but a request also ends the wait. One that's here already doesn't end
-// it at once, or a stream of them could keep the intake from its socket.
-pub inline fn limit_wait<R: Any>(limit: Duration, wait: fn() -> R) -> R {
-  duration = if Forgets.is_empty() { limit } else { min(limit, max_delay) }
-  tasks.cancel_on_wake(asked, () => tasks.limit_waits(duration, wait))
-}
+// Cancels the wait when the next request comes.
+pub inline fn until_asked<R: Any>(wait: fn() -> R) -> R { tasks.cancel_on_wake(asked, wait) }

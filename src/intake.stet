@@ -12,15 +12,22 @@ import ./sensors { Sensors }
 import ./sequencer { Release }
 import ./vitals { Change }
 
-// Any datagram fits, so that one that's too long is recorded and not silently lost.
-const max_datagram_size = 65_536
+// Any datagram fits, so that one that's too long is recorded and not silently lost. With one byte
+// more, `Udp.receive_now` would switch the socket to delivering in bursts.
+const max_datagram_size = 65_535
+
+// In a flood the socket is never empty, so a `forget` only waits this long for that.
+const max_catch_up_time = 100ms
 
 pub type End = canceled | socket_failed
+
+// `caught_up` means that a `forget` is waiting, and its turn has come.
+type Received = datagram(sender: net.Peer) | caught_up | nothing | socket_failed
 
 // However it ends, it first releases every event that's still held.
 pub fn run(socket: net.Socket, hold_time: Duration) -> End {
   // No datagram that's received is passed over.
-  claim take_in.calls.size == Udp.receive.calls.count(call => call.result is some(:ok(_, _)))
+  claim take_in.calls.size == received_count()
 
   // The events that are offered to the backlog are exactly those that were accepted.
   claim before Backlog.push(offered) { was_accepted(offered) }
@@ -36,7 +43,7 @@ pub fn run(socket: net.Socket, hold_time: Duration) -> End {
     last forget(_, sensor) returned outcome
       and outcome == was_known
       and last Forgets.take_all returned requests
-      and requests.has(forgets.Request { ticket, sensor })
+      and requests.any(request => request.ticket == ticket and request.sensor == sensor)
   }
 
   var sensors = Sensors(hold_time), datagram = List<u8>()
@@ -45,13 +52,14 @@ pub fn run(socket: net.Socket, hold_time: Duration) -> End {
 
     datagram.clear()
     wait = min(time_until(sensors.next_due()), time_until(Monitor.next_due()))
-    received = forgets.limit_wait(wait, () => Udp.receive(socket, edit datagram, max_datagram_size))
-    if received is :closed | :malformed { break }
+    received = receive(socket, edit datagram, wait)
+    if received is :socket_failed { break }
     now = Clock.monotonic()
     record_silences(now)
     var releases = sensors.release_due(now)
-    if received is :ok(_, sender) { take_in(edit sensors, datagram, sender, now, edit releases) }
+    if received is :datagram(sender) { take_in(edit sensors, datagram, sender, now, edit releases) }
     pass_on(releases)
+    if received is not :caught_up { continue }
     for request in Forgets.take_all() {
       invariant is_accounted_for(sensors)
 
@@ -65,6 +73,38 @@ pub fn run(socket: net.Socket, hold_time: Duration) -> End {
   prove every _, sequencer in sensors.sequencers { sequencer.held.size == 0 }
   prove sensors.held_count() == 0
   if tasks.is_canceled() { :canceled } else { :socket_failed }
+}
+
+// A `forget` comes after the datagrams that are already in the socket. Otherwise one of those would
+// be taken for the sensor's new first event, and bring back its old counter.
+fn receive(socket: net.Socket, edit datagram: List<u8>, wait: Duration) -> Received {
+  claim received_count() == if result is :datagram(_) { 1 } else { 0 }
+
+  if Forgets.waiting_since() is some(asked_at) {
+    if not tasks.yield_now() { return :nothing }
+    if Clock.monotonic() - asked_at >= max_catch_up_time { return :caught_up }
+    return match Udp.receive_now(socket, edit datagram, max_datagram_size) {
+      :ok(_, sender) => :datagram(sender)
+      :empty => :caught_up
+      :refused => :nothing
+      :closed => :socket_failed
+    }
+  }
+
+  received = forgets.until_asked(() => {
+    tasks.limit_waits(wait, () => Udp.receive(socket, edit datagram, max_datagram_size))
+  })
+
+  match received {
+    :ok(_, sender) => :datagram(sender)
+    :closed | :malformed => :socket_failed
+    else => :nothing
+  }
+}
+
+spec fn received_count() -> Int {
+  Udp.receive.calls.count(call => call.result is some(:ok(_, _)))
+    + Udp.receive_now.calls.count(call => call.result is some(:ok(_, _)))
 }
 
 fn time_until(time: MonotonicTime?) -> Duration {

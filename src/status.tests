@@ -591,3 +591,17 @@ test "of the clients that forget a sensor at the same time, just one is told tha
     expect Heard.all().sorted() == List.filled_by(4, sensor => "bay-{sensor} 0")
   })
 }
+
+test "a `forget` doesn't overtake the datagrams that reached the relay before it" {
+  with_relay(() => {
+    connection = connect()
+    expect is_served(connection)
+    scenarios.main_host().pause(1s)
+    send("fern", List.filled_by(60, i => 1 + i))
+    wait(10ms)
+    expect exchange(connection, "forget fern\n") == ["forgotten fern"]
+    expect ask("report").is_empty()
+    send("fern", [0])
+    expect fern_has(["accepted=1 forwarded=1"])
+  })
+}

@@ -172,9 +172,32 @@ fn check_forgetting_all() {
   relay.stop()
 }
 
+// The relay wakes to find these datagrams in its socket, and the request that was sent after them.
+fn check_forgetting_when_behind() {
+  var requests = streams.LineReader.new(1024)
+  var (relay, status_port, _collector) = start(edit requests)
+  var client = Client(status_port)
+  _ = client.ask("problems") else panic("there's no answer")
+  harness.signal(relay.process, :stop)
+  _ = tasks.sleep(100ms)
+  for _ in 0..200 { relay.send("fern 0 x") }
+  _ = tasks.all(
+    () => client.forget("fern"),
+    () => {
+      _ = tasks.sleep(100ms)
+      harness.signal(relay.process, :cont)
+    },
+  )
+
+  for _ in 0..200 { relay.expect_record(" dropped fern 0 duplicate ") }
+  relay.expect_record(" forgotten fern")
+  relay.stop()
+}
+
 fn main() {
   check_counts_without_record()
   check_full_table()
   check_freed_place()
   check_forgetting_all()
+  check_forgetting_when_behind()
 }
