@@ -20,6 +20,9 @@ pub fn new() -> Channel { Channel {} }
 
 // Returns the request's ticket.
 pub fn Channel.push(edit self, sensor: SensorName) -> Size {
+  claim @requests.map(request => (request.ticket, request.sensor))
+    == (old @requests).map(request => (request.ticket, request.sensor)) + [(result, sensor)]
+
   ticket = @next_ticket
   @next_ticket += 1
   @requests.push(Request { ticket, sensor, at: Clock.monotonic() })
@@ -29,7 +32,11 @@ pub fn Channel.push(edit self, sensor: SensorName) -> Size {
 
 pub fn Channel.waiting_since(self) -> MonotonicTime? { @requests.first()?.at }
 
-pub fn Channel.take_all(edit self) -> List<Request> { replace(edit @requests, []) }
+pub fn Channel.take_all(edit self) -> List<Request> {
+  claim result == old @requests and @requests.is_empty()
+
+  replace(edit @requests, [])
+}
 
 pub fn Channel.answer(edit self, ticket: Size, was_known: Bool) {
   @answers[ticket] = was_known

@@ -181,6 +181,9 @@ fn take_in(
 // Returns false if the sensor isn't known.
 fn forget(edit sensors: Sensors, sensor: SensorName) -> Bool {
   claim result == (old sensors.sequencers).has(sensor) and not sensors.sequencers.has(sensor)
+  claim every other: SensorName {
+    other == sensor or identical(sensors.sequencers.get(other), (old sensors.sequencers).get(other))
+  }
 
   // What it held is offered to the backlog, and nothing else is.
   claim before Backlog.push(offered) { (old sensors).holds(offered) }
