@@ -13,8 +13,9 @@ doesn't get through is written down, and it can say which sensor or repeater nee
 wait for earlier counters, 2s by default. A hold ends early if a sensor runs more than 127 counters
 past its last release. Senders aren't authenticated, so listen only on a network that you trust.
 
-`--silence 15m` has the record say when a sensor goes quiet. `--status 127.0.0.1:7002` answers
-requests for a report, from anyone who can connect. See "What needs attention" for both.
+`--silence 15m` has the record say when a sensor goes quiet. `--status 127.0.0.1:7002` takes
+requests for a report or to forget a sensor, from anyone who can connect. See "What needs attention"
+for both.
 
 Closing the relay's terminal loses its waiting events, with no record, unless it runs under `nohup`
 or a service manager. Stop it with SIGTERM or Ctrl-C.
@@ -61,6 +62,7 @@ one of these.
 | `silent fern` | Its latest accepted event arrived as long ago as `--silence` says. |
 | `stuck fern` | It was silent, and the event on the line before was dropped. |
 | `back fern` | It was silent or stuck, and now an event has been accepted. |
+| `forgotten fern` | A client asked the relay to forget it. |
 | `unrecorded 12` | That many lines were left out here. |
 
 A gap whose counters turn up later as `stale` was the mesh's doing, and the address names the last
@@ -90,14 +92,15 @@ A request is a line that ends in LF or CRLF. Each answer describes one moment, a
 | `report` | Every repeater and then every sensor, in byte order of address or name. |
 | `problems` | The report's lines that aren't `ok`. |
 | `sensor fern` | That sensor's line, or `error unknown sensor`. |
+| `forget fern` | `forgotten fern`, or `error unknown sensor`. See "Forgetting a sensor". |
 | anything else | `error bad request` |
 
     repeater 10.0.0.2 suspect sensors=10 failing=9
     sensor fern lossy blame=repeater via=10.0.0.2 age=3 loss=6/100 accepted=194 forwarded=190 waiting=3 lost=1 gaps=8 duplicates=21 stale=2
 
 A sensor is `silent` or `stuck` as in the record, which needs `--silence`. Otherwise it's `lossy` if
-`loss` has 5 or more gaps, and `ok` if not. The counts are since the relay started, and include
-whatever the record left out.
+`loss` has 5 or more gaps, and `ok` if not. The counts are since the relay started, or last forgot
+the sensor, and include whatever the record left out.
 
 | Field | Meaning |
 |-|-|
@@ -116,7 +119,7 @@ and it's `suspect` if at least two, and more than half, are.
 | `blame` | When | What to do |
 |-|-|-|
 | `none` | The sensor is ok. | Nothing. |
-| `counter` | It's stuck. | It can be heard, but its counter has probably started again, as after a new battery. Leave it: it's back after at most 129 dropped readings. If it stays stuck, its counter isn't moving or a repeater is replaying old events, so restart the one and then the other. |
+| `counter` | It's stuck. | It can be heard, but its counter has probably started again, as after a new battery. Ask `forget fern`, or it takes up to 129 dropped readings to come back. If it gets stuck again, its counter isn't moving or a repeater is replaying old events, so restart the one and then the other. |
 | `repeater` | It's failing, and its repeater is suspect. | Check the power and position of the repeater at `via`, and of those that feed it, before touching any sensor. |
 | `sensor` | It's failing, but its repeater isn't suspect, and has an ok sensor. | Check the sensor's battery, antenna and position. |
 | `unclear` | It's failing, and its repeater is neither suspect nor has an ok sensor. | Check both, or put a working sensor beside it and ask again. |
@@ -128,6 +131,22 @@ Sixteen clients may be connected, and a further one is closed at once. So is one
 256 bytes, or that neither sends nor takes anything for 30 seconds. A stop signal closes them all.
 A report of 100,000 sensors is up to about 20 MB, which the relay holds until its client has taken it.
 
+### Forgetting a sensor
+
+    echo forget fern | nc -N 127.0.0.1 7002
+
+Use it for `blame=counter`, as after a new battery, and for a sensor that's been taken out, which
+would otherwise stay in `problems` and could get its repeater blamed. It's the only request that
+changes anything, and anyone who can connect may use it, so keep `--status` on an address that you
+trust.
+
+Once it's answered, the sensor is in no report, doesn't count for its repeater and doesn't fall
+silent, and its place among the 100,000 sensors is free. Its next event is a new sensor's first,
+whatever its counter. That waits out the hold time, and the counts start from zero.
+
+Readings that the relay had already accepted aren't thrown away. Their holds end at once, and they go
+to the collector ahead of any new ones, or are reported missing. No report counts them.
+
 ## Known limits
 
 Of a one-byte counter:
@@ -138,7 +157,10 @@ Of a one-byte counter:
 - A copy that's more than 128 behind the last release, or 192 or more behind the newest held event,
   can pass for a fresh reading. It's forwarded again, and makes up to 127 real ones stale.
 - If a sensor's counter starts again, as after a new battery, up to 129 readings are dropped, each
-  with a record, until it's newer again.
+  with a record, until it's newer again or the sensor is forgotten.
+- After `forget`, counter order and what counts as a copy start afresh for that sensor, at the
+  collector too, which isn't told. So a late copy from before can be forwarded again. It then sets
+  the counter as any first event does, and the sensor may have to be forgotten once more.
 - Counter order comes before a fresh reading. After a full queue, up to 129 more are reported
   `out_of_order`. After unconfirmed requests it's up to 255, or more if the few counters that would
   be in order are lost in the mesh.
@@ -203,7 +225,8 @@ At the collector:
   taken until the one before it has been spent on a request.
 - An event is only sent again after `busy`.
 - Each event that's sent is newer than the last one that was sent for its sensor, whatever was lost
-  in between. It's also newer than the last one confirmed, if any counter is newer than both.
+  in between. It's also newer than the last one confirmed, if any counter is newer than both. Neither
+  is remembered once the sensor has been forgotten.
 - No run of losses leaves a sensor with no counter that may be sent, and after a confirmation, every
   newer one may be.
 
@@ -213,14 +236,27 @@ Counting and blaming, with `--status` or `--silence`:
 - Each event that's accepted, or dropped as a duplicate or as stale, is counted once, as that, for its
   own sensor. So is each release, with its gaps, and each event that's forwarded or lost. One counts
   as forwarded exactly if the collector confirmed it. No count depends on the record being written.
+  An event that leaves the queue isn't counted if its sensor has been forgotten since it was queued.
 - Each release adds its gaps and itself to a sensor's latest 100 counters. A sensor that's neither
   silent nor stuck is lossy exactly if 5 or more of those are gaps.
 - The silence timers never name a sensor early, or without `--silence`, and pass over none that's
   overdue. A drop makes a silent sensor stuck, and an accepted event ends either state.
 - Each repeater's counts are those of the sensors that now come through it. From those counts,
   `suspect` and `blame` follow the rules above.
-- The code that serves clients can only take a copy of the counts. It can't touch the sensors' socket,
-  the queue, the collector's turns or the record, or open a connection.
+- The code that serves clients can only take a copy of the counts, or pass on a `forget`. It can't
+  touch the sensors' socket, the queue, the collector's turns or the record, or open a connection.
+
+Forgetting:
+
+- A sensor is only forgotten for a request that was read as `forget` with its name. The outcome is
+  only handed back once that's done. An unknown sensor gets no `forgotten` line.
+- Its held events are all released, in counter order, and offered to the queue. Its place is then
+  free, and it has no counts and isn't among any repeater's sensors.
+- Its next event isn't dropped as a duplicate or as stale, whatever its counter.
+- Its counters at the collector are cleared when the events that it had queued have gone, and no new
+  one has. Any counter may then be sent.
+- Every other sensor keeps its last counter, its held events and when they're due, its queued events,
+  its counters at the collector and its counts.
 
 `stet release` also proves that no index or sum in the relay's own code can fail, apart from counts
 too large to reach.
@@ -235,6 +271,9 @@ too large to reach.
   keeps those parts of it, and not just its counts, is only tested.
 - "Newer", "stale" and "copy" go by the counter alone. Once an event is 128 or more readings from its
   sensor's last release, a fresh one can be dropped, and an old one forwarded again (see above).
+- Forgetting is proved of the table of sensors, the queue, the collector's counters and the counts,
+  each by itself, and so is that each is told. That they keep in step, while events are on their way,
+  is only tested. Sensors still share the queue's room and the collector's turns.
 - Order is proved for what's sent. The relay can't know which unconfirmed events were stored.
 
 ## What's only tested
@@ -255,10 +294,12 @@ plain model of three sensors, or on real sockets at the largest sizes:
 - Reading datagrams, telling `duplicate` from `stale`, and the wording of the record.
 - `silent`, `stuck` and `back` are each recorded once, on time, and not after a stop.
 - Reading requests, the wording and order of answers, and that each describes one moment.
+- Each client gets the answer to its own `forget`, promptly, and after the datagrams that came before
+  it. A forgotten sensor doesn't fall silent, and its next event waits out a whole hold.
 - The limits on clients, and that a slow, stalled or busy one holds up nothing, with 100,000 sensors.
 
-That the clock never goes back is checked at run time. So is that each timer's sensor is known, that
-a sensor whose turn has come has an event waiting, that a free turn is still free once the relay has
-connected, and that the counts of unwritten lines and of gaps fit their type. So is that a sensor's
-first event is accepted, that an event was waiting before it's forwarded or lost, and that each
-sensor's repeater is known.
+That the clock never goes back is checked at run time. So is that each silence timer's sensor is
+known or was forgotten, that a sensor whose turn has come has an event waiting, that a free turn is
+still free once the relay has connected, and that the counts of unwritten lines and of gaps fit
+their type. So is that a sensor's first event is accepted, that an event was waiting before it's
+forwarded or lost, and that each sensor's repeater is known.
