@@ -51,3 +51,60 @@ mended, and the rest stand, as rules in NOTES.md or known limits in README.md.
    send less to a slow collector.
 9. **A paused relay blames the mesh.** An event that came in time, while the process was suspended
    past the hold time, was recorded as a gap and as `stale`.
+
+## 2027-01-07: second review, after silence, reports and `forget`
+
+Read the code and the claims, and ran the built relay on real sockets. These went right:
+
+- Twelve sensors that restarted their counters and were forgotten some 2,800 times, through a mesh
+  that loses, repeats and reorders, to a fast, a limited and a flaky collector. All 177,000 readings
+  arrived in order or were recorded, and the counts in the reports added up.
+- 99,990 sensors with the longest names and readings, while 15 clients sent each kind of request
+  without pause, on four cores and on one. No reading was lost or 20 ms late. Memory peaked at 510 MB.
+- A stalled pipe, socket or terminal that was only read 70 seconds after SIGTERM, a full disk, a
+  closed output, slow clients, and 3,000 that reset their connections.
+- Odd names, requests, answers and times, IPv6, a restart, a second copy, and the relay's own status
+  port as its collector.
+
+### Bugs
+
+Both need unusual conditions, and neither loses anything without a sign.
+
+1. **With the queue nearly full, `forget` costs another sensor its readings.** The collector is down,
+   and the hold is 2 seconds. Fern and moss have each had 0 released, and ten other sensors 9,990
+   events each. Fern sends 2 to 100, which are held. `forget fern` is asked, and at once moss sends
+   1 to 50. Later the collector comes back. It should get all 51 of moss's, as it does in the same
+   run without the `forget`, since rule 13 in NOTES.md says that forgetting never changes what's
+   forwarded or counted for another sensor. It got only moss's 0, and all of the forgotten fern's.
+   The record had 50 lines of `missing moss … backlog`, and moss had `forwarded=1 lost=50`.
+   README.md says that sensors share the queue's room, but the rule has no such exception.
+2. **A very long request can cut off the answer before it.** With 5,000 sensors, a client sends
+   `report` and a line of 70,000 bytes in one write, and then reads. It should get the whole report
+   and then the close, since NOTES.md says that a client gets every answer, and that a request that's
+   too long closes the connection when its turn comes. In 7 tries of 20, the connection was reset
+   after 2,575 or 3,703 of the 5,002 lines, with no `end`. With 60,000 bytes, all 20 were whole.
+
+### For the owner to decide
+
+Each of these was tried. The costliest come first.
+
+1. **One late copy undoes a `forget`.** Fern sent 60 and was forgotten. A copy of 60 then came, and
+   after its hold, new readings 0 to 61. The collector got 60 again, and of the new ones only 61.
+   Without `--silence`, fern was `ok` and not in `problems`. README.md gives this limit.
+2. **An HTTP request can forget a sensor.** A POST to the status port with the body `forget fern`
+   got `error bad request` for each header, and then `forgotten fern`. So a web page that's open on
+   the grower's machine may be able to do it, even on 127.0.0.1, though no browser was tried. The
+   relay could close a connection that begins as HTTP does.
+3. **A forgotten sensor's old readings crowd out its new ones.** With the collector down and 10,001
+   of fern's waiting, `report` was empty after `forget fern`, and its first new reading was lost as
+   `backlog`. This belongs with the open question in NOTES.md.
+4. **A stop can pass over a collector that has come back.** It was down for 15 seconds, and then up
+   for one before SIGTERM. The relay was still in its pause between tries, so it never connected in
+   its 3 seconds, and reported all five waiting events as `shutdown`. It could try once more at a stop.
+5. **A flood costs other sensors their readings.** While two senders repeated one datagram as fast
+   as they could, the system discarded up to 170 of a healthy sensor's 500 before the relay read
+   them. The relay can't tell that from loss in the mesh. Bursts of 5,000 lost nothing.
+6. **Warnings wait for a stalled terminal, and are then dropped.** With standard error on a terminal
+   that Ctrl-S had paused, a warning about the collector held up forwarding for a quarter of a
+   second, and five warnings were replaced by a count. The record was whole. That's how Stet's
+   servers log, but rule 9 doesn't allow for it.
