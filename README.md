@@ -203,7 +203,8 @@ Putting events in order:
 
 Losing nothing without a record:
 
-- Every datagram that the relay reads is accepted or recorded.
+- Every datagram that the relay reads is accepted or recorded. In a flood, the system can discard
+  some before they're read, and those look like losses in the mesh.
 - By the time the relay stops, every accepted event has been queued, or reported for lack of room.
 - The queue keeps each sensor's events in order, and neither loses nor repeats one that it took.
 - Each event that leaves the queue is either confirmed with `ok` or reported missing, and not both.
@@ -215,32 +216,34 @@ Writing the record:
   full, and is then counted in that place. Lines leave in order, and none is lost or repeated there.
 - Each batch that leaves the queue gets one write. If that fails, its lines are added to a count.
   The relay only treats a stop as clean if no write failed.
-- Apart from `--help`, nothing is printed by a call that blocks or drops output.
+- The record is never printed by a call that blocks the relay or drops output. That doesn't cover
+  warnings on standard error, which can pause the relay for a stalled terminal, or be dropped.
 
 At the collector:
 
 - Only accepted events are queued, and turns are only taken for events from the queue. So a
   duplicate or a stale event never takes one.
-- A request is its event's line, and is only sent after the limiter has granted it a turn. No turn is
-  taken until the one before it has been spent on a request.
+- A request is only sent after the limiter has granted it a turn. No turn is taken until the one
+  before it has been spent on a request.
 - An event is only sent again after `busy`.
 - Each event that's sent is newer than the last one that was sent for its sensor, whatever was lost
-  in between. It's also newer than the last one confirmed, if any counter is newer than both. Neither
-  is remembered once the sensor has been forgotten.
+  in between. It's also newer than the last one confirmed, if any counter is newer than both. This
+  starts afresh when a sensor is forgotten.
 - No run of losses leaves a sensor with no counter that may be sent, and after a confirmation, every
   newer one may be.
 
 Counting and blaming, with `--status` or `--silence`:
 
 - A sensor's `accepted` is always `forwarded` + `waiting` + `lost`.
-- Each event that's accepted, or dropped as a duplicate or as stale, is counted once, as that, for its
-  own sensor. So is each release, with its gaps, and each event that's forwarded or lost. One counts
-  as forwarded exactly if the collector confirmed it. No count depends on the record being written.
-  An event that leaves the queue isn't counted if its sensor has been forgotten since it was queued.
+- Each accepted event, duplicate, stale event and gap is counted once, for its own sensor. No count
+  depends on the record being written.
+- An accepted event counts as forwarded if the collector confirmed it, and as lost if it's reported
+  missing. One that the queue has marked as from before a `forget` counts as neither.
 - Each release adds its gaps and itself to a sensor's latest 100 counters. A sensor that's neither
   silent nor stuck is lossy exactly if 5 or more of those are gaps.
-- The silence timers never name a sensor early, or without `--silence`, and pass over none that's
-  overdue. A drop makes a silent sensor stuck, and an accepted event ends either state.
+- The timers never report a sensor as silent early, or without `--silence`. Once they've run, no
+  overdue sensor is still `ok` or `lossy`.
+- A drop makes a silent sensor stuck, and an accepted event ends either state.
 - Each repeater's counts are those of the sensors that now come through it. From those counts,
   `suspect` and `blame` follow the rules above.
 - The code that serves clients can only take a copy of the counts, or pass on a `forget`. It can't
@@ -248,15 +251,16 @@ Counting and blaming, with `--status` or `--silence`:
 
 Forgetting:
 
-- A sensor is only forgotten for a request that was read as `forget` with its name. The outcome is
-  only handed back once that's done. An unknown sensor gets no `forgotten` line.
+- A sensor is only forgotten for a request that was read as `forget` with its name. An unknown sensor
+  gets no `forgotten` line in the record.
 - Its held events are all released, in counter order, and offered to the queue. Its place is then
   free, and it has no counts and isn't among any repeater's sensors.
 - Its next event isn't dropped as a duplicate or as stale, whatever its counter.
-- Its counters at the collector are cleared when the events that it had queued have gone, and no new
-  one has. Any counter may then be sent.
-- Every other sensor keeps its last counter, its held events and when they're due, its queued events,
-  its counters at the collector and its counts.
+- After its earlier events have left the queue, and before any new one does, the relay forgets which
+  counters it sent for it. Any counter may then be sent.
+- Every other sensor keeps its counters, its counts, its queued events, and its held events with
+  their times. What becomes of its later events isn't covered: the released events take room in the
+  shared queue, so if that's nearly full, another sensor can lose readings (see REVIEWS.md).
 
 `stet release` also proves that no index or sum in the relay's own code can fail, apart from counts
 too large to reach.
@@ -271,9 +275,9 @@ too large to reach.
   keeps those parts of it, and not just its counts, is only tested.
 - "Newer", "stale" and "copy" go by the counter alone. Once an event is 128 or more readings from its
   sensor's last release, a fresh one can be dropped, and an old one forwarded again (see above).
-- Forgetting is proved of the table of sensors, the queue, the collector's counters and the counts,
-  each by itself, and so is that each is told. That they keep in step, while events are on their way,
-  is only tested. Sensors still share the queue's room and the collector's turns.
+- Forgetting is proved one part at a time: the table of sensors, the queue, the counters that were
+  sent and the counts. That these keep in step, while events are on their way, is only tested. So is
+  the answer to the client, including that it only comes once the sensor has been forgotten.
 - Order is proved for what's sent. The relay can't know which unconfirmed events were stored.
 
 ## What's only tested
@@ -292,14 +296,16 @@ plain model of three sensors, or on real sockets at the largest sizes:
   none, the limit is lifted at a stop, and the count of failed lines is written once it can be.
 - A failed write gives a warning, and the exit codes are as above.
 - Reading datagrams, telling `duplicate` from `stale`, and the wording of the record.
+- A request to the collector has the name, counter and reading that the sensor sent.
 - `silent`, `stuck` and `back` are each recorded once, on time, and not after a stop.
 - Reading requests, the wording and order of answers, and that each describes one moment.
 - Each client gets the answer to its own `forget`, promptly, and after the datagrams that came before
   it. A forgotten sensor doesn't fall silent, and its next event waits out a whole hold.
 - The limits on clients, and that a slow, stalled or busy one holds up nothing, with 100,000 sensors.
 
-That the clock never goes back is checked at run time. So is that each silence timer's sensor is
-known or was forgotten, that a sensor whose turn has come has an event waiting, that a free turn is
-still free once the relay has connected, and that the counts of unwritten lines and of gaps fit
-their type. So is that a sensor's first event is accepted, that an event was waiting before it's
-forwarded or lost, and that each sensor's repeater is known.
+These are checked at run time, and if one failed, the relay would crash:
+
+- The clock never goes back, and the counts of gaps and of unwritten lines don't overflow.
+- A sensor whose turn has come has an event waiting, and a free turn is still free after connecting.
+- A sensor's counts begin with an accepted event, and only a waiting event is forwarded or lost.
+- Each sensor's repeater is known, and each silence timer's sensor is known or was forgotten.
