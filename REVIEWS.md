@@ -108,3 +108,67 @@ Each of these was tried. The costliest come first.
    that Ctrl-S had paused, a warning about the collector held up forwarding for a quarter of a
    second, and five warnings were replaced by a count. The record was whole. That's how Stet's
    servers log, but rule 9 doesn't allow for it.
+
+## 2027-01-07: third review, where the second didn't look
+
+Read the code, and ran the built relay on real sockets, mostly with two conditions at once. The code
+hasn't changed since the second review, so that one's findings are still open. These went right:
+
+- `--rate` 7, 100, 1,000 and 5,000, which the collector never counted more than in any second.
+- Memory stayed flat over 400,000 datagrams with hour-long timers, and over 300,000 sensors that
+  came and were forgotten, whose readings each arrived once. 200 hang-ups leaked no descriptor.
+- 199 forgets during a flood, with the reader stalled. No earlier datagram brought a sensor back.
+- SIGHUP under `nohup`, a second SIGTERM, a limit on file size or on descriptors, a closed standard
+  error, and warnings in the same stalled pipe as the record.
+- A collector that's given by name or never completes a connection, IPv4 senders on an IPv6 socket,
+  and odd counters and line endings.
+
+### Bugs
+
+Both need heavy traffic, and a client that keeps sending requests ahead, as NOTES.md lets it. Here
+that's `yes REQUEST` written to the status port, with every answer read. Fifteen clients that each
+waited for one answer before the next request caused neither. The hold is 200 ms.
+
+1. **A stalled reader and busy clients together lose readings, and the sensor is blamed.** With 300
+   sensors known and `--rate 1000`, the record's reader takes nothing while moss's 0 comes 110,000
+   times. Four clients then ask for `report`. For 5 seconds, 5,000 more copies come each second, and
+   fern sends 100 readings a second, in order. The collector should get all 500, by rules 9 and 11
+   in NOTES.md, as it does if either the reader keeps up or there are no clients. In three runs it
+   got 160, 166 and 155. The system discarded the rest before the relay read them, and the report
+   said `sensor fern lossy blame=sensor`, with some 340 gaps. With 15 clients, 600 sensors and only
+   1,000 copies a second, it got 311.
+2. **One client that only asks can slow forwarding until readings are lost.** At `--rate 5000`, with
+   a prompt collector and reader, fern sends 2,000 readings a second, in order, for 15 seconds. One
+   client asks `sensor fern`. The collector should get all 30,000, as it does without the client,
+   since rule 11 says that no request but `forget` changes what's forwarded, and README.md that a
+   busy client holds up nothing. In three runs it got just under 1,000 a second, and about 5,100
+   were recorded as `missing fern … backlog`. At 500 readings a second, none was lost or late.
+
+### For the owner to decide
+
+Each of these was tried. The costliest come first.
+
+1. **One event that's always `busy` stops every sensor, and nothing says so.** The collector answered
+   `busy` to one sensor's reading, and would have taken any other. In 20 seconds it was sent that one
+   20 times, and never fern's. The record and standard error said nothing of it, `problems` was
+   empty, and forgetting that sensor didn't help. Other sensors could have their turns meanwhile.
+2. **A few rejected readings hold up good ones for a minute.** The collector answered `error` to one
+   reading from each of 12 sensors, and fern's, which came next, waited 63 seconds. After one such
+   answer it waited 0.2. The protocol has no way to refuse a reading, so each counts as an outage.
+3. **New batteries can get a healthy repeater blamed.** Two of a repeater's three sensors went from
+   counter 200 to 0. Each had 201 to 255 recorded as a gap, and was `lossy blame=repeater`, and the
+   repeater was `suspect`. It took 95 more readings for one to be `ok`. By SPEC.md's rule, that's how
+   any restart from above 128 looks, but README.md only tells of dropped readings and `blame=counter`.
+4. **A slow repeater's fault is put on the sensor.** Five of fern's 50 readings came through B after
+   their hold, and the rest through A. Fern was `lossy blame=sensor` with `gaps=5 stale=5`, and B was
+   in no report. README.md says that such gaps are the mesh's doing, but blame doesn't use that.
+5. **One late copy hides a dead repeater for good.** With `--silence 1s`, a repeater's three sensors
+   fell silent, and it was `suspect`. One copy came for each of two, and then nothing. Ten seconds
+   later the repeater was still `ok`, and those two `stuck blame=counter`, which README.md explains
+   as "It can be heard". A stuck sensor could fall silent again.
+6. **Only 256 short datagrams can wait for the relay,** at Linux's default buffer size. So a burst can
+   lose readings, as a flood does. When 5,000 sensors each sent one at once, one burst of ten lost
+   221, and with one busy client, eight of ten lost 5 to 163. The relay could ask for a larger buffer.
+7. **A reading can hold a Unicode line break.** `e 1 x`, U+2028 and `moss 9 y` in one datagram were
+   forwarded as they came, and so with U+0085. README.md allows that, but a collector that splits
+   lines there, as Python's `splitlines` does, would see a reading from moss.
