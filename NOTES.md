@@ -1,8 +1,7 @@
 # Notes
 
 ## Open questions
-- Should `forget` discard the sensor's events that are still held or waiting? The relay takes it
-  that rule 4 comes first, and forwards them. See the last lines below.
+None.
 
 ## Rules that must always hold
 Order and copies go by the counter alone. README.md has the known limits that follow from that.
@@ -27,7 +26,7 @@ Both start afresh for a sensor that's forgotten.
 12. Once `forget` has been answered, no new event of that sensor is dropped, or kept from the
     collector, because of a counter from before.
 13. Forgetting a sensor never changes what's accepted, forwarded or counted for another that the
-    relay knows.
+    relay knows, except that its readings can take room in the queue that the other would have had.
 
 ## Other rules
 - A sensor's first event waits out the hold time, in case an earlier one is on its way, and nothing
@@ -77,8 +76,9 @@ Both start afresh for a sensor that's forgotten.
 - A request is matched exactly. `sensor` or `forget` with anything but one space and a valid name is
   a bad request. Text with no line ending isn't a request, and the 256 bytes don't include the ending.
 - A client may send requests ahead, or close its sending side, and gets every answer in order. One
-  that's too long closes the connection when its turn comes. The relay reads up to 64 KB ahead, and
-  doesn't count what's sent beyond that as a sign of life.
+  that's too long closes the connection when its turn comes, and may cut off an earlier answer,
+  which then has no `end`. The relay reads up to 64 KB ahead, and doesn't count what's sent beyond
+  that as a sign of life.
 - A client has taken something when its system has. It's closed within half a second of its 30
   seconds' end. An answer that's cut off, then or at a stop, has no `end`.
 - `forget` comes after the datagrams that have already reached the relay. In a flood, it waits for

@@ -173,9 +173,28 @@ At the collector:
   last confirmed one, a collector that stored only some can see a step out of order. So can one
   that stores an unconfirmed request after later ones.
 - `--rate` limits sending. A collector that reads late can count more than that in a second.
+- It has no way to refuse a reading. Any answer but `ok` or `busy` counts as an outage, so a dozen in
+  a row hold up every sensor for about a minute.
+- A reading may hold a Unicode line break, such as U+2028, so the collector must only split at LF.
+- Sensors share the queue's room. A forgotten sensor's readings keep theirs, and can crowd out its
+  own new ones, or another sensor's.
+
+At the status port:
+
+- New batteries can get a healthy repeater blamed. A counter that starts again from above 128 looks
+  like a gap, and the sensor is `lossy` for up to 100 readings, or until it's forgotten.
+- Readings that come through a slow repeater after their hold count as the sensor's gaps, and that
+  repeater may be in no report.
+- An HTTP request whose body is `forget fern` is obeyed, so a web page that's open on a machine that
+  can reach the port may be able to forget a sensor.
+- A request that's too long may cut off an earlier answer, which then has no `end`.
 
 Of the relay's process:
 
+- In a flood or a burst, the system can discard any sensor's datagrams before they're read, which
+  looks like loss in the mesh. At Linux's default buffer size, only 256 short ones can wait.
+- If standard error is a stalled terminal, a warning can hold up the relay for a quarter of a second,
+  and further ones are replaced by a count.
 - Nothing is saved. After a restart every sensor is new, so a late copy can be forwarded again.
 - A crash, SIGHUP or a second Ctrl-C loses held and waiting events without a record, and the lines
   that the reader hadn't taken.
@@ -260,7 +279,7 @@ Forgetting:
   counters it sent for it. Any counter may then be sent.
 - Every other sensor keeps its counters, its counts, its queued events, and its held events with
   their times. What becomes of its later events isn't covered: the released events take room in the
-  shared queue, so if that's nearly full, another sensor can lose readings (see REVIEWS.md).
+  shared queue, so if that's nearly full, another sensor can lose readings.
 
 `stet release` also proves that no index or sum in the relay's own code can fail, apart from counts
 too large to reach.
