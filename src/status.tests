@@ -5,37 +5,57 @@ import time
 import server/scenarios { Checkpoint, checkpoint, send_sigterm, wait }
 import ./main as program
 
-shared port Heard = RequestLog { add, all }
+shared port Heard = RequestLog { answer, set_busy_for, all, confirmed, times_of }
 
-// The sensor and counter of each request that the collector has had.
-type RequestLog { requests: List<Text> = [] }
+// `event` is a sensor and a counter.
+data Request { event: Text, at: Moment, was_busy: Bool }
 
-fn RequestLog.add(edit self, request: Str) { @requests.push(request.trim_suffix(" x")) }
-fn RequestLog.all(self) -> List<Text> { @requests }
+// The requests that the collector has had.
+type RequestLog { requests: List<Request> = [], busy_for: Text? = none }
+
+fn RequestLog.answer(edit self, line: Str) -> Text {
+  was_busy = @busy_for is some(prefix) and line.starts_with(prefix)
+  @requests.push(Request { event: line.trim_suffix(" x"), at: Clock.now(), was_busy })
+  if was_busy { "busy\n" } else { "ok\n" }
+}
+
+fn RequestLog.set_busy_for(edit self, take prefix: Text?) { @busy_for = prefix }
+fn RequestLog.all(self) -> List<Text> { @requests.map(request => request.event) }
+
+fn RequestLog.confirmed(self) -> List<Text> {
+  @requests.filter(request => not request.was_busy).map(request => request.event)
+}
+
+fn RequestLog.times_of(self, prefix: Str) -> List<Moment> {
+  @requests.filter(request => request.event.starts_with(prefix)).map(request => request.at)
+}
 
 with scenarios, Heard = RequestLog {}
 
 const host: Host = "127.0.0.1"
 const a = "127.0.0.2"
 const b = "127.0.0.3"
-const addresses = "--listen 127.0.0.1:8090 --collector 127.0.0.1:9000 --rate 1000"
+const addresses = "--listen 127.0.0.1:8090 --collector 127.0.0.1:9000"
 
-// Confirms every request.
 fn run_collector() {
   listener = net.listen(host, 9000) catch _ { panic("the port is free") }
   while Net.accept(listener) is :ok(connection) {
     var input = List<u8>()
     while Net.read(connection, edit input, 1024) is :ok(_) {
       while test_peers.read_line(edit input) is some(request) {
-        Heard.add(request.utf8_lossy())
-        _ = Net.write(connection, "ok\n")
+        _ = Net.write(connection, Heard.answer(request.utf8_lossy()))
       }
     }
   }
 }
 
-fn with_relay(options: Str = "", collector: concurrent fn() = run_collector, scene: fn()) {
-  arguments = "{addresses} --status 127.0.0.1:7002 --hold 200ms {options}"
+fn with_relay(
+  options: Str = "",
+  rate: Int = 1000,
+  collector: concurrent fn() = run_collector,
+  scene: fn(),
+) {
+  arguments = "{addresses} --rate {rate} --status 127.0.0.1:7002 --hold 200ms {options}"
   scenarios.run(program.main, settings: arguments.words().list(), beside: collector, () => {
     wait(1s)
     scene()
@@ -211,7 +231,7 @@ test "a connection stays open after an error" {
 
 test "`status on` comes straight after `listening on`, with the real port" {
   scenarios.run(program.main, autostart: false, () => {
-    process = scenarios.start_command("{addresses} --status 127.0.0.1:0")
+    process = scenarios.start_command("{addresses} --rate 5 --status 127.0.0.1:0")
     wait(1s)
     ["listening on 127.0.0.1:8090", line] = process.stdout().lines()[..] else panic("no two lines")
     port = line.strip_prefix("status on 127.0.0.1:")?.to_int() else panic("there's no port")
@@ -226,7 +246,7 @@ test "`status on` comes straight after `listening on`, with the real port" {
 test "if the status port is taken, the relay doesn't start" {
   scenarios.run(program.main, autostart: false, beside: run_collector, () => {
     wait(1s)
-    result = scenarios.run_command("{addresses} --status 127.0.0.1:9000")
+    result = scenarios.run_command("{addresses} --rate 5 --status 127.0.0.1:9000")
     expect result.exit_code == 1 and result.stdout == ""
   })
 }
@@ -603,5 +623,65 @@ test "a `forget` doesn't overtake the datagrams that reached the relay before it
     expect ask("report").is_empty()
     send("fern", [0])
     expect fern_has(["accepted=1 forwarded=1"])
+  })
+}
+
+test "after `busy`, only that sensor waits, and the fifth gets a warning" {
+  with_relay(rate: 100, () => {
+    since = checkpoint()
+    Heard.set_busy_for("moss")
+    send("moss", [0, 1])
+    wait(500ms)
+    send("fern", List.filled_by(20, counter => counter))
+    wait(1s)
+    expect Heard.confirmed() == List.filled_by(20, counter => "fern {counter}")
+    expect ask("sensor moss")[0].contains(" accepted=2 forwarded=0 waiting=2 lost=0 ")
+    for _ in 0..12 {
+      wait(500ms)
+      expect since.log_lines().size == if Heard.times_of("moss 0").size < 5 { 0 } else { 1 }
+    }
+
+    tries = Heard.times_of("moss 0")
+    expect tries.size == 8 and every i in 1..8 { tries[i] - tries[i - 1] >= 1s }
+    expect since.was_logged("moss 0") and not Heard.all().has("moss 1")
+    Heard.set_busy_for(none)
+    wait(1100ms)
+    expect Heard.confirmed()[20..] == ["moss 0", "moss 1"] and since.output() == ""
+  })
+}
+
+test "sensors have their turns, within the limit, while the collector answers `busy` to all" {
+  with_relay(rate: 5, () => {
+    since = checkpoint()
+    Heard.set_busy_for("")
+    for sensor in 0..8 { send("bay-{sensor}", [0, 1]) }
+    wait(3s)
+    expect Set.of(Heard.all()) == Set.of(List.filled_by(8, sensor => "bay-{sensor} 0"))
+    Heard.set_busy_for(none)
+    wait(5s)
+    for sensor in 0..8 {
+      own = Heard.confirmed().filter(event => event.starts_with("bay-{sensor}"))
+      expect own == ["bay-{sensor} 0", "bay-{sensor} 1"]
+      expect Heard.times_of("bay-{sensor} 1").size == 1
+    }
+
+    times = Heard.times_of("")
+    expect every i in 5..times.size { times[i] - times[i - 5] > 1s }
+    expect since.output() == ""
+  })
+}
+
+test "a stop reports an event that only gets `busy`, and those behind it" {
+  with_relay(() => {
+    since = checkpoint()
+    Heard.set_busy_for("moss")
+    send("moss", [0, 1])
+    send("fern", [0])
+    wait(2s)
+    stopped = checkpoint()
+    send_sigterm()
+    expect Heard.confirmed() == ["fern 0"] and Heard.times_of("moss 0").size == 5
+    expect records(since) == ["missing moss 0 shutdown", "missing moss 1 shutdown"]
+    expect since.exit_codes() == [0] and checkpoint().at - stopped.at < 4000
   })
 }
