@@ -595,3 +595,84 @@ test "whenever a sensor is forgotten, nothing vanishes and nothing from before i
 
 // It goes up each time that the datagram's sensor is forgotten.
 fn Datagram.life(self, forget_at: [Position]) -> Int { forget_at.count(at => at <= @reading) }
+
+// For each sensor, how many times each of its events gets `busy` before it's confirmed.
+type BusyCount = Int where 0 <= it <= 11
+type BusyCounts = List<BusyCount> where it.size <= 4
+type BusyPlan = List<BusyCounts> where it.size <= 5
+
+// Every event is released before the first turn. Returns the requests, each with its answer.
+fn play_busy(plan: BusyPlan) -> List<(Request, Answer)> {
+  socket = net.listen_udp(host, 8090)
+  :ok(mesh) = Udp.connect(host, 8090) else panic("the mesh is up")
+  var exchanges = List<(Request, Answer)>()
+  _ = with_peers(
+    1h,
+    [test_peers.Server { port: 9000 }],
+    [],
+    (event, received) => {
+      line = (test_peers.read_line(edit received) else return []).utf8_lossy()
+      [sensor, counter, reading] = line.words().list()[..] else panic("a request has three words")
+      number = counter.to_int() else panic("a counter is a number")
+      tries =
+        exchanges.count(((earlier, _)) => earlier.sensor == sensor and earlier.number == number)
+      answer: Answer = if reading.to_int() == tries { :ok } else { :busy }
+      exchanges.push((Request { sensor, number, at_ms: event.at_ms }, answer))
+      answer.steps()
+    },
+    () => run(socket, collector_address(), 100ms, () => {
+      for sensor, counts in plan {
+        for counter, count in counts {
+          expect Udp.write(mesh, "bay-{sensor} {counter} {count}") is :sent
+        }
+      }
+
+      _ = tasks.sleep(10m)
+    }),
+  )
+
+  exchanges
+}
+
+test "whichever events get `busy`, a sensor only waits for its own second, its turn and the limit" (
+  plan: BusyPlan,
+  rate: SmallRate,
+  is_limited: Bool,
+) with Pace = pace.new(if is_limited { rate } else { 1000 }) {
+  exchanges = play_busy(plan)
+  requests = exchanges.map(((request, _)) => request)
+
+  // When each sensor that still has events could be sent its next request.
+  var ready_at = Map.of(requests, request => (request.sensor, 1000))
+  for i, (request, answer) in exchanges {
+    since = ready_at.get(request.sensor) else panic("it still has events")
+    expect request.at_ms >= since
+
+    // No other sensor had two turns while it was ready.
+    meanwhile = requests[..i].filter(other => other.at_ms > since + 20).map(other => other.sensor)
+    expect Set.of(meanwhile).size == meanwhile.size
+
+    // Nor was the collector kept waiting while any was.
+    free_at = if is_limited and i >= rate { requests[i - rate].at_ms + 1100 } else { 0 }
+    soonest = ready_at.values().min() else panic("this one is there")
+    expect request.at_ms <= max(max(soonest, free_at), requests.get(i - 1)?.at_ms else 0) + 30
+
+    ready_at[request.sensor] = request.at_ms + if answer is :busy { 1000 } else { 0 }
+    if requests[i + 1..].all(later => later.sensor != request.sensor) {
+      _ = ready_at.swap_remove(request.sensor)
+    }
+  }
+
+  // Each event is tried until it's confirmed, and gets one warning if that takes five `busy`s.
+  warnings = Log.line.calls.map(call => "{call.args.s}")
+  for sensor, counts in plan {
+    tries = requests.filter(request => request.sensor == "bay-{sensor}").map(each => each.number)
+    expect tries == List.filled_by(counts.size, i => List.filled(counts[i] + 1, i)).flatten()
+    for counter, count in counts {
+      expect warnings.count(warning => warning.contains("bay-{sensor} {counter}"))
+        == if count >= 5 { 1 } else { 0 }
+    }
+  }
+
+  expect lines_printed().is_empty()
+}
