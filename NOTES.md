@@ -27,6 +27,7 @@ Both start afresh for a sensor that's forgotten.
     collector, because of a counter from before.
 13. Forgetting a sensor never changes what's accepted, forwarded or counted for another that the
     relay knows, except that its readings can take room in the queue that the other would have had.
+14. A `busy` for one sensor never keeps another from its turns.
 
 ## Other rules
 - A sensor's first event waits out the hold time, in case an earlier one is on its way, and nothing
@@ -49,6 +50,8 @@ Both start afresh for a sensor that's forgotten.
   have stored it. Its connection is reset.
 - Sensors with waiting events take turns at the collector, one event each. One request is sent at a
   time, so a collector that's slow to answer gets fewer than its limit.
+- A sensor whose turn comes during its second after `busy` is passed over, and is next in line once
+  that has ended. Its event is tried for as long as it gets `busy`, even after a `forget`.
 - A turn counts against the limit for 1.1 seconds from when it's sent, to allow for network delay.
   There are no turns in the relay's first second, in case it has just been restarted.
 - The collector may close an idle connection. The relay opens another when it next has an event
@@ -56,7 +59,8 @@ Both start afresh for a sensor that's forgotten.
 - While the collector can't be reached, events wait, and the relay tries again at most 10 seconds
   after each failure.
 - Up to 100,000 events may wait for the collector, and 10,000 from one sensor. Later ones are
-  reported missing.
+  reported missing. The one whose turn has come takes no room. After `busy` it always has its place
+  back, and counts toward the 100,000 but not the 10,000.
 - The relay knows up to 100,000 sensors, and only forgets one when it's asked to.
 - If more than 100,000 events are held within one hold time, the oldest holds end early.
 - An `unrecorded` line has the time of the first line that it stands for, and takes one place among

@@ -39,9 +39,13 @@ and gets no reply. The name is 1 to 63 ASCII letters, digits and `-_.:`. The cou
 decimal. The reading is 1 to 512 bytes of UTF-8, with no ASCII control characters.
 
 The collector gets the same text as a line, over a TCP connection. It has 10 seconds to answer with
-the line `ok`, or with `busy` to get the event again after a second. It must keep the connection
-open after an answer, since the next request may follow at once. It may close one that's idle, but a
-request that crosses with the close is left unconfirmed.
+the line `ok` or `busy`. It must keep the connection open after an answer, since the next request may
+follow at once. It may close one that's idle, but a request that crosses with the close is left
+unconfirmed.
+
+After `busy`, only that sensor waits. Its event stays ahead of its later ones, and is sent again on
+its turn, at least a second later. Each try counts toward `--rate`. At an event's fifth `busy`, the
+relay warns once on standard error, with its sensor and counter.
 
 ## The record
 

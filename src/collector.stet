@@ -16,19 +16,26 @@ import ./vitals { Fact }
 
 const answer_timeout = 10s
 const max_answer_size = 256
-const busy_pause = 1s
+const rest_after_busy = 1s
+const busy_answers_before_warning = 5
 
 type Answer = stored | busy | unknown
+
+// What came of one try at forwarding an event.
+type Outcome = stored | busy | missing(record.Cause)
+
+fn Outcome.may_be_stored(self) -> Bool { self is :stored | :missing(:unconfirmed) }
 
 type Link {
   address: settings.Peer,
   connection: net.Conn? = none,
-  failures: Size = 0,  // since the collector last answered
+  failures: Size = 0,                          // since the collector last answered
+  busy_counts: Map<SensorName, Size> = Map(),  // of the events that are waiting for another try
 }
 
 // Runs until the backlog is closed and empty, or the task is canceled.
 pub fn run(address: settings.Peer) {
-  // Each event that leaves the backlog is forwarded once, and nothing else is.
+  // An event is tried once each time that it leaves the backlog, and nothing else is.
   claim before forward(event) {
     last backlog.next returned some(:event(taken))
       and taken == event
@@ -45,11 +52,11 @@ pub fn run(address: settings.Peer) {
   claim last backlog.next returned none and handled_count() + 1 == backlog.next.calls.size
 
   // Each event that's sent is newer than the last one that was sent for that sensor, unless it was
-  // forgotten in between.
+  // forgotten in between. A request that got `busy` doesn't count.
   claim before Link.deliver(_, event) {
     after Link.deliver(_, earlier) returned outcome {
       earlier.sensor != event.sensor
-        or outcome == :shutdown
+        or not outcome.may_be_stored()
         or was_sent_since(earlier.sensor)
         or Ledger.forget(sensor: earlier.sensor) called
         or is_newer(event.counter, earlier.counter)
@@ -60,7 +67,7 @@ pub fn run(address: settings.Peer) {
   while backlog.next() is some(item) {
     // The ledger has the counter that was sent last for each sensor.
     invariant after Link.deliver(_, earlier) returned outcome {
-      outcome == :shutdown
+      not outcome.may_be_stored()
         or was_sent_since(earlier.sensor)
         or Ledger.forget(sensor: earlier.sensor) called
         or ledger.latest.get(earlier.sensor)?.sent == earlier.counter
@@ -75,15 +82,19 @@ pub fn run(address: settings.Peer) {
 
 spec fn handled_count() -> Int { forward.calls.size + Ledger.forget.calls.size }
 
-// Inside `after`, this only sees later calls. An event that meets a shutdown was never taken.
+// Inside `after`, this only sees later calls.
 spec fn was_sent_since(sensor: SensorName) -> Bool {
-  any Link.deliver(_, event) returned outcome { event.sensor == sensor and outcome != :shutdown }
+  any Link.deliver(_, event) returned outcome { event.sensor == sensor and outcome.may_be_stored() }
 }
 
-// Has the collector store the event, or else reports it missing.
+// Has the collector store the event, or puts it back for another try, or else reports it missing.
 fn forward(event: Event, edit link: Link, edit ledger: Ledger) {
-  // It's reported missing, once, unless the collector confirmed it.
-  claim record.missing.calls.size == if ask returned :stored { 0 } else { 1 }
+  // It's put back exactly if the collector said that it didn't take it.
+  claim Backlog.put_back.calls.size == if ask returned :busy { 1 } else { 0 }
+  claim before Backlog.put_back(kept, _) { kept == event }
+
+  // Otherwise it's reported missing, once, unless the collector confirmed it.
+  claim record.missing.calls.size == if ask returned :stored | :busy { 0 } else { 1 }
   claim before record.missing(sensor, counters, _) {
     sensor == event.sensor and counters == [event.counter]
   }
@@ -93,17 +104,31 @@ fn forward(event: Event, edit link: Link, edit ledger: Ledger) {
   claim Link.deliver.calls.size == if (old ledger).allows(event) { 1 } else { 0 }
   claim Ledger.note_sent called == (ask returned :stored or ask returned :unknown)
   claim before Ledger.note_sent(_, noted, is_confirmed) {
-    noted == event and is_confirmed == Link.deliver returned none
+    noted == event and is_confirmed == Link.deliver returned :stored
   }
 
-  // It's counted once, and as forwarded exactly if the collector confirmed it.
-  claim count_outcome.calls.size == 1
-  claim count_outcome(event.sensor, if ask returned :stored { :forwarded } else { :lost }) called
+  // Unless it's put back, it's counted once, and as forwarded exactly if the collector confirmed
+  // it.
+  claim count_outcome.calls.size == if ask returned :busy { 0 } else { 1 }
+  claim before count_outcome(sensor, fact) {
+    sensor == event.sensor and fact == if ask returned :stored { Fact.forwarded } else { :lost }
+  }
 
-  outcome = if ledger.allows(event) { link.deliver(event) } else { :out_of_order }
-  if outcome is none | some(:unconfirmed) { ledger.note_sent(event, is_confirmed: outcome is none) }
-  count_outcome(event.sensor, if outcome is none { :forwarded } else { :lost })
-  if outcome is some(cause) { record.missing(event.sensor, [event.counter], cause) }
+  outcome: Outcome = if ledger.allows(event) {
+    link.deliver(event)
+  } else {
+    :missing(:out_of_order)
+  }
+
+  if outcome.may_be_stored() { ledger.note_sent(event, is_confirmed: outcome is :stored) }
+  match outcome {
+    :stored => count_outcome(event.sensor, :forwarded)
+    :busy => Backlog.put_back(event, Clock.monotonic() + rest_after_busy)
+    :missing(cause) => {
+      count_outcome(event.sensor, :lost)
+      record.missing(event.sensor, [event.counter], cause)
+    }
+  }
 }
 
 // Counts the sensor's event that left the backlog last, unless its counts have been forgotten.
@@ -115,8 +140,8 @@ pub fn count_outcome(sensor: SensorName, fact: Fact) {
   if not Backlog.has_mark(sensor) { _ = Monitor.note(sensor, fact) }
 }
 
-// Returns none once the collector has stored the event, or else why it's missing.
-fn Link.deliver(edit self, event: Event) -> record.Cause? {
+// Sends one request, once there's a turn and a connection.
+fn Link.deliver(edit self, event: Event) -> Outcome {
   claim before ask(_, sent) { sent == event }
 
   // Every request has a turn of its own.
@@ -130,40 +155,50 @@ fn Link.deliver(edit self, event: Event) -> record.Cause? {
   // No turn is held while connecting, since a slow dial would then bunch requests together.
   claim before Link.connect(_) { Pace.try_take.calls.size == ask.calls.size }
 
-  // An event is only sent again if the collector said that it didn't take it.
-  claim before ask(_, _) { not ask called or last ask returned :busy }
-  claim (result is none) == last ask returned :stored
-  claim (result == :unconfirmed) == last ask returned :unknown
-  claim ask returned :stored == last ask returned :stored
-  claim result is none | some(:unconfirmed | :shutdown)
+  // It's never sent again from here, where that would keep the other sensors waiting.
+  claim ask.calls.size <= 1
+  claim (result is :stored) == ask returned :stored and (result is :busy) == ask returned :busy
+  claim (result is :missing(:unconfirmed)) == ask returned :unknown
+  claim result is :stored | :busy | :missing(:unconfirmed | :shutdown)
 
   loop {
     // All the waiting comes before connecting, since the collector may hang up on an idle
     // connection. The turn is taken after it, so that it counts from when the request goes out.
-    if not pace.wait_until_free() { return :shutdown }
+    if not pace.wait_until_free() { return :missing(:shutdown) }
     @connect()
-    if tasks.is_canceled() { return :shutdown }
+    if tasks.is_canceled() { return :missing(:shutdown) }
     connection = @connection else continue
     if not Pace.try_take() {
       panic("a free turn stays free, since no other task takes turns")
     }
 
-    match ask(connection, event) {
-      :stored => {
-        @failures = 0
-        return none
-      }
-      :busy => {
-        @failures = 0
-        Pace.pause(busy_pause)
-      }
-      :unknown => {
-        // A reset discards what's unsent, which could otherwise arrive after later events.
-        Net.reset_on_close(connection)
-        @back_off()
-        return :unconfirmed
-      }
+    answer = ask(connection, event)
+    if answer is :unknown {
+      // A reset discards what's unsent, which could otherwise arrive after later events.
+      Net.reset_on_close(connection)
+      @back_off()
+    } else {
+      @failures = 0
     }
+
+    @count_busy(event, answer)
+    return match answer {
+      :stored => :stored
+      :busy => :busy
+      :unknown => :missing(:unconfirmed)
+    }
+  }
+}
+
+// After `busy`, a sensor's next request has the same event, so it only needs one count.
+fn Link.count_busy(edit self, event: Event, answer: Answer) {
+  earlier = @busy_counts.swap_remove(event.sensor) else 0
+  if answer is not :busy { return }
+  count = Size.of(earlier + 1) else panic("no count of answers is that large")
+  @busy_counts[event.sensor] = count
+  if count == busy_answers_before_warning {
+    label: Text = "{event.sensor} {event.counter}"
+    Log.line("the collector keeps answering busy to {label}")
   }
 }
 

@@ -26,6 +26,7 @@ import ./status
 
 // An event has one way through the relay, so the claims on these functions cover every event.
 claim never uses Backlog.push except [intake.pass_on]
+claim never uses Backlog.put_back except [collector.forward]
 claim never uses Backlog.pop except [backlog.next, relay.report_leftovers]
 claim never uses backlog.next except [collector.run]
 claim never uses collector.forward except [collector.run]

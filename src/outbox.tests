@@ -1,10 +1,12 @@
+fn at(time: Duration) -> MonotonicTime { MonotonicTime.distant_past() + time }
+
 fn Outbox.offer(edit self, sensor: SensorName, counter: u8) -> Bool {
   @push(Event { sensor, counter, reading: "x" })
 }
 
-fn Outbox.drain(edit self) -> List<Text> {
+fn Outbox.drain(edit self, now: Duration = 0s) -> List<Text> {
   var events = List<Text>()
-  while @pop() is some(item) {
+  while @pop(at(now)) is some(item) {
     events.push(match item {
       :event(event) => "{event.sensor} {event.counter}"
       :forgotten(sensor) => "forgotten {sensor}"
@@ -65,6 +67,39 @@ test "a sensor gets a mark just if it has had an event here since its last one" 
   expect not outbox.is_empty() and outbox.drain() == ["forgotten fern"] and outbox.is_empty()
 }
 
+// The next event gets `busy`.
+fn Outbox.turn_down(edit self, until: Duration) {
+  some(:event(event)) = @pop(at(0s)) else panic("an event is waiting")
+  @put_back(event, at(until))
+}
+
+test "a sensor that's resting is passed over, and goes first once its rest has ended" {
+  var outbox = Outbox()
+  expect outbox.offer("moss", 0) and outbox.offer("moss", 1)
+  outbox.turn_down(until: 1s)
+  outbox.forget("moss")
+  expect outbox.offer("fern", 0) and outbox.drain(999ms) == ["fern 0"]
+  expect outbox.next_due() == at(1s) and outbox.offer("fern", 1)
+  expect outbox.drain(1s) == ["moss 0", "fern 1", "moss 1", "forgotten moss"]
+}
+
+test "an event is put back even if its room has been taken" {
+  var outbox = Outbox(Limits { max_events: 1 })
+  expect outbox.offer("moss", 0)
+  some(:event(event)) = outbox.pop(at(0s)) else panic("an event is waiting")
+  expect outbox.offer("moss", 1)
+  outbox.put_back(event, at(1s))
+  expect not outbox.offer("fern", 0) and outbox.drain(1s) == ["moss 0", "moss 1"]
+}
+
+test "an event that's put back takes room in the queue, but none of its sensor's" {
+  var outbox = Outbox(Limits { max_events: 4, max_per_sensor: 2 })
+  expect outbox.offer("moss", 0)
+  outbox.turn_down(until: 1s)
+  expect outbox.offer("moss", 1) and outbox.offer("moss", 2) and not outbox.offer("moss", 3)
+  expect outbox.offer("fern", 0) and not outbox.offer("fern", 1)
+}
+
 // A step is a push for one of three sensors, or none for a pop.
 type Plant = fern | moss | ivy
 
@@ -73,7 +108,7 @@ test "every event that's taken in comes out" (steps: List<Plant?>) {
   for step in steps {
     match step {
       some(plant) => if outbox.offer(plant.name, 0) { inside += 1 }
-      none => if outbox.pop() is not none { inside -= 1 }
+      none => if outbox.pop(at(0s)) is not none { inside -= 1 }
     }
   }
 

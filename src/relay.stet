@@ -69,7 +69,8 @@ fn relay_events(
 }
 
 fn report_leftovers() {
-  // It takes items until there are none, and reports each event.
+  // It takes items until there are none, even of a sensor that's resting, and reports each event.
+  claim before Backlog.pop(now) { now == MonotonicTime.distant_future() }
   claim last Backlog.pop returned none and record.missing.calls.size == popped_event_count()
   claim before record.missing(sensor, counters, _) {
     last Backlog.pop returned some(:event(event))
@@ -84,7 +85,7 @@ fn report_leftovers() {
     last Backlog.pop returned some(:event(event)) and sensor == event.sensor and fact is :lost
   }
 
-  while Backlog.pop() is some(item) {
+  while Backlog.pop(MonotonicTime.distant_future()) is some(item) {
     :event(event) = item else continue
     collector.count_outcome(event.sensor, :lost)
     record.missing(event.sensor, [event.counter], :shutdown)

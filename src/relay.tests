@@ -432,7 +432,7 @@ fn Answer.steps(self) -> List<test_peers.Step> {
     :busy => [test_peers.send(5, "busy\n")]
     :busy_and_leave => [
       test_peers.send(5, "busy\n"),
-      test_peers.Step { after_ms: 500, action: :close },
+      test_peers.Step { after_ms: 500, action: :wake },
     ]
     :silence => []
     :hang_up => [test_peers.Step { action: :close }]
@@ -450,15 +450,18 @@ fn play(
 ) -> List<Exchange> {
   socket = net.listen_udp(host, 8090)
   :ok(mesh) = Udp.connect(host, 8090) else panic("the mesh is up")
-  var exchanges = List<Exchange>()
+  var exchanges = List<Exchange>(), asked_at = 0
   outcome = with_peers(
     1h,
     [test_peers.Server { port: 9000 }],
     [],
-    (_, received) => {
+    (event, received) => {
+      // After `busy_and_leave` it closes the connection if that's idle, as a collector may.
+      is_idle = exchanges.last()?.answer == :busy_and_leave and event.at_ms - asked_at >= 505
+      if event.kind is :timer and is_idle { return Answer.hang_up.steps() }
       line = test_peers.read_line(edit received) else return []
-      request = datagrams.filter_map(sent => sent).first_where(sent => sent.line() == line)
-        else panic("the collector only gets what a sensor sent")
+      asked_at = event.at_ms
+      request = sent_as(line, datagrams) else panic("the collector only gets what a sensor sent")
       answer = answers.get(exchanges.size) else :ok
       exchanges.push(Exchange { request, answer })
       answer.steps()
@@ -475,7 +478,20 @@ fn play(
   )
 
   expect outcome.result == :canceled
+
+  // The collector never sees a request that crosses with such a close.
+  written = Net.write.calls.filter_map(call => sent_as(call.args.bytes.trim(), datagrams))
+  for i, request in written {
+    if exchanges.get(i)?.request == request { continue }
+    expect exchanges[i - 1].answer is :busy_and_leave
+    exchanges.insert(i, Exchange { request, answer: :hang_up })
+  }
+
   exchanges
+}
+
+fn sent_as(line: [u8], datagrams: [Datagram?]) -> Datagram? {
+  copy datagrams.filter_map(sent => sent).first_where(sent => sent.line() == line)
 }
 
 fn Datagram.line(self) -> Text { "{@sensor} {@counter} {@reading}" }
