@@ -26,6 +26,7 @@ pub fn command(
   collector_port: net.Port,
   hold: Str,
   more: [Text] = [],
+  rate: Int = 1_000_000,
 ) -> exec.Command {
   program = Env.get("PROGRAM") else panic("PROGRAM isn't set")
   arguments: List<Text> = [
@@ -34,7 +35,7 @@ pub fn command(
     "--collector",
     "127.0.0.1:{collector_port}",
     "--rate",
-    "1000000",
+    "{rate}",
     "--hold",
     hold,
   ]
@@ -47,8 +48,9 @@ pub fn Relay.start(
   collector_port: net.Port,
   hold: Str = "2s",
   more: [Text] = [],
+  rate: Int = 1_000_000,
 ) -> Relay {
-  :started(process) = exec.start(command(port, collector_port, hold, more), exec.Start {
+  :started(process) = exec.start(command(port, collector_port, hold, more, rate), exec.Start {
     output: :pipe,
     error: :inherit,
   }) else panic("the relay didn't start")
@@ -58,6 +60,24 @@ pub fn Relay.start(
   var relay = Relay { process, output, lines: streams.LineReader.new(1024), mesh }
   if relay.next_record() is none { panic("the relay didn't listen") }
   relay
+}
+
+// Also returns the status port, and the collector's connection once fern's 0 has been confirmed.
+pub fn start_with_status(
+  edit requests: streams.LineReader,
+  more: [Text] = [],
+  rate: Int = 1_000_000,
+) -> (Relay, net.Port, net.Conn) {
+  (port, collector_port) = ports()
+  listener = net.listen(host, collector_port)
+  options: List<Text> = ["--status", "127.0.0.1:0"]
+  var relay = Relay.start(port, collector_port, hold: "200ms", more: options + more, rate: rate)
+  number = relay.next_record()?.strip_prefix("status on 127.0.0.1:")?.to_int()
+    else panic("there's no status line")
+  relay.send("fern 0 x")
+  :ok(collector) = tasks.limit_waits(30s, () => Net.accept(listener)) else panic("no connection")
+  confirm(collector, edit requests, "fern 0 x")
+  (relay, net.Port.of(number) else panic("it's a port"), collector)
 }
 
 pub fn signal(process: exec.Child, kind: unix.SignalKind) {
@@ -93,4 +113,28 @@ pub fn confirm(collector: net.Conn, edit requests: streams.LineReader, expected:
   }
 
   collector.add("ok\n")
+}
+
+// A client of the status port.
+pub type Client { pub connection: net.Conn, lines: streams.LineReader }
+
+pub fn Client.new(port: net.Port) -> Client {
+  Client { connection: net.connect(host, port), lines: streams.LineReader.new(1024) }
+}
+
+// Returns how many lines came before `end`, and the last of them, or none if it's cut off.
+pub fn Client.ask(edit self, request: Str) -> (Int, Text)? {
+  @connection.add("{request}\n") catch _ { return none }
+  var count = 0, last = List<u8>()
+  while (tasks.limit_waits(30s, () => @connection.next_line(edit @lines)) catch _ { false }) {
+    if @lines.line() == "end" { return (count, last.utf8_lossy()) }
+    count += 1
+    last = copy @lines.line()
+  }
+
+  none
+}
+
+pub fn Client.forget(edit self, sensor: Str) {
+  if @ask("forget {sensor}") != (1, "forgotten {sensor}") { panic("{sensor} wasn't forgotten") }
 }

@@ -3,47 +3,14 @@ import exec
 import net
 import streams
 import tasks
-import ./harness { Relay, confirm, host }
+import ./harness { Client, Relay, confirm, start_with_status }
 
 const max_sensors = 100_000
-
-type Client { connection: net.Conn, lines: streams.LineReader }
-
-fn Client.new(port: net.Port) -> Client {
-  Client { connection: net.connect(host, port), lines: streams.LineReader.new(1024) }
-}
-
-// Returns how many lines came before `end`, and the last of them, or none if it's cut off.
-fn Client.ask(edit self, request: Str) -> (Int, Text)? {
-  @connection.add("{request}\n") catch _ { return none }
-  var count = 0, last = List<u8>()
-  while (tasks.limit_waits(30s, () => @connection.next_line(edit @lines)) catch _ { false }) {
-    if @lines.line() == "end" { return (count, last.utf8_lossy()) }
-    count += 1
-    last = copy @lines.line()
-  }
-
-  none
-}
-
-// Also returns the status port, and the collector's connection once fern's 0 has been confirmed.
-fn start(edit requests: streams.LineReader, more: [Text] = []) -> (Relay, net.Port, net.Conn) {
-  (port, collector_port) = harness.ports()
-  listener = net.listen(host, collector_port)
-  options: List<Text> = ["--status", "127.0.0.1:0"]
-  var relay = Relay.start(port, collector_port, hold: "200ms", more: options + more)
-  number = relay.next_record()?.strip_prefix("status on 127.0.0.1:")?.to_int()
-    else panic("there's no status line")
-  relay.send("fern 0 x")
-  :ok(collector) = tasks.limit_waits(30s, () => Net.accept(listener)) else panic("no connection")
-  confirm(collector, edit requests, "fern 0 x")
-  (relay, net.Port.of(number) else panic("it's a port"), collector)
-}
 
 // The record's reader takes nothing, so most of these copies' lines are left out.
 fn check_counts_without_record() {
   var requests = streams.LineReader.new(1024)
-  var (relay, status_port, collector) = start(edit requests)
+  var (relay, status_port, collector) = start_with_status(edit requests)
   for number in 0..1500 {
     for _ in 0..100 { relay.send("fern 0 x") }
 
@@ -113,7 +80,7 @@ fn keep_sending(relay: Relay, collector: net.Conn, edit requests: streams.LineRe
 // One client reads none of its report, and another asks for one after another.
 fn check_full_table() {
   var requests = streams.LineReader.new(1024)
-  var (relay, status_port, collector) = start(edit requests)
+  var (relay, status_port, collector) = start_with_status(edit requests)
   fill_table(edit relay, collector, edit requests)
   stalled = Client(status_port)
   stalled.connection.add("report\n")
@@ -128,13 +95,9 @@ fn check_full_table() {
   if reports == 0 { panic("no report was finished") }
 }
 
-fn Client.forget(edit self, sensor: Str) {
-  if @ask("forget {sensor}") != (1, "forgotten {sensor}") { panic("{sensor} wasn't forgotten") }
-}
-
 fn check_freed_place() {
   var requests = streams.LineReader.new(1024)
-  var (relay, status_port, collector) = start(edit requests)
+  var (relay, status_port, collector) = start_with_status(edit requests)
   fill_table(edit relay, collector, edit requests)
   relay.send("moss 0 x")
   relay.expect_record(" dropped moss 0 too_many_sensors ")
@@ -153,7 +116,7 @@ fn check_freed_place() {
 // Nine clients forget all the other sensors as fast as they can, while the record isn't read.
 fn check_forgetting_all() {
   var requests = streams.LineReader.new(1024)
-  var (relay, status_port, collector) = start(edit requests, more: ["--silence", "1h"])
+  var (relay, status_port, collector) = start_with_status(edit requests, more: ["--silence", "1h"])
   fill_table(edit relay, collector, edit requests)
   _ = tasks.all(
     () => keep_sending(relay, collector, edit requests),
@@ -175,7 +138,7 @@ fn check_forgetting_all() {
 // The relay wakes to find these datagrams in its socket, and the request that was sent after them.
 fn check_forgetting_when_behind() {
   var requests = streams.LineReader.new(1024)
-  var (relay, status_port, _collector) = start(edit requests)
+  var (relay, status_port, _collector) = start_with_status(edit requests)
   var client = Client(status_port)
   _ = client.ask("problems") else panic("there's no answer")
   harness.signal(relay.process, :stop)

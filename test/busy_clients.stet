@@ -1,0 +1,124 @@
+// Checks on real sockets that readings come before status clients that ask without pause.
+import exec
+import net
+import streams
+import tasks
+import ./harness { Client, Relay, confirm, host }
+
+// A running relay, and the collector's end of its connection.
+type Greenhouse {
+  relay: Relay,
+  status_port: net.Port,
+  collector: net.Conn,
+  requests: streams.LineReader,
+  fern_count: Int = 1,  // how many readings fern has sent
+}
+
+fn Greenhouse.new(rate: Int) -> Greenhouse {
+  var requests = streams.LineReader.new(1024)
+  (relay, status_port, collector) = harness.start_with_status(edit requests, rate: rate)
+  Greenhouse { relay, status_port, collector, requests }
+}
+
+fn Greenhouse.forward(edit self, lines: [Text]) {
+  for line in lines { @relay.send(line) }
+  for line in lines { confirm(@collector, edit @requests, line) }
+}
+
+fn Greenhouse.add_sensors(edit self, count: Int) {
+  lines = List.filled_by(count, sensor => "bay-{sensor} 0 x") + ["moss 0 x"]
+  for batch in lines.chunks(150) { @forward(batch) }
+}
+
+// Sends some of fern's readings and copies of moss's 0 every 10 ms, and returns how late it ended.
+// Each batch waits for the one before it to be forwarded. So a relay that can't keep up makes this
+// late, while a hiccup of the machine's doesn't overflow the socket.
+fn Greenhouse.run(
+  edit self,
+  time: Duration,
+  readings_per_second: Int,
+  copies_per_second: Int = 0,
+) -> Duration {
+  started_at = Clock.monotonic()
+  for batch in 1..=time.ms() / 10 {
+    _ = tasks.sleep(started_at + 10ms * batch - Clock.monotonic())
+    for _ in 0..copies_per_second / 100 { @relay.send("moss 0 x") }
+    lines = List.filled_by(readings_per_second / 100, i => "fern {(@fern_count + i) % 256} x")
+    @fern_count += lines.size
+    @forward(lines)
+  }
+
+  Clock.monotonic() - started_at - time
+}
+
+// Nobody reads the record, so 110,000 copies leave no room for its lines.
+fn Greenhouse.fill_record(edit self) {
+  _ = @run(4400ms, readings_per_second: 100, copies_per_second: 25_000)
+}
+
+fn Greenhouse.expect_healthy_fern(self) {
+  _ = tasks.sleep(500ms)  // The last `ok` is still on its way.
+  var client = Client(@status_port)
+  (_, line) = client.ask("sensor fern") else panic("there's no answer")
+  counts = " accepted={@fern_count} forwarded={@fern_count} waiting=0 lost=0 gaps=0 "
+  if not line.starts_with("sensor fern ok ") or not line.contains(counts) { panic("got {line}") }
+}
+
+// A plain stop would wait for the record to be read.
+fn Greenhouse.kill(self) {
+  harness.signal(@relay.process, :kill)
+  _ = exec.wait_for_end(@relay.process)
+}
+
+// Writes the request over and over without waiting, and reads every answer, until it's canceled.
+fn keep_asking(status_port: net.Port, request: Str) {
+  connection = net.connect(host, status_port) catch _ { panic("the relay is listening") }
+  requests = "{request}\n".repeat(1000)
+  var input = List<u8>(), was_answered = false
+  tasks.cancel_when(
+    () => while Net.read(connection, edit input, 1 << 20) is :ok(_) {
+      was_answered = true
+      input.clear()
+    },
+    () => while net.write_counted(connection, requests, forever).0 is :sent {},
+  )
+
+  if not was_answered or not tasks.is_canceled() { panic("`{request}` wasn't served") }
+}
+
+fn expect_on_time(what: Str, lateness: Duration) {
+  if lateness > 1s { panic("with {what}, the readings were {lateness} late") }
+}
+
+fn check_stalled_reader() {
+  var greenhouse = Greenhouse(rate: 1000)
+  greenhouse.add_sensors(300)
+  greenhouse.fill_record()
+  port = greenhouse.status_port
+  lateness = tasks.cancel_when(
+    () => greenhouse.run(5s, readings_per_second: 100, copies_per_second: 5000),
+    () => tasks.each_index(4, _ => keep_asking(port, "report")),
+  )
+
+  expect_on_time("a stalled reader and four clients", lateness)
+  greenhouse.expect_healthy_fern()
+  greenhouse.kill()
+}
+
+fn check_one_client() {
+  var greenhouse = Greenhouse(rate: 5000)
+  port = greenhouse.status_port
+  lateness = tasks.cancel_when(
+    () => greenhouse.run(15s, readings_per_second: 2000),
+    () => keep_asking(port, "sensor fern"),
+  )
+
+  expect_on_time("one client", lateness)
+  greenhouse.expect_healthy_fern()
+  greenhouse.relay.stop()
+}
+
+fn main() {
+  check_stalled_reader()
+  check_one_client()
+}
