@@ -5,6 +5,17 @@ import streams
 import tasks
 import ./harness { Client, Relay, confirm, host }
 
+type Habit = asks(Text) | connects(Text)
+
+const habits: List<Habit> = [
+  :asks("report"),
+  :asks("problems"),
+  :asks("sensor fern"),
+  :asks("forget ivy"),
+  :asks("hello"),
+  :connects("report\n"),
+]
+
 // A running relay, and the collector's end of its connection.
 type Greenhouse {
   relay: Relay,
@@ -57,7 +68,7 @@ fn Greenhouse.fill_record(edit self) {
 }
 
 fn Greenhouse.expect_healthy_fern(self) {
-  _ = tasks.sleep(500ms)  // The last `ok` is still on its way.
+  _ = tasks.sleep(300ms)  // The last `ok` is still on its way, and other clients are leaving.
   var client = Client(@status_port)
   (_, line) = client.ask("sensor fern") else panic("there's no answer")
   counts = " accepted={@fern_count} forwarded={@fern_count} waiting=0 lost=0 gaps=0 "
@@ -118,7 +129,41 @@ fn check_one_client() {
   greenhouse.relay.stop()
 }
 
+// Opens one connection after another, and leaves each without its answer.
+fn keep_connecting(status_port: net.Port, text: Str) {
+  while not tasks.is_canceled() {
+    :ok(connection) = Net.connect(host, status_port) else continue
+    _ = Net.write(connection, text)
+    net.reset(connection)
+  }
+}
+
+// Whatever one client does, or all 16 with the reader stalled too, the readings keep their pace.
+fn check_every_habit() {
+  var greenhouse = Greenhouse(rate: 1_000_000)
+  greenhouse.add_sensors(600)
+  port = greenhouse.status_port
+  for (clients, copies_per_second) in [(1, 0), (16, 5000)] {
+    if copies_per_second > 0 { greenhouse.fill_record() }
+    for habit in habits {
+      lateness = tasks.cancel_when(
+        () => greenhouse.run(1s, readings_per_second: 3000, copies_per_second: copies_per_second),
+        () => tasks.each_index(clients, _ => match habit {
+          :asks(request) => keep_asking(port, request)
+          :connects(text) => keep_connecting(port, text)
+        }),
+      )
+
+      expect_on_time("{clients} of {habit}", lateness)
+      greenhouse.expect_healthy_fern()
+    }
+  }
+
+  greenhouse.kill()
+}
+
 fn main() {
+  check_every_habit()
   check_stalled_reader()
   check_one_client()
 }
