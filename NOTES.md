@@ -28,6 +28,8 @@ Both start afresh for a sensor that's forgotten.
 13. Forgetting a sensor never changes what's accepted, forwarded or counted for another that the
     relay knows, except that its readings can take room in the queue that the other would have had.
 14. A `busy` for one sensor never keeps another from its turns.
+15. No reading is lost because of status clients that only ask, whether or not the record is being
+    read.
 
 ## Other rules
 - A sensor's first event waits out the hold time, in case an earlier one is on its way, and nothing
@@ -83,6 +85,8 @@ Both start afresh for a sensor that's forgotten.
   that's too long closes the connection when its turn comes, and may cut off an earlier answer,
   which then has no `end`. The relay reads up to 64 KB ahead, and doesn't count what's sent beyond
   that as a sign of life.
+- Readings come first. The clients take turns, in the order that they came, and the relay leaves
+  0.1 ms for readings before each new connection, answer or 64 KB of an answer.
 - A client has taken something when its system has. It's closed within half a second of its 30
   seconds' end. An answer that's cut off, then or at a stop, has no `end`.
 - `forget` comes after the datagrams that have already reached the relay. In a flood, it waits for

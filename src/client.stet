@@ -1,6 +1,7 @@
 // One status client's connection.
 import net
 import tasks
+import ./priority
 
 const max_request_size = 256
 const max_read_ahead = 65_536
@@ -43,8 +44,15 @@ pub fn Client.next_request(edit self) -> List<u8>? {
 
 // Returns false if the connection should be closed.
 pub fn Client.send(edit self, answer: [u8]) -> Bool {
+  // The readings have their time before every write.
+  claim before net.write_counted(_, _, _) {
+    net.write_counted.calls.size < priority.give_way.calls.size
+      and last priority.give_way returned true
+  }
+
   var rest = answer
   while not rest.is_empty() {
+    if not priority.give_way() { return false }
     piece = rest.first_items(max_write_size)
     (end, count) =
       tasks.limit_waits(poll_time, () => net.write_counted(@connection, piece, forever))
@@ -54,7 +62,6 @@ pub fn Client.send(edit self, answer: [u8]) -> Bool {
     read = Net.read_some(@connection, edit @input, max_read_ahead - @input.size)
     was_active = count > 0 or (read is :ok(size) and size > 0)
     if end is not (:sent | :timed_out) or @is_idle(was_active) { return false }
-    if tasks.sleep(0s) is not :woke { return false }
   }
 
   true

@@ -9,6 +9,7 @@ import ./forgets { Forgets }
 import ./monitor { Monitor }
 import ./pace { Pace }
 import ./printer { Printer }
+import ./priority { Priority }
 import ./report
 
 const max_clients = 16
@@ -37,7 +38,7 @@ pub fn run(listener: net.Conn) {
   claim never uses Forgets except [answer_to]
 
   // With a task to spare, there's always one to turn a further client away.
-  with Seats = SeatCount {} {
+  with Seats = SeatCount {}, Priority = priority.new() {
     tasks.each_index(max_clients + 1, _ => take_clients(listener))
   }
 
@@ -47,15 +48,18 @@ pub fn run(listener: net.Conn) {
 fn take_clients(listener: net.Conn) {
   while Net.accept(listener) is :ok(connection) {
     var client = Client(connection.id())
-
-    // The pause lets a client that has only just left give its seat back.
-    if Seats.try_take() or (tasks.sleep(1ms) is :woke and Seats.try_take()) {
+    if priority.give_way() and take_seat() {
       serve(edit client)
       Seats.give_back()
     }
 
     client.close()
   }
+}
+
+// The pause lets a client that has only just left give its seat back.
+fn take_seat() -> Bool {
+  Seats.try_take() or (tasks.sleep(1ms) is :woke and Seats.try_take())
 }
 
 fn serve(edit client: Client) {

@@ -685,3 +685,28 @@ test "a stop reports an event that only gets `busy`, and those behind it" {
     expect since.exit_codes() == [0] and checkpoint().at - stopped.at < 4000
   })
 }
+
+test "16 clients that ask without pause each get every answer, in order, and take turns" {
+  with_relay(() => {
+    for sensor in 0..50 { send("bay-{sensor}", [0]) }
+    clients = List.filled_by(16, _ => connect())
+    wait(300ms)
+    start = Clock.now()
+    times = tasks.map(clients, client => {
+      requests = List.filled_by(50, sensor => "sensor bay-{sensor}\n").join("")
+      expect Net.write(client, requests) is :sent
+      var input = List<u8>()
+      while input.utf8_lossy().count("end\n") < 50 {
+        expect Net.read(client, edit input, 65_536) is :ok(_)
+      }
+
+      names = input.utf8_lossy().lines().filter_map(line => copy line.words().get(1))
+      expect names == List.filled_by(50, sensor => "bay-{sensor}")
+      Clock.now() - start
+    })
+
+    // Between them they left the relay at least 0.1 ms for each answer, and none got ahead.
+    total = times.max() else panic("there are clients")
+    expect total >= 100us * 16 * 50 and times.all(time => total - time <= total / 25)
+  })
+}
