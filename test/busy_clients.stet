@@ -3,7 +3,7 @@ import exec
 import net
 import streams
 import tasks
-import ./harness { Client, Relay, confirm, host }
+import ./harness { Client, Relay, confirm, host, keep_asking }
 
 type Habit = asks(Text) | connects(Text)
 
@@ -79,22 +79,6 @@ fn Greenhouse.expect_healthy_fern(self) {
 fn Greenhouse.kill(self) {
   harness.signal(@relay.process, :kill)
   _ = exec.wait_for_end(@relay.process)
-}
-
-// Writes the request over and over without waiting, and reads every answer, until it's canceled.
-fn keep_asking(status_port: net.Port, request: Str) {
-  connection = net.connect(host, status_port) catch _ { panic("the relay is listening") }
-  requests = "{request}\n".repeat(1000)
-  var input = List<u8>(), was_answered = false
-  tasks.cancel_when(
-    () => while Net.read(connection, edit input, 1 << 20) is :ok(_) {
-      was_answered = true
-      input.clear()
-    },
-    () => while net.write_counted(connection, requests, forever).0 is :sent {},
-  )
-
-  if not was_answered or not tasks.is_canceled() { panic("`{request}` wasn't served") }
 }
 
 fn expect_on_time(what: Str, lateness: Duration) {

@@ -7,6 +7,7 @@ import tasks
 import unix
 
 pub const host: Host = "127.0.0.1"
+pub const max_sensors = 100_000
 
 // The relay's port, and the collector's.
 pub fn ports() -> (net.Port, net.Port) {
@@ -115,6 +116,22 @@ pub fn confirm(collector: net.Conn, edit requests: streams.LineReader, expected:
   collector.add("ok\n")
 }
 
+// Adds to fern as many sensors as the relay can know, with the longest names.
+pub fn fill_table(edit relay: Relay, collector: net.Conn, edit requests: streams.LineReader) {
+  lines = List.filled_by(max_sensors - 1, sensor => "{sensor.zero_pad(63)} 0 x")
+  for batch in lines.chunks(10_000) {
+    for i, line in batch {
+      relay.send(line)
+      if i % 100 == 99 {
+        relay.send("sync")
+        relay.expect_record(" malformed ")
+      }
+    }
+
+    for line in batch { confirm(collector, edit requests, line) }
+  }
+}
+
 // A client of the status port.
 pub type Client { pub connection: net.Conn, lines: streams.LineReader }
 
@@ -137,4 +154,20 @@ pub fn Client.ask(edit self, request: Str) -> (Int, Text)? {
 
 pub fn Client.forget(edit self, sensor: Str) {
   if @ask("forget {sensor}") != (1, "forgotten {sensor}") { panic("{sensor} wasn't forgotten") }
+}
+
+// Writes the request over and over without waiting, and reads every answer, until it's canceled.
+pub fn keep_asking(status_port: net.Port, request: Str) {
+  connection = net.connect(host, status_port) catch _ { panic("the relay is listening") }
+  requests = "{request}\n".repeat(1000)
+  var input = List<u8>(), was_answered = false
+  tasks.cancel_when(
+    () => while Net.read(connection, edit input, 1 << 20) is :ok(_) {
+      was_answered = true
+      input.clear()
+    },
+    () => while net.write_counted(connection, requests, forever).0 is :sent {},
+  )
+
+  if not was_answered or not tasks.is_canceled() { panic("`{request}` wasn't served") }
 }

@@ -3,9 +3,7 @@ import exec
 import net
 import streams
 import tasks
-import ./harness { Client, Relay, confirm, start_with_status }
-
-const max_sensors = 100_000
+import ./harness { Client, Relay, confirm, fill_table, max_sensors, start_with_status }
 
 // The record's reader takes nothing, so most of these copies' lines are left out.
 fn check_counts_without_record() {
@@ -33,22 +31,6 @@ fn check_counts_without_record() {
   }
 
   relay.stop()
-}
-
-// The others have the longest names.
-fn fill_table(edit relay: Relay, collector: net.Conn, edit requests: streams.LineReader) {
-  lines = List.filled_by(max_sensors - 1, sensor => "{sensor.zero_pad(63)} 0 x")
-  for batch in lines.chunks(10_000) {
-    for i, line in batch {
-      relay.send(line)
-      if i % 100 == 99 {
-        relay.send("sync")
-        relay.expect_record(" malformed ")
-      }
-    }
-
-    for line in batch { confirm(collector, edit requests, line) }
-  }
 }
 
 // Returns how many reports it got before the relay stopped.
