@@ -135,8 +135,9 @@ Sixteen clients may be connected, and a further one is closed at once. So is one
 256 bytes, or that neither sends nor takes anything for 30 seconds. A stop signal closes them all.
 A report of 100,000 sensors is up to about 20 MB, which the relay holds until its client has taken it.
 
-Readings come first, so the clients share a few thousand answers a second. One that asks without
-pause still gets every answer, in order.
+Readings come first, so the clients share a few thousand answers a second. With 100,000 sensors,
+ten of those may be to `report` or `problems`. One that asks without pause still gets every answer,
+in order.
 
 ### Forgetting a sensor
 

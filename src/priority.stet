@@ -6,12 +6,34 @@ import tasks
 // looked at once a millisecond, and so each of the collector's answers would take that long.
 const time_for_readings = 100us
 
-pub shared port Priority = semaphore.Semaphore
+// While an answer is being made from a snapshot, the readings pay for copying each part of the
+// roster that they change. This is several times what that costs.
+const listing_time_per_sensor = 1us
 
-pub fn new() -> semaphore.Semaphore { semaphore.Semaphore.new(1) }
+pub shared port Steps = semaphore.Semaphore
+pub shared port Listings = Schedule { reserve }
+
+pub fn new_steps() -> semaphore.Semaphore { semaphore.Semaphore.new(1) }
+
+pub type Schedule { free_at: MonotonicTime }
+
+pub fn new_listings() -> Schedule { Schedule { free_at: Clock.monotonic() } }
+
+// Returns how long it is until the reserved time begins.
+pub fn Schedule.reserve(edit self, length: Duration) -> Duration {
+  now = Clock.monotonic()
+  start = max(@free_at, now)
+  @free_at = start + length
+  start - now
+}
 
 // A client's task calls this before each step of its work. The clients sleep one at a time, in the
 // order that they came, so 16 take no more of the thread than one. Returns false if it's canceled.
 pub fn give_way() -> Bool {
-  semaphore.with_permit(Priority, () => tasks.sleep(time_for_readings) is :woke) catch _ { false }
+  semaphore.with_permit(Steps, () => tasks.sleep(time_for_readings) is :woke) catch _ { false }
+}
+
+// Spaces out the answers that go through every sensor. Returns false if the task is canceled.
+pub fn wait_to_list(sensor_count: Int) -> Bool {
+  tasks.sleep(Listings.reserve(listing_time_per_sensor * sensor_count)) is :woke
 }

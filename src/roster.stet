@@ -64,6 +64,8 @@ pub fn Roster.get(self, sensor: SensorName) -> read Vitals? {
   @shards[shard_of(sensor)].value.get(sensor)
 }
 
+pub fn Roster.sensor_count(self) -> Int { @shards.sum(shard => shard.value.size) }
+
 pub spec fn Roster.counts_of(self, sensor: SensorName) -> Counts {
   @get(sensor)?.counts else Counts {}
 }

@@ -9,7 +9,7 @@ import ./forgets { Forgets }
 import ./monitor { Monitor }
 import ./pace { Pace }
 import ./printer { Printer }
-import ./priority { Priority }
+import ./priority { Listings, Steps }
 import ./report
 
 const max_clients = 16
@@ -38,7 +38,7 @@ pub fn run(listener: net.Conn) {
   claim never uses Forgets except [answer_to]
 
   // With a task to spare, there's always one to turn a further client away.
-  with Seats = SeatCount {}, Priority = priority.new() {
+  with Seats = SeatCount {}, Steps = priority.new_steps(), Listings = priority.new_listings() {
     tasks.each_index(max_clients + 1, _ => take_clients(listener))
   }
 
@@ -84,6 +84,11 @@ fn answer_to(request: report.Request) -> Frozen<Text>? {
 // Going through 100,000 sensors would hold up the relay, so that's left to another thread. A short
 // answer doesn't queue there behind the long ones.
 fn answer_to_query(query: report.Query) -> Frozen<Text>? {
+  if query.is_long() {
+    sensor_count = Monitor.snapshot().sensor_count()
+    if not priority.wait_to_list(sensor_count) { return none }
+  }
+
   roster = Monitor.snapshot()
   now = Clock.monotonic()
   if not query.is_long() { return Frozen.of(report.answer(query, roster, now)) }
