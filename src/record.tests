@@ -317,3 +317,18 @@ test "a stalled reader holds up no `forget`, and its line is counted"
   counts = recorded().map(line => line.text.strip_prefix("unrecorded ")?.to_int() else 1)
   expect counts.size < 12 and counts.sum() == 12
 }
+
+type LineCount = Int where 1 <= it <= 500
+
+test "however many lines a stalled reader misses, other tasks don't get a turn for each" (
+  room: Room,
+  count: LineCount,
+) with Printer = printer.new(Spool(room)) {
+  var turns = 0
+  tasks.cancel_when(
+    () => while tasks.sleep(0s) is :woke { turns += 1 },
+    () => for _ in 0..count { forgotten("fern") },
+  )
+
+  expect turns <= 2
+}
