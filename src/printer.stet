@@ -3,9 +3,11 @@ import io
 import tasks
 import ./spool { Line, Spool }
 
+const left_out_between_turns = 1000  // about a millisecond of a burst
+
 const changed = tasks.Notify.new()
 
-pub shared port Printer = Channel { push, pop_batch, is_full, lift_limit, close, is_ready }
+pub shared port Printer = Channel { push, pop_batch, needs_turn, lift_limit, close, is_ready }
 
 pub type Channel { spool: Spool, is_closed: Bool = false }
 
@@ -24,7 +26,11 @@ pub fn Channel.pop_batch(edit self) -> List<Line> {
   @spool.pop_batch()
 }
 
-pub fn Channel.is_full(self) -> Bool { @spool.is_full() }
+// If the spool is still full after a turn, the reader is behind. Then a turn for every further line
+// would only hold up the task that makes them, since the status clients get one too.
+pub fn Channel.needs_turn(self) -> Bool {
+  @spool.is_full() and @spool.left_out_at_end() % left_out_between_turns == 0
+}
 
 pub fn Channel.lift_limit(edit self) {
   claim Spool.lift_limit called

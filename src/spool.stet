@@ -55,6 +55,11 @@ pub fn Spool.is_full(self) -> Bool {
   @max_lines is some(limit) and @lines.size >= limit
 }
 
+// How many lines have been left out since the last that wasn't.
+pub fn Spool.left_out_at_end(self) -> Size {
+  if @lines.last() is some(:unrecorded(_, count)) { count } else { 0 }
+}
+
 // No line is left out after this.
 pub fn Spool.lift_limit(edit self) {
   claim @max_lines is none and @waiting() == (old self).waiting()
