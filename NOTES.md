@@ -87,7 +87,7 @@ Both start afresh for a sensor that's forgotten.
   that as a sign of life.
 - Readings come first. The clients take turns, in the order that they came, and the relay leaves
   0.1 ms for readings before each new connection, answer or 64 KB of an answer. After starting on
-  a `report` or `problems`, it starts on no other for 1 µs for each sensor that it knows.
+  a `report` or `problems`, it starts on no other for 1 ms, plus 1 µs for each sensor that it knows.
 - A client has taken something when its system has. It's closed within half a second of its 30
   seconds' end. An answer that's cut off, then or at a stop, has no `end`.
 - `forget` comes after the datagrams that have already reached the relay. In a flood, it waits for

@@ -7,7 +7,8 @@ import tasks
 const time_for_readings = 100us
 
 // While an answer is being made from a snapshot, the readings pay for copying each part of the
-// roster that they change. This is several times what that costs.
+// roster that they change, and on one core for the answer too. So each listing gets this long.
+const listing_time = 1ms
 const listing_time_per_sensor = 1us
 
 pub shared port Steps = semaphore.Semaphore
@@ -35,5 +36,5 @@ pub fn give_way() -> Bool {
 
 // Spaces out the answers that go through every sensor. Returns false if the task is canceled.
 pub fn wait_to_list(sensor_count: Int) -> Bool {
-  tasks.sleep(Listings.reserve(listing_time_per_sensor * sensor_count)) is :woke
+  tasks.sleep(Listings.reserve(listing_time + listing_time_per_sensor * sensor_count)) is :woke
 }

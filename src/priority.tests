@@ -6,8 +6,8 @@ test "a listing only waits for those before it, and for longer the more sensors 
       (Clock.monotonic() - start).ms()
     })
 
-    expect times.sorted() == [0, 100, 200]
-    _ = tasks.sleep(100ms)
+    expect times.sorted() == [0, 101, 202]
+    _ = tasks.sleep(101ms)
     expect Listings.reserve(1ms) == 0s
   }
 }
