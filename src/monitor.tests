@@ -8,27 +8,35 @@ type Step = accept(Plant) | drop(Plant) | forget(Plant) | wait(Tenths)
 test "each change comes once, when it happens, as in a plain model" (steps: List<Step>) {
   var watch = new(2s), now = 0s
   var heard_at = Map<Plant, Duration>(), states = Map<Plant, Text>()
+  var arrived_at = Map<Plant, Duration>()  // of its latest event, accepted or dropped
   for step in steps {
     match step {
       :accept(plant) => {
         change = watch.note(plant.name, :accepted(:v4(1), at(now)))
         expect change == if states.swap_remove(plant) is none { none } else { some(Change.back) }
         heard_at[plant] = now
+        arrived_at[plant] = now
       }
       :drop(plant) => if heard_at.has(plant) {
         change = watch.note(plant.name, :dropped(:stale))
         expect change == if states.get(plant) == "silent" { some(Change.stuck) } else { none }
         if states.has(plant) { states[plant] = "stuck" }
+        arrived_at[plant] = now
       }
       :forget(plant) => {
         watch.forget(plant.name)
         _ = heard_at.swap_remove(plant)
+        _ = arrived_at.swap_remove(plant)
         _ = states.swap_remove(plant)
         expect watch.roster.get(plant.name) is none
       }
       :wait(tenths) => for _ in 0..tenths {
         now += 100ms
-        overdue = Plant.all.filter(plant => heard_at.get(plant) == now - 2s)
+        overdue = Plant.all.filter(plant => {
+          is_stuck = states.get(plant) == "stuck"
+          heard_at.get(plant) == now - 2s or (is_stuck and arrived_at.get(plant) == now - 2s)
+        })
+
         for plant in overdue { states[plant] = "silent" }
         expect watch.silent_by(now).sorted() == overdue.map(plant => copy plant.name).sorted()
       }
@@ -38,7 +46,13 @@ test "each change comes once, when it happens, as in a plain model" (steps: List
       expect watch.roster.get(plant.name)?.state().name == (states.get(plant) else "ok")
     }
 
-    expect watch.timers.size - watch.leftovers.size == heard_at.size - states.size
+    // Whatever came before, one that hasn't been heard at all for that long is silent.
+    for plant, time in arrived_at {
+      expect now - time < 2s or watch.roster.get(plant.name)?.state() == :silent
+    }
+
+    silent_count = states.count((_, state) => state == "silent")
+    expect watch.timers.size - watch.leftovers.size == heard_at.size - silent_count
   }
 }
 
