@@ -30,6 +30,7 @@ Both start afresh for a sensor that's forgotten.
 14. A `busy` for one sensor never keeps another from its turns.
 15. No reading is lost because of status clients that only ask, whether or not the record is being
     read.
+16. A known sensor that hasn't been heard at all for the `--silence` time is silent.
 
 ## Other rules
 - A sensor's first event waits out the hold time, in case an earlier one is on its way, and nothing

@@ -63,7 +63,7 @@ one of these.
 | `dropped fern 7 stale from ADDRESS` | The relay had already moved on without it. |
 | `dropped fern 7 too_many_sensors from ADDRESS` | The table of sensors is full. |
 | `malformed from ADDRESS` | The datagram isn't an event. |
-| `silent fern` | Its latest accepted event arrived as long ago as `--silence` says. |
+| `silent fern` | Its latest accepted event arrived as long ago as `--silence` says. Or it was stuck, and none of its events, accepted or dropped, has arrived for that long. |
 | `stuck fern` | It was silent, and the event on the line before was dropped. |
 | `back fern` | It was silent or stuck, and now an event has been accepted. |
 | `forgotten fern` | A client asked the relay to forget it. |

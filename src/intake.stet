@@ -158,7 +158,7 @@ fn take_in(
       and sensor == arrived.sensor
       and match verdict {
         :accepted => fact is :accepted(_, at) and at == now
-        :refused(refusal) => fact == :dropped(refusal)
+        :refused(refusal) => fact == :dropped(refusal, now)
         :too_many_sensors => false
       }
   }
@@ -170,7 +170,7 @@ fn take_in(
       record_change(arrived.sensor, change)
     }
     :refused(refusal) => {
-      change = Monitor.note(arrived.sensor, :dropped(refusal))
+      change = Monitor.note(arrived.sensor, :dropped(refusal, now))
       record.dropped(arrived, refusal.name, sender)
       record_change(arrived.sensor, change)
     }

@@ -8,7 +8,7 @@ pub type Silence = Duration where it > 0s, "must be above zero"
 
 pub shared port Monitor = Watch { note, forget, next_due, next_silent, snapshot }
 
-// A sensor that's being heard has one timer, however many events it sends. A timer that turns out
+// A sensor that isn't silent has one timer, however many events it sends. A timer that turns out
 // to be from an earlier event is set again from the latest.
 data Timer { sensor: SensorName, heard_at: MonotonicTime }
 
@@ -28,8 +28,10 @@ pub type Watch {
 
   // Every sensor that could fall silent has a timer, which isn't late.
   claim every sensor: SensorName {
-    if @silence is not none and @roster.get(sensor) is some(known) and known.presence is :heard {
-      any timer in @timers.items() { timer.sensor == sensor and timer.heard_at <= known.heard_at }
+    if @silence is not none
+        and @roster.get(sensor) is some(known)
+        and known.quiet_since() is some(since) {
+      any timer in @timers.items() { timer.sensor == sensor and timer.heard_at <= since }
     }
   }
 
@@ -40,12 +42,12 @@ pub type Watch {
       and any timer in @timers.items() { timer.sensor == sensor and timer.heard_at <= heard_at }
   }
 
-// It has had no accepted event for the whole silence, but hasn't been marked as silent yet.
+// It has been quiet for the whole silence, but hasn't been marked as silent yet.
 spec fn Watch.is_overdue(self, sensor: SensorName, now: MonotonicTime) -> Bool {
   @silence is some(silence)
     and @roster.get(sensor) is some(known)
-    and known.presence is :heard
-    and known.heard_at + silence <= now
+    and known.quiet_since() is some(since)
+    and since + silence <= now
 }
 
 pub fn new(silence: Silence? = none) -> Watch { Watch { roster: Roster(), silence } }
@@ -64,8 +66,8 @@ pub fn Watch.note(edit self, sensor: SensorName, fact: Fact) -> ignorable Change
 
   if not @is_on { return none }
   if @silence is not none
-      and fact is :accepted(_, heard_at)
-      and @roster.get(sensor)?.presence != :heard {
+      and fact.arrival() is some(heard_at)
+      and @roster.get(sensor)?.quiet_since() is none {
     match @leftovers.swap_remove(sensor) {
       none => @timers.push(Timer { sensor, heard_at }, is_sooner)
       some(earlier) => if heard_at < earlier { panic("the clock never goes back") }
@@ -81,8 +83,8 @@ pub fn Watch.forget(edit self, sensor: SensorName) {
     other == sensor or @roster.get(other) == (old @roster).get(other)
   }
 
-  if @silence is not none and @roster.get(sensor) is some(known) and known.presence is :heard {
-    @leftovers[sensor] = known.heard_at
+  if @silence is not none and @roster.get(sensor)?.quiet_since() is some(since) {
+    @leftovers[sensor] = since
   }
 
   @roster.forget(sensor)
@@ -112,6 +114,7 @@ pub fn Watch.next_silent(edit self, now: MonotonicTime) -> SensorName? {
     @silence is some(silence)
       and @roster.get(sensor) is some(quiet)
       and quiet.heard_at + silence <= now
+      and ((old @roster).get(sensor)?.presence == :heard or quiet.arrived_at + silence <= now)
   }
 
   // Nor is any passed over.
@@ -119,10 +122,18 @@ pub fn Watch.next_silent(edit self, now: MonotonicTime) -> SensorName? {
     every sensor: SensorName { not @is_overdue(sensor, now) }
   }
 
+  // So a sensor that hasn't been heard at all for that long is silent.
+  claim every sensor: SensorName {
+    if result is none and @silence is some(silence) and @roster.get(sensor) is some(known) {
+      now < known.arrived_at + silence or known.state() is :silent
+    }
+  }
+
   while @next_due() is some(due) and due <= now {
     timer = @timers.pop(is_sooner) else panic("there's a timer to fire")
     if @leftovers.swap_remove(timer.sensor) is not none { continue }
-    heard_at = @roster.get(timer.sensor)?.heard_at else panic("any other timer's sensor is known")
+    heard_at = @roster.get(timer.sensor)?.quiet_since()
+      else panic("any other timer's sensor is known, and isn't silent")
     if heard_at == timer.heard_at {
       _ = @roster.note(timer.sensor, :fell_silent)
       return timer.sensor

@@ -18,7 +18,7 @@ test "each change comes once, when it happens, as in a plain model" (steps: List
         arrived_at[plant] = now
       }
       :drop(plant) => if heard_at.has(plant) {
-        change = watch.note(plant.name, :dropped(:stale))
+        change = watch.note(plant.name, :dropped(:stale, at(now)))
         expect change == if states.get(plant) == "silent" { some(Change.stuck) } else { none }
         if states.has(plant) { states[plant] = "stuck" }
         arrived_at[plant] = now

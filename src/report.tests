@@ -24,8 +24,8 @@ test "each of a sensor's numbers has its own place in the line" {
     (:released(3), 2),
     (:forwarded, 190),
     (:lost, 1),
-    (:dropped(:duplicate), 21),
-    (:dropped(:stale), 2),
+    (:dropped(:duplicate, start), 21),
+    (:dropped(:stale, start), 2),
   ]
 
   for (fact, count) in facts {
@@ -95,7 +95,7 @@ test "problems and lookups give the report's own lines" (sensors: List<(Few, Tro
       :healthy => []
       :gappy => [:released(5)]
       :silent => [:fell_silent]
-      :stuck => [:fell_silent, :dropped(:stale)]
+      :stuck => [:fell_silent, :dropped(:stale, start)]
     }
 
     roster.hear("bay-{i}", "10.0.0.{via}", facts)

@@ -35,7 +35,7 @@ fn Happening.facts(self) -> List<Fact> {
     :gaps(count) => [:released(count)]
     :recovers => List.filled(100, Fact.released(0))
     :falls_silent => [:fell_silent]
-    :is_dropped => [:dropped(:stale)]
+    :is_dropped => [:dropped(:stale, MonotonicTime.distant_past())]
     :is_forgotten => []
   }
 }

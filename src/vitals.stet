@@ -9,11 +9,16 @@ const min_lossy_gaps = 5
 // Something that happened to a sensor, or to one of its events.
 pub type Fact =
   | accepted(via: Addr, at: MonotonicTime)
-  | dropped(Refusal)
+  | dropped(refusal: Refusal, at: MonotonicTime)
   | released(gaps: Size)  // with that many counters given up on just before it
   | forwarded
   | lost
   | fell_silent
+
+// When the event came, if the fact is that one did.
+pub fn Fact.arrival(self) -> MonotonicTime? {
+  if self is :accepted(_, at) | :dropped(_, at) { at } else { none }
+}
 
 // A stuck sensor has sent something since it fell silent, but nothing that was accepted.
 pub type Presence = heard | silent | stuck
@@ -35,14 +40,27 @@ pub data Counts {
 
 pub type Vitals {
   pub readonly via: Addr,
-  pub readonly heard_at: MonotonicTime,
+  pub readonly heard_at: MonotonicTime,    // of its latest accepted event
+  pub readonly arrived_at: MonotonicTime,  // of its latest event, accepted or dropped
   pub readonly presence: Presence = :heard,
   pub readonly counts: Counts = Counts {},
   pub readonly recent: List<Bool> = [],  // whether each of the latest counters was a gap
 }
   claim @counts.accepted == @counts.forwarded + @counts.waiting + @counts.lost
+  claim @heard_at <= @arrived_at
 
-pub fn Vitals.new(via: Addr, heard_at: MonotonicTime) -> Vitals { Vitals { via, heard_at } }
+pub fn Vitals.new(via: Addr, heard_at: MonotonicTime) -> Vitals {
+  Vitals { via, heard_at, arrived_at: heard_at }
+}
+
+// When the silence began that would make it silent, or none if it already is.
+pub fn Vitals.quiet_since(self) -> MonotonicTime? {
+  match @presence {
+    :heard => @heard_at
+    :stuck => @arrived_at
+    :silent => none
+  }
+}
 
 spec fn one_if(condition: Bool) -> Int {
   if condition { 1 } else { 0 }
@@ -54,8 +72,8 @@ pub spec fn counted(before: Counts, fact: Fact, after: Counts) -> Bool {
     and after.forwarded == before.forwarded + one_if(fact is :forwarded)
     and after.lost == before.lost + one_if(fact is :lost)
     and after.gaps == before.gaps + (if fact is :released(gaps) { gaps } else { 0 })
-    and after.duplicates == before.duplicates + one_if(fact is :dropped(:duplicate))
-    and after.stale == before.stale + one_if(fact is :dropped(:stale))
+    and after.duplicates == before.duplicates + one_if(fact is :dropped(:duplicate, _))
+    and after.stale == before.stale + one_if(fact is :dropped(:stale, _))
 }
 
 pub fn Vitals.note(edit self, fact: Fact) -> ignorable Change? {
@@ -66,6 +84,7 @@ pub fn Vitals.note(edit self, fact: Fact) -> ignorable Change? {
     @via == old @via and @heard_at == old @heard_at
   }
 
+  claim @arrived_at == (fact.arrival() else old @arrived_at)
   claim if fact is :released(gaps) {
     @recent == (old @recent + List.filled(gaps, true) + [false]).last_items(100)
   } else {
@@ -74,8 +93,8 @@ pub fn Vitals.note(edit self, fact: Fact) -> ignorable Change? {
 
   claim @presence == match fact {
     :accepted(_, _) => Presence.heard
-    :dropped(_) if old @presence is :silent => :stuck
-    :fell_silent if old @presence is :heard => :silent
+    :dropped(_, _) if old @presence is :silent => :stuck
+    :fell_silent => :silent
     else => old @presence
   }
 
@@ -87,16 +106,20 @@ pub fn Vitals.note(edit self, fact: Fact) -> ignorable Change? {
     some(:back) => @presence is :heard and old @presence is not :heard
   }
 
+  if fact.arrival() is some(at) {
+    if at < @arrived_at { panic("the clock never goes back") }
+    @arrived_at = at
+  }
+
   match fact {
     :accepted(via, at) => {
-      if at < @heard_at { panic("the clock never goes back") }
       @via = via
       @heard_at = at
       @counts.accepted += 1
       @counts.waiting += 1
     }
-    :dropped(:duplicate) => @counts.duplicates += 1
-    :dropped(:stale) => @counts.stale += 1
+    :dropped(:duplicate, _) => @counts.duplicates += 1
+    :dropped(:stale, _) => @counts.stale += 1
     :released(gaps) => {
       @counts.gaps = Size.of(@counts.gaps + gaps) else panic("no count of gaps is that large")
       @recent.grow_by(gaps, true)
@@ -117,8 +140,8 @@ pub fn Vitals.note(edit self, fact: Fact) -> ignorable Change? {
 }
 
 table transition(presence: Presence, fact: Fact) -> (Presence, Change)? {
-  :heard            | :fell_silent    => (:silent, :silent)
-  :silent           | :dropped(_)     => (:stuck, :stuck)
+  :heard or :stuck  | :fell_silent    => (:silent, :silent)
+  :silent           | :dropped(_, _)  => (:stuck, :stuck)
   :silent or :stuck | :accepted(_, _) => (:heard, :back)
   _                 | _               => none
 }

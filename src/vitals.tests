@@ -14,7 +14,7 @@ test "an accepted event waits until it's forwarded or lost" {
 test "only an accepted event says where and when a sensor was heard" {
   var fern = new_sensor()
   fern.note(:accepted(:v4(2), at(5s)))
-  for refusal in [Refusal.stale, :duplicate, :stale] { fern.note(:dropped(refusal)) }
+  for refusal in [Refusal.stale, :duplicate, :stale] { fern.note(:dropped(refusal, at(6s))) }
   expect fern.via == :v4(2) and fern.heard_at == at(5s)
   expect fern.counts == Counts { accepted: 1, waiting: 1, duplicates: 1, stale: 2 }
 }
