@@ -774,3 +774,19 @@ test "a sensor stays stuck for as long as it can be heard, and a forgotten one d
       == ["10 silent fern", "15 stuck fern", "55 silent fern", "60 stuck fern", "65 forgotten fern"]
   })
 }
+
+fn run_late_collector() {
+  if tasks.sleep(16s) is :woke { run_collector() }
+}
+
+test "a stop doesn't pass over a collector that has come back" {
+  with_relay(collector: run_late_collector, () => {
+    since = checkpoint()
+    send("fern", [0, 1, 2, 3, 4])
+    wait(16s)
+    expect Heard.all().is_empty()
+    send_sigterm()
+    expect Heard.all() == List.filled_by(5, counter => "fern {counter}")
+    expect since.output() == "" and since.exit_codes() == [0]
+  })
+}
