@@ -383,3 +383,16 @@ test "if the record's pipe is closed, the relay warns, goes on forwarding, and e
     expect process.wait_for_exit(1s) == 1
   })
 }
+
+test "a stop cuts short neither the first second, nor the second after `busy`, nor a turn" {
+  with_relay("--rate 2", () => {
+    started_at = checkpoint().at
+    listen_at("collector", 9000)
+    send(["fern 1 a", "fern 2 b", "fern 3 c"])
+    _ = tasks.all(send_sigterm, () => {
+      expect answer("") == "fern 1 a\n" and checkpoint().at - started_at > 900
+      expect answer("busy\n", limit: 950ms) == "" and answer("") == "fern 1 a\n"
+      expect answer("ok\n") == "fern 2 b\n" and answer("ok\n") == ""
+    })
+  })
+}

@@ -692,3 +692,34 @@ test "whichever events get `busy`, a sensor only waits for its own second, its t
 
   expect lines_printed().is_empty()
 }
+
+type OutageTenths = Int where 0 <= it <= 600
+type Outage = refuses | hangs_up | talks_nonsense
+
+// The stop comes from a second before the collector is back to two seconds after.
+test "whatever its outage was, a collector that's up at a stop gets all that's waiting" (
+  outage: Outage,
+  length: OutageTenths,
+  stop_tenths: Tenths,
+) with Pace = pace.new(1000) {
+  back_at = 3000 + 100 * length
+  socket = net.listen_udp(host, 8090)
+  _ = with_peers(
+    1h,
+    [test_peers.Server { port: 9000, opens_at_ms: if outage is :refuses { back_at } else { 0 } }],
+    [],
+    (event, received) => {
+      _ = test_peers.read_line(edit received) else return []
+      if event.at_ms >= back_at { return Answer.ok.steps() }
+      if outage is :hangs_up { Answer.hang_up.steps() } else { Answer.nonsense.steps() }
+    },
+    () => run(socket, collector_address(), hold_time, () => {
+      for number in 0..30 { send_reading("fern", number) }
+      _ = tasks.sleep(1ms * back_at - 1s + 100ms * stop_tenths)
+    }),
+  )
+
+  counts = counts_of("fern")
+  expect not was_recorded("shutdown") and counts.forwarded + counts.lost == 30
+  expect counts.forwarded > 0 and (counts.lost == 0 or outage is not :refuses)
+}
