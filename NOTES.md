@@ -73,6 +73,8 @@ Both start afresh for a sensor that's forgotten.
   of lines that did get written. Each run of failures gets one warning.
 - SIGTERM or Ctrl-C releases every held event, gives the collector 3 seconds, and reports the rest.
   No more datagrams are read from then on, and those aren't recorded.
+- A stop ends the pause after a failure. If the collector fails again, the pauses start afresh from
+  0.1 seconds, and double. A connection attempt or a request that's under way isn't cut short.
 - Each change to `silent`, `stuck` or `back` is recorded once, when it happens, and none after a stop
   signal. `back` comes before any gap that its event reveals.
 - Only an accepted event makes a sensor known, or changes its `via` or its `age`. One that was turned

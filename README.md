@@ -18,7 +18,8 @@ requests for a report or to forget a sensor, from anyone who can connect. See "W
 for both.
 
 Closing the relay's terminal loses its waiting events, with no record, unless it runs under `nohup`
-or a service manager. Stop it with SIGTERM or Ctrl-C.
+or a service manager. Stop it with SIGTERM or Ctrl-C. It then tries the collector at once, even after
+a failure, and gives it 3 seconds to take what's waiting, within `--rate`.
 
 To try it, run a stand-in collector in a second terminal:
 

@@ -1,6 +1,5 @@
 // Forwards events to the collector over TCP, one at a time. A request is an event's line. The
 // collector answers `ok`, or `busy` if it didn't take the event and wants it again later.
-import backoff
 import net
 import settings
 import tasks
@@ -29,7 +28,6 @@ fn Outcome.may_be_stored(self) -> Bool { self is :stored | :missing(:unconfirmed
 type Link {
   address: settings.Peer,
   connection: net.Conn? = none,
-  failures: Size = 0,                          // since the collector last answered
   busy_counts: Map<SensorName, Size> = Map(),  // of the events that are waiting for another try
 }
 
@@ -178,7 +176,7 @@ fn Link.deliver(edit self, event: Event) -> Outcome {
       Net.reset_on_close(connection)
       @back_off()
     } else {
-      @failures = 0
+      Pace.recover()
     }
 
     @count_busy(event, answer)
@@ -225,8 +223,7 @@ fn Link.connect(edit self) {
 // Drops the connection, and puts off the next attempt.
 fn Link.back_off(edit self) {
   @connection = none
-  @failures += 1
-  Pace.pause(backoff.delay_after(@failures, 100ms, 10s))
+  Pace.back_off()
 }
 
 fn ask(socket: net.Conn, event: Event) -> Answer {

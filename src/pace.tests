@@ -1,10 +1,25 @@
 test "a turn is free exactly when the wait is over, and a short pause doesn't end a longer one" {
   var pacer = new(2)
-  pacer.pause(100ms)
+  pacer.back_off()
   expect pacer.time_until_free() == 1s and not pacer.try_take()
   _ = tasks.sleep(1s)
   expect pacer.time_until_free() == 0s and pacer.try_take()
   expect pacer.time_until_free() == 0s and pacer.try_take()
+  expect pacer.time_until_free() == 1100ms and not pacer.try_take()
+}
+
+test "recovering ends a pause, but neither the first second nor a turn" {
+  var pacer = new(1)
+  for _ in 0..20 { pacer.back_off() }
+  expect pacer.time_until_free() == 10s
+  pacer.recover()
+  expect pacer.time_until_free() == 1s and not pacer.try_take()
+  _ = tasks.sleep(1s)
+  pacer.back_off()
+  expect pacer.time_until_free() == 100ms
+  pacer.recover()
+  expect pacer.try_take()
+  pacer.recover()
   expect pacer.time_until_free() == 1100ms and not pacer.try_take()
 }
 

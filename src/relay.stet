@@ -5,6 +5,7 @@ import tasks
 import ./backlog { Backlog }
 import ./collector
 import ./intake
+import ./pace { Pace }
 import ./printer { Printer }
 import ./record
 
@@ -58,6 +59,7 @@ fn relay_events(
     () => {
       intake_end = tasks.cancel_when(() => intake.run(socket, hold_time), wait_for_stop)
       Backlog.close()
+      Pace.recover()  // The collector may have come back since it was last tried.
       _ = tasks.sleep(drain_time)
       intake_end
     },
