@@ -1,7 +1,8 @@
 # Notes
 
 ## Open questions
-None.
+- Is rule 15 meant to hold right up to the most that the machine can forward? Every client has to be
+  answered, so the relay takes it that they may have a small share of its time even then.
 
 ## Rules that must always hold
 Order and copies go by the counter alone. README.md has the known limits that follow from that.

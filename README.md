@@ -182,6 +182,7 @@ At the collector:
   last confirmed one, a collector that stored only some can see a step out of order. So can one
   that stores an unconfirmed request after later ones.
 - `--rate` limits sending. A collector that reads late can count more than that in a second.
+- An event that always gets `busy` holds up its sensor's later ones for good, even after `forget`.
 - It has no way to refuse a reading. Any answer but `ok` or `busy` counts as an outage, so a dozen in
   a row hold up every sensor for about a minute.
 - A reading may hold a Unicode line break, such as U+2028, so the collector must only split at LF.
@@ -194,6 +195,8 @@ At the status port:
   like a gap, and the sensor is `lossy` for up to 100 readings, or until it's forgotten.
 - Readings that come through a slow repeater after their hold count as the sensor's gaps, and that
   repeater may be in no report.
+- Clients that ask without pause still take some of the relay's time. In one measurement, they cut
+  the most that it could forward from about 33,000 readings a second to 28,000.
 - An HTTP request whose body is `forget fern` is obeyed, so a web page that's open on a machine that
   can reach the port may be able to forget a sensor.
 - A request that's too long may cut off an earlier answer, which then has no `end`.
@@ -235,8 +238,9 @@ Losing nothing without a record:
   some before they're read, and those look like losses in the mesh.
 - By the time the relay stops, every accepted event has been queued, or reported for lack of room.
 - The queue keeps each sensor's events in order, and neither loses nor repeats one that it took.
-- Each event that leaves the queue is either confirmed with `ok` or reported missing, and not both.
-  At a shutdown, all that are still in it are reported.
+- Each event that leaves the queue is confirmed with `ok`, put back after `busy`, or reported missing,
+  and just one of those. At a shutdown, all that are still in it are reported.
+- An event that's put back goes ahead of its sensor's later ones, however full the queue is.
 
 Writing the record:
 
@@ -253,10 +257,12 @@ At the collector:
   duplicate or a stale event never takes one.
 - A request is only sent after the limiter has granted it a turn. No turn is taken until the one
   before it has been spent on a request.
-- An event is only sent again after `busy`.
+- An event is only sent again after `busy`, and by way of the queue. The queue gives a sensor no turn
+  while it's resting, and only gives none at all if every sensor in it is. That the rest lasts a
+  second, and that the turns are fair, is only tested.
 - Each event that's sent is newer than the last one that was sent for its sensor, whatever was lost
   in between. It's also newer than the last one confirmed, if any counter is newer than both. This
-  starts afresh when a sensor is forgotten.
+  starts afresh when a sensor is forgotten, and a request that got `busy` doesn't count as sent.
 - No run of losses leaves a sensor with no counter that may be sent, and after a confirmation, every
   newer one may be.
 
@@ -270,7 +276,8 @@ Counting and blaming, with `--status` or `--silence`:
 - Each release adds its gaps and itself to a sensor's latest 100 counters. A sensor that's neither
   silent nor stuck is lossy exactly if 5 or more of those are gaps.
 - The timers never report a sensor as silent early, or without `--silence`. Once they've run, no
-  overdue sensor is still `ok` or `lossy`.
+  overdue sensor is still `ok`, `lossy` or `stuck`, and one that hasn't been heard at all for the
+  `--silence` time is silent.
 - A drop makes a silent sensor stuck, and an accepted event ends either state.
 - Each repeater's counts are those of the sensors that now come through it. From those counts,
   `suspect` and `blame` follow the rules above.
@@ -299,8 +306,8 @@ too large to reach.
 - They don't cover a crash, or when the limiter grants a turn. Nor do they cover how the record's
   lines are made and handed to their queue, or the bytes that a write holds.
 - They don't cover how an answer's lines are made from the counts, or which address is taken as `via`.
-  The rules for `loss` and for a sensor's state are proved of one sensor's entry. That the table
-  keeps those parts of it, and not just its counts, is only tested.
+  The rules for `loss`, for a sensor's state and for when it was last heard are proved of one
+  sensor's entry. That the table keeps those parts of it, and not just its counts, is only tested.
 - "Newer", "stale" and "copy" go by the counter alone. Once an event is 128 or more readings from its
   sensor's last release, a fresh one can be dropped, and an old one forwarded again (see above).
 - Forgetting is proved one part at a time: the table of sensors, the queue, the counters that were
@@ -317,6 +324,9 @@ plain model of three sensors, or on real sockets at the largest sizes:
   idle connections still gets its rate.
 - Holds last as long as `--hold` says, and timeouts, retries and shutdowns keep to their times.
 - At any pace, readings that come in order all get through, if under 64 in a row are lost.
+- A sensor only waits for its own second after `busy`, its turn and the limit. An event's fifth `busy`
+  gives one warning.
+- A collector that's up at a stop gets what's waiting, whatever its outage was.
 - Releases are queued in the order that they came, and their gaps are recorded.
 - An unconfirmed request's connection is reset.
 - The sizes of the limits, and sensors taking turns.
@@ -329,11 +339,15 @@ plain model of three sensors, or on real sockets at the largest sizes:
 - Reading requests, the wording and order of answers, and that each describes one moment.
 - Each client gets the answer to its own `forget`, promptly, and after the datagrams that came before
   it. A forgotten sensor doesn't fall silent, and its next event waits out a whole hold.
-- The limits on clients, and that a slow, stalled or busy one holds up nothing, with 100,000 sensors.
+- The limits on clients, and that a slow or stalled one holds up nothing, with 100,000 sensors.
+- Thousands of readings a second keep their pace while up to 16 clients ask without pause, whether or
+  not the record is being read. Those clients take turns, and get every answer, in order.
 
 These are checked at run time, and if one failed, the relay would crash:
 
-- The clock never goes back, and the counts of gaps and of unwritten lines don't overflow.
+- The clock never goes back, and the counts of gaps, `busy`s and unwritten lines don't overflow.
 - A sensor whose turn has come has an event waiting, and a free turn is still free after connecting.
+- Only the event that left the queue last is put back.
 - A sensor's counts begin with an accepted event, and only a waiting event is forwarded or lost.
-- Each sensor's repeater is known, and each silence timer's sensor is known or was forgotten.
+- Each sensor's repeater is known, and each silence timer's sensor was forgotten, or is known and
+  not silent.

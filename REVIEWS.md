@@ -1,5 +1,9 @@
 # Reviews
 
+The owner has decided every finding below. Of the second review's, the stop that passed over a
+collector is mended. Of the third's, so are both bugs, the event that's always `busy` and the hidden
+dead repeater. The rest stand, as rules in NOTES.md or known limits in README.md.
+
 ## 2027-01-07: independent review
 
 Read the code and the claims against SPEC.md, and ran the built relay on real sockets. These went
