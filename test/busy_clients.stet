@@ -67,6 +67,17 @@ fn Greenhouse.fill_record(edit self) {
   _ = @run(4400ms, readings_per_second: 100, copies_per_second: 25_000)
 }
 
+// A flood leaves thousands of connections in the system's queue, and those fill the relay's 16
+// seats until it has worked through them.
+fn Greenhouse.wait_for_seats(self) {
+  deadline = Clock.monotonic() + 30s
+  loop {
+    var client = Client(@status_port)
+    if client.ask("hello") is not none { return }
+    if Clock.monotonic() > deadline { panic("the seats stayed taken") }
+  }
+}
+
 fn Greenhouse.expect_healthy_fern(self) {
   _ = tasks.sleep(300ms)  // The last `ok` is still on its way, and other clients are leaving.
   var client = Client(@status_port)
@@ -139,6 +150,7 @@ fn check_every_habit() {
       )
 
       expect_on_time("{clients} of {habit}", lateness)
+      if habit is :connects(_) { greenhouse.wait_for_seats() }
       greenhouse.expect_healthy_fern()
     }
   }
