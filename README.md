@@ -18,8 +18,8 @@ requests for a report or to forget a sensor, from anyone who can connect. See "W
 for both.
 
 Closing the relay's terminal loses its waiting events, with no record, unless it runs under `nohup`
-or a service manager. Stop it with SIGTERM or Ctrl-C. It then tries the collector at once, even after
-a failure, and gives it 3 seconds to take what's waiting, within `--rate`.
+or a service manager. Stop it with SIGTERM or Ctrl-C. It then tries the collector at once, even
+after a failure, and gives it 3 seconds to take what's waiting, within `--rate`.
 
 To try it, run a stand-in collector in a second terminal:
 
@@ -40,8 +40,8 @@ and gets no reply. The name is 1 to 63 ASCII letters, digits and `-_.:`. The cou
 decimal. The reading is 1 to 512 bytes of UTF-8, with no ASCII control characters.
 
 The collector gets the same text as a line, over a TCP connection. It has 10 seconds to answer with
-the line `ok` or `busy`. It must keep the connection open after an answer, since the next request may
-follow at once. It may close one that's idle, but a request that crosses with the close is left
+the line `ok` or `busy`. It must keep the connection open after an answer, since the next request
+may follow at once. It may close one that's idle, but a request that crosses with the close is left
 unconfirmed.
 
 After `busy`, only that sensor waits. Its event stays ahead of its later ones, and is sent again on
@@ -183,8 +183,8 @@ At the collector:
   that stores an unconfirmed request after later ones.
 - `--rate` limits sending. A collector that reads late can count more than that in a second.
 - An event that always gets `busy` holds up its sensor's later ones for good, even after `forget`.
-- It has no way to refuse a reading. Any answer but `ok` or `busy` counts as an outage, so a dozen in
-  a row hold up every sensor for about a minute.
+- It has no way to refuse a reading. Any answer but `ok` or `busy` counts as an outage, so a dozen
+  in a row hold up every sensor for about a minute.
 - A reading may hold a Unicode line break, such as U+2028, so the collector must only split at LF.
 - Sensors share the queue's room. A forgotten sensor's readings keep theirs, and can crowd out its
   own new ones, or another sensor's.
@@ -205,8 +205,8 @@ Of the relay's process:
 
 - In a flood or a burst, the system can discard any sensor's datagrams before they're read, which
   looks like loss in the mesh. At Linux's default buffer size, only 256 short ones can wait.
-- If standard error is a stalled terminal, a warning can hold up the relay for a quarter of a second,
-  and further ones are replaced by a count.
+- If standard error is a stalled terminal, a warning can hold up the relay for a quarter of a
+  second, and further ones are replaced by a count.
 - Nothing is saved. After a restart every sensor is new, so a late copy can be forwarded again.
 - A crash, SIGHUP or a second Ctrl-C loses held and waiting events without a record, and the lines
   that the reader hadn't taken.
@@ -238,8 +238,8 @@ Losing nothing without a record:
   some before they're read, and those look like losses in the mesh.
 - By the time the relay stops, every accepted event has been queued, or reported for lack of room.
 - The queue keeps each sensor's events in order, and neither loses nor repeats one that it took.
-- Each event that leaves the queue is confirmed with `ok`, put back after `busy`, or reported missing,
-  and just one of those. At a shutdown, all that are still in it are reported.
+- Each event that leaves the queue is confirmed with `ok`, put back after `busy`, or reported
+  missing, and just one of those. At a shutdown, all that are still in it are reported.
 - An event that's put back goes ahead of its sensor's later ones, however full the queue is.
 
 Writing the record:
@@ -257,9 +257,9 @@ At the collector:
   duplicate or a stale event never takes one.
 - A request is only sent after the limiter has granted it a turn. No turn is taken until the one
   before it has been spent on a request.
-- An event is only sent again after `busy`, and by way of the queue. The queue gives a sensor no turn
-  while it's resting, and only gives none at all if every sensor in it is. That the rest lasts a
-  second, and that the turns are fair, is only tested.
+- An event is only sent again after `busy`, and by way of the queue. The queue gives a sensor no
+  turn while it's resting, and only gives none at all if every sensor in it is. That the rest lasts
+  a second, and that the turns are fair, is only tested.
 - Each event that's sent is newer than the last one that was sent for its sensor, whatever was lost
   in between. It's also newer than the last one confirmed, if any counter is newer than both. This
   starts afresh when a sensor is forgotten, and a request that got `busy` doesn't count as sent.
@@ -324,8 +324,8 @@ plain model of three sensors, or on real sockets at the largest sizes:
   idle connections still gets its rate.
 - Holds last as long as `--hold` says, and timeouts, retries and shutdowns keep to their times.
 - At any pace, readings that come in order all get through, if under 64 in a row are lost.
-- A sensor only waits for its own second after `busy`, its turn and the limit. An event's fifth `busy`
-  gives one warning.
+- A sensor only waits for its own second after `busy`, its turn and the limit. An event's fifth
+  `busy` gives one warning.
 - A collector that's up at a stop gets what's waiting, whatever its outage was.
 - Releases are queued in the order that they came, and their gaps are recorded.
 - An unconfirmed request's connection is reset.
@@ -340,8 +340,8 @@ plain model of three sensors, or on real sockets at the largest sizes:
 - Each client gets the answer to its own `forget`, promptly, and after the datagrams that came before
   it. A forgotten sensor doesn't fall silent, and its next event waits out a whole hold.
 - The limits on clients, and that a slow or stalled one holds up nothing, with 100,000 sensors.
-- Thousands of readings a second keep their pace while up to 16 clients ask without pause, whether or
-  not the record is being read. Those clients take turns, and get every answer, in order.
+- Thousands of readings a second keep their pace while up to 16 clients ask without pause, whether
+  or not the record is being read. Those clients take turns, and get every answer, in order.
 
 These are checked at run time, and if one failed, the relay would crash:
 
