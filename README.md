@@ -13,9 +13,9 @@ doesn't get through is written down, and it can say which sensor or repeater nee
 wait for earlier counters, 2s by default. A hold ends early if a sensor runs more than 127 counters
 past its last release. Senders aren't authenticated, so listen only on a network that you trust.
 
-`--silence 15m` has the record say when a sensor goes quiet. `--status 127.0.0.1:7002` takes
-requests for a report or to forget a sensor, from anyone who can connect. See "What needs attention"
-for both.
+`--silence 15m` has the record say when a sensor goes quiet, which it otherwise doesn't, since a gap
+only shows once a later event arrives. `--status 127.0.0.1:7002` takes requests for a report or to
+forget a sensor, from anyone who can connect. See "What needs attention" for both.
 
 Closing the relay's terminal loses its waiting events, with no record, unless it runs under `nohup`
 or a service manager. Stop it with SIGTERM or Ctrl-C. It then tries the collector at once, even
@@ -62,7 +62,7 @@ one of these.
 | `missing fern 7 shutdown` | The relay stopped before its turn came. |
 | `dropped fern 7 duplicate from ADDRESS` | It's a copy of an event that the relay already had. |
 | `dropped fern 7 stale from ADDRESS` | The relay had already moved on without it. |
-| `dropped fern 7 too_many_sensors from ADDRESS` | The table of sensors is full. |
+| `dropped fern 7 too_many_sensors from ADDRESS` | The relay already knows 100,000 sensors, and only forgets one when it's asked to. |
 | `malformed from ADDRESS` | The datagram isn't an event. |
 | `silent fern` | Its latest accepted event arrived as long ago as `--silence` says. Or it was stuck, and none of its events, accepted or dropped, has arrived for that long. |
 | `stuck fern` | It was silent, and the event on the line before was dropped. |
