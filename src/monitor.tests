@@ -1,4 +1,4 @@
-fn at(time: Duration) -> MonotonicTime { MonotonicTime.distant_past() + time }
+import ./helpers { at }
 
 type Plant = fern | moss | ivy
 type Tenths = Int where 0 <= it <= 30

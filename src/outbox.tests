@@ -1,4 +1,4 @@
-fn at(time: Duration) -> MonotonicTime { MonotonicTime.distant_past() + time }
+import ./helpers { at }
 
 fn Outbox.offer(edit self, sensor: SensorName, counter: u8) -> Bool {
   @push(Event { sensor, counter, reading: "x" })

@@ -1,4 +1,4 @@
-fn at(time: Duration) -> MonotonicTime { MonotonicTime.distant_past() + time }
+import ./helpers { at }
 
 fn lines(releases: [Release]) -> List<Text> { releases.map(release => release.event.line()) }
 

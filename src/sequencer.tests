@@ -1,4 +1,4 @@
-fn at(time: Duration) -> MonotonicTime { MonotonicTime.distant_past() + time }
+import ./helpers { at }
 
 fn Sequencer.offer(edit self, counter: u8, due: Duration = 2s) -> Refusal? {
   @admit(Event { sensor: "fern", counter, reading: "21.5" }, at(due))

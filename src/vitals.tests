@@ -1,4 +1,4 @@
-fn at(time: Duration) -> MonotonicTime { MonotonicTime.distant_past() + time }
+import ./helpers { at }
 
 fn new_sensor() -> Vitals { Vitals(:v4(1), at(0s)) }
 
