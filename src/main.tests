@@ -1,10 +1,10 @@
 // These tests run the real main on a simulated network and clock.
 import tasks
-import time
 import server/scenarios {
   Checkpoint, checkpoint, close, kill, listen_at, send_sigterm, start, start_command,
   udp_connect_to, wait, write_bytes,
 }
+import ./helpers { read_record, texts }
 
 with scenarios
 
@@ -22,10 +22,7 @@ fn send(datagrams: [Str]) {
   }
 }
 
-// The record's lines, without their times or their senders' ports.
-fn records(since: Checkpoint) -> List<Text> {
-  since.output().lines().map(line => copy (line.cut(' ').1 else "").cut_last(':').0)
-}
+fn records(since: Checkpoint) -> List<Text> { texts(read_record(since.output())) }
 
 test "a gap is recorded when the hold time ends, and its event is stale if it turns up" {
   with_relay(() => {
@@ -57,7 +54,7 @@ test "a record begins with the time" {
     since = checkpoint()
     before = Clock.now()
     send(["hello"])
-    expect time.parse(since.output().cut(' ').0) is some(at) and before <= at <= Clock.now()
+    expect before <= read_record(since.output())[0].at <= Clock.now()
   })
 }
 

@@ -7,9 +7,9 @@ import sim
 import system
 import tasks
 import test_peers { with_peers }
-import time
 import ./backlog { Backlog }
 import ./forgets { Forgets }
+import ./helpers { Happening, read_record, texts }
 import ./monitor { Monitor }
 import ./pace { Pace }
 import ./printer { Printer }
@@ -17,6 +17,7 @@ import ./relay
 import ./spool { Spool }
 
 const host: Host = "127.0.0.1"
+const malformed_line = "malformed from 127.0.0.1"
 
 shared port Reader = SlowReader {
   time_until_ready,
@@ -24,7 +25,7 @@ shared port Reader = SlowReader {
   set_failures,
   stall,
   read,
-  lines,
+  taken,
 }
 
 // A write fails, having added only that many of its bytes.
@@ -54,7 +55,7 @@ fn SlowReader.read(edit self, text: Str) -> Failure? {
   failure
 }
 
-fn SlowReader.lines(self) -> List<Text> { @text.lines().map(line => copy line) }
+fn SlowReader.taken(self) -> Text { @text }
 
 // Standard output, as a pipe with no buffer.
 data Pipe {}
@@ -75,19 +76,8 @@ Pipe is Stdout {
 with Reader = SlowReader {}, Stdout = Pipe {}, Monitor = monitor.new(), Forgets = forgets.new()
 with fake_net, Printer = printer.new(), Backlog = backlog.new(), Pace = pace.new(1000)
 
-// Something that was sent, read or recorded, and when.
-data Happening { at: Moment, text: Text }
-
-// The lines that the reader has taken, without their senders.
-fn recorded() -> List<Happening> {
-  Reader.lines().map(line => {
-    (at, some(text)) = line.cut(' ') else panic("a line has several words")
-    Happening {
-      at: time.parse(at) else panic("a line begins with its time"),
-      text: text.cut_text(" from ").0,
-    }
-  })
-}
+// The lines that the reader has taken.
+fn recorded() -> List<Happening> { read_record(Reader.taken()) }
 
 fn is_prompt(effect: Happening, cause: Happening) -> Bool {
   effect.text == cause.text and 0s <= effect.at - cause.at <= 1ms
@@ -138,10 +128,10 @@ fn play(steps: [Step]) -> List<Happening> {
   Network.set_faults(fake_net.no_faults)
   var readings = List<Happening>(), lines = List<Happening>(), at = Clock.now() + 1s
   for i, step in steps {
-    if step is :junk { lines.push(Happening { at, text: "malformed" }) }
+    if step is :junk { lines.push(Happening { at, text: malformed_line }) }
     if step is :readings {
       readings.push(Happening { at, text: "bay-{i} 0 x" })
-      lines.push(Happening { at, text: "dropped bay-{i} 0 duplicate" })
+      lines.push(Happening { at, text: "dropped bay-{i} 0 duplicate from 127.0.0.1" })
     }
 
     at += step.duration()
@@ -190,11 +180,11 @@ test "a reader that pauses for 10 seconds holds up no reading, and then gets 5,0
     _ = tasks.sleep(1m)
   })
 
-  expect requests.map(request => request.text) == List.filled_by(10, i => "fern {1 + i} x")
+  expect texts(requests) == List.filled_by(10, i => "fern {1 + i} x")
   expect requests.all(request => request.at < start + 3s)
   lines = recorded()
   expect lines.size == 5000
-  expect lines.all(line => line.text == "malformed" and start <= line.at < start + 2s)
+  expect lines.all(line => line.text == malformed_line and start <= line.at < start + 2s)
 }
 
 fn send_all(mesh: net.Socket, datagrams: [Text]) {
@@ -253,8 +243,9 @@ fn count_accounted_for(expected: [Happening]) -> Int {
 test "after a full disk, the record goes on from a new line, and the log has one warning" {
   Reader.set_failures([Failure { reason: :full, kept: 4 }, Failure { reason: :full }])
   _ = play(List.filled(each(2, 3), Step.junk))
-  [torn, count, ..] = Reader.lines()[..] else panic("there's no count")
-  expect torn.size == 4 and count.cut(' ').1 == "unrecorded 2"
+  taken = Reader.taken()
+  [torn, count, ..] = taken.lines()[..] else panic("there's no count")
+  expect torn.size == 4 and texts(read_record(count)) == ["unrecorded 2"]
   expect Log.line.calls.size == 1
 }
 
@@ -263,8 +254,6 @@ fn send_gaps(mesh: net.Socket) {
   for sensor in 0..20 { send_all(mesh, ["bay-{sensor} 0 x", "bay-{sensor} 2 x"]) }
 }
 
-fn texts_recorded() -> List<Text> { recorded().map(line => line.text) }
-
 test "a file loses no line, however many come at once" with Printer = printer.new(Spool(3)) {
   sim.set_max_delay(0ms)  // No other task runs during a write to a real file.
   _ = run_relay(hold_time: 2s, mesh => {
@@ -272,7 +261,7 @@ test "a file loses no line, however many come at once" with Printer = printer.ne
     _ = tasks.sleep(1m)
   })
 
-  expect texts_recorded() == List.filled_by(20, sensor => "missing bay-{sensor} 1 gap")
+  expect texts(recorded()) == List.filled_by(20, sensor => "missing bay-{sensor} 1 gap")
 }
 
 test "from a stop on, no line is left out, however long the reader takes"
@@ -290,9 +279,9 @@ test "from a stop on, no line is left out, however long the reader takes"
   })
 
   // The first line was already being written. The collector only has a turn for one event.
-  expect requests.map(request => request.text) == ["bay-0 0 x"]
-  lines = texts_recorded()
-  expect lines[..4].all(line => line == "malformed") and lines[4] == "unrecorded 6"
+  expect texts(requests) == ["bay-0 0 x"]
+  lines = texts(recorded())
+  expect lines[..4].all(line => line == malformed_line) and lines[4] == "unrecorded 6"
   expect lines[5..25] == List.filled_by(20, sensor => "missing bay-{sensor} 1 gap")
   expect lines.size == 25 + 39 and lines[25..].all(line => line.ends_with(" shutdown"))
 }

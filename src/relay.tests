@@ -7,6 +7,7 @@ import system { FakeStdout }
 import test_peers { with_peers }
 import ./event { SensorName }
 import ./forgets { Forgets }
+import ./helpers { read_record, texts }
 import ./monitor { Monitor }
 import ./outbox
 import ./pace { Pace }
@@ -28,10 +29,11 @@ fn RequestLog.all(self) -> List<Request> { @requests }
 with fake_net, Heard = RequestLog {}, Backlog = backlog.new(), Printer = printer.new()
 with Stdout = FakeStdout.new(), Monitor = monitor.new(), Forgets = forgets.new()
 
-// This includes the lines whose write met a simulated fault.
-fn lines_printed() -> List<Text> {
+// This includes the lines whose write met a simulated fault. The write after one of those begins
+// with a line ending, in case a line was cut off.
+fn records() -> List<Text> {
   Stdout.write_unbuffered.calls.flat_map(
-    call => call.args.data.utf8_lossy().lines().map(line => copy line)
+    call => texts(read_record(call.args.data.utf8_lossy().trim_prefix("\n")))
   )
 }
 
@@ -47,8 +49,8 @@ fn is_in_order_without_copies() -> Bool {
 }
 
 fn counters_reported_missing(sensor: Str) -> List<Int> {
-  lines_printed().flat_map(line => match line.words().list() {
-    [_, "missing", name, counters, _] if name == sensor =>
+  records().flat_map(line => match line.words().list() {
+    ["missing", name, counters, _] if name == sensor =>
       counters.split(',').map(counter => counter.to_int() else panic("a counter is a number"))
     else => List<Int>()
   })
@@ -67,7 +69,7 @@ fn was_received_from(port: Int) -> Bool {
   })
 }
 
-fn was_recorded(text: Str) -> Bool { lines_printed().any(line => line.contains(text)) }
+fn was_recorded(text: Str) -> Bool { records().any(line => line.contains(text)) }
 
 fn collector_address() -> settings.Peer {
   settings.parse_peer(system.any_setting("127.0.0.1:9000")) else panic("it's an address")
@@ -163,11 +165,6 @@ test "no second has more requests than the collector allows" with Pace = pace.ne
   expect every i in 5..times.size { times[i] - times[i - 5] > 1000 }
 }
 
-// The record's lines, without their times or their senders.
-fn records() -> List<Text> {
-  lines_printed().map(line => copy (line.cut(' ').1 else "").cut_text(" from ").0)
-}
-
 test "one lost datagram costs a fast sensor no other reading" with Pace = pace.new(1000) {
   is_new = each(false, true)
   socket = net.listen_udp(host, 8090)
@@ -233,7 +230,10 @@ test "one that's 65 past it is dropped, like a copy, and cuts no hold short"
     with Pace = pace.new(1000) {
   after_first_reading(() => {
     send_together([100, 165, 0])
-    dropped: List<Text> = ["dropped fern 165 stale", "dropped fern 0 duplicate"]
+    dropped: List<Text> = [
+      "dropped fern 165 stale from 127.0.0.1",
+      "dropped fern 0 duplicate from 127.0.0.1",
+    ]
     expect_after(1950ms, [0], dropped)
     expect_after(100ms, [0, 100], dropped + [gap(1, 99)])
   })
@@ -283,7 +283,7 @@ test "however soon an idle connection is closed, the collector gets its rate and
     }),
   )
 
-  expect times.size == 12 and lines_printed().is_empty()
+  expect times.size == 12 and records().is_empty()
   expect every i in rate..12 { times[i] - times[i - rate] > 1000 }
 
   // Only the limit and the dialing take any time.
@@ -498,8 +498,8 @@ fn Datagram.line(self) -> Text { "{@sensor} {@counter} {@reading}" }
 
 // The sensor and counter of each event that the record says was dropped, or lost after it arrived.
 fn events_recorded() -> List<Text> {
-  lines_printed().filter_map(line => match line.words().list() {
-    [_, "dropped" | "missing", sensor, counter, reason, ..] if reason != "gap" =>
+  records().filter_map(line => match line.words().list() {
+    ["dropped" | "missing", sensor, counter, reason, ..] if reason != "gap" =>
       some("{sensor} {counter}")
     else => none
   })
@@ -558,8 +558,8 @@ fn counts_of(sensor: SensorName) -> Counts { Monitor.snapshot().get(sensor)?.cou
 // What a sensor's counts should be once none of its events is waiting.
 fn counts_recorded(sensor: Str, forwarded: Size) -> Counts {
   var counts = Counts { forwarded }
-  for line in lines_printed() {
-    [_, kind, name, counters, reason, ..] = line.words().list()[..] else continue
+  for line in records() {
+    [kind, name, counters, reason, ..] = line.words().list()[..] else continue
     if name != sensor { continue }
     match (kind, reason) {
       ("missing", "gap") => counts.gaps += counters.split(',').count()
@@ -690,7 +690,7 @@ test "whichever events get `busy`, a sensor only waits for its own second, its t
     }
   }
 
-  expect lines_printed().is_empty()
+  expect records().is_empty()
 }
 
 type OutageTenths = Int where 0 <= it <= 600

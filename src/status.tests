@@ -1,8 +1,8 @@
 // These tests ask the real main for its status, on a simulated network and clock.
 import fake_net { Network }
 import test_peers
-import time
 import server/scenarios { Checkpoint, checkpoint, send_sigterm, wait }
+import ./helpers { read_record, texts }
 import ./main as program
 
 shared port Heard = RequestLog { answer, set_busy_for, all, confirmed, times_of }
@@ -180,12 +180,12 @@ test "a report shows a sensor that's silent, then stuck, and then back" {
     expect fern_has(["ok"])
     wait(650ms)
     send_sigterm()
-    expect since.output().lines().map(line => line.cut(' ').1?.cut_text(" from ").0) == [
-      "dropped fern 60 duplicate",
+    expect records(since) == [
+      "dropped fern 60 duplicate from {a}",
       "silent fern",
-      "dropped fern 0 stale",
+      "dropped fern 0 stale from {a}",
       "stuck fern",
-      "dropped fern 1 stale",
+      "dropped fern 1 stale from {a}",
       "back fern",
     ]
   })
@@ -432,10 +432,7 @@ test "clients that ask at the same time each see one moment, and change nothing"
   })
 }
 
-// The record's lines, without their times or their senders.
-fn records(since: Checkpoint) -> List<Text> {
-  since.output().lines().map(line => copy (line.cut(' ').1 else "").cut_text(" from ").0)
-}
+fn records(since: Checkpoint) -> List<Text> { texts(read_record(since.output())) }
 
 fn forget(sensor: Str) { expect ask("forget {sensor}") == ["forgotten {sensor}"] }
 
@@ -453,7 +450,8 @@ test "a stuck sensor that's forgotten starts again, with any counter" {
     ]
 
     expect Heard.all() == ["fern 60", "fern 1", "fern 2"]
-    expect records(since) == ["silent fern", "dropped fern 0 stale", "stuck fern", "forgotten fern"]
+    expect records(since)
+      == ["silent fern", "dropped fern 0 stale from {a}", "stuck fern", "forgotten fern"]
   })
 }
 
@@ -484,9 +482,8 @@ test "a forgotten sensor only falls silent after a new event" {
     wait(4500ms)
     expect Heard.all() == ["fern 0", "moss 0", "fern 0"]
     expect records(since) == ["forgotten fern", "silent moss", "silent fern"]
-    for i, line in since.output().lines() {
-      expect time.parse(line.cut(' ').0) is some(at)
-        and 0s <= at - start - [1s, 2s, 3500ms][i] < 50ms
+    for i, line in read_record(since.output()) {
+      expect 0s <= line.at - start - [1s, 2s, 3500ms][i] < 50ms
     }
   })
 }
@@ -504,9 +501,9 @@ test "copies and order start afresh for the forgotten sensor, and for no other" 
     expect Heard.all() == ["fern 10", "moss 10", "fern 9", "fern 10"]
     expect records(since) == [
       "forgotten fern",
-      "dropped moss 10 duplicate",
-      "dropped moss 9 stale",
-      "dropped fern 10 duplicate",
+      "dropped moss 10 duplicate from {a}",
+      "dropped moss 9 stale from {a}",
+      "dropped fern 10 duplicate from {a}",
     ]
   })
 }
@@ -715,10 +712,7 @@ fn wait_until(at: Moment) { _ = tasks.sleep(at - Clock.now()) }
 
 // The record's lines, each after its time in tenths of a second since `start`.
 fn timed_records(since: Checkpoint, start: Moment) -> List<Text> {
-  times =
-    since.output().lines().map(line => time.parse(line.cut(' ').0) else panic("it has a time"))
-  lines = records(since)
-  List.filled_by(lines.size, i => "{(times[i] - start).ms() / 100} {lines[i]}")
+  read_record(since.output()).map(line => "{(line.at - start).ms() / 100} {line.text}")
 }
 
 test "late copies only hide a dead repeater until its sensors fall silent again" {
@@ -744,8 +738,8 @@ test "late copies only hide a dead repeater until its sensors fall silent again"
       "10 silent bed1",
       "10 silent bed2",
       "10 silent bed3",
-      "15 dropped bed1 0 duplicate",
-      "15 dropped bed2 0 duplicate",
+      "15 dropped bed1 0 duplicate from {a}",
+      "15 dropped bed2 0 duplicate from {a}",
       "15 stuck bed1",
       "15 stuck bed2",
       "25 silent bed1",
@@ -769,8 +763,8 @@ test "a sensor stays stuck for as long as it can be heard, and a forgotten one d
     forget("fern")
     wait_until(start + 9s)
     lines = timed_records(since, start)
-    expect lines.count(line => line.ends_with(" dropped fern 0 stale")) == 8
-    expect lines.filter(line => not line.ends_with(" stale"))
+    expect lines.count(line => line.ends_with(" dropped fern 0 stale from {a}")) == 8
+    expect lines.filter(line => not line.ends_with(" stale from {a}"))
       == ["10 silent fern", "15 stuck fern", "55 silent fern", "60 stuck fern", "65 forgotten fern"]
   })
 }
