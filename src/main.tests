@@ -1,28 +1,13 @@
 // These tests run the real main on a simulated network and clock.
 import tasks
-import server/scenarios {
-  Checkpoint, checkpoint, close, kill, listen_at, send_sigterm, start, start_command,
-  udp_connect_to, wait, write_bytes,
+import server/scenarios { checkpoint, kill, send_sigterm, start, start_command, wait }
+import ./helpers { read_record }
+import ./scenes/rig {
+  addresses, answer, before_start, close_collector, open_collector, records, repeater_a, send,
+  with_relay,
 }
-import ./helpers { read_record, texts }
 
 with scenarios
-
-fn with_relay(options: Str = "--rate 5", scene: fn()) {
-  arguments = "--listen 127.0.0.1:8090 --collector 127.0.0.1:9000 {options}"
-  scenarios.run(main, settings: arguments.words().list(), () => {
-    udp_connect_to("repeater", 8090)
-    scene()
-  })
-}
-
-fn send(datagrams: [Str]) {
-  for datagram in datagrams {
-    expect write_bytes("repeater", datagram, 1ms).bytes().is_empty()
-  }
-}
-
-fn records(since: Checkpoint) -> List<Text> { texts(read_record(since.output())) }
 
 test "a gap is recorded when the hold time ends, and its event is stale if it turns up" {
   with_relay(() => {
@@ -33,7 +18,7 @@ test "a gap is recorded when the hold time ends, and its event is stale if it tu
     wait(400ms)
     expect records(since) == ["missing fern 254,255,0 gap"]
     send(["fern 255 c"])
-    expect records(since)[1..] == ["dropped fern 255 stale from 127.0.0.1"]
+    expect records(since)[1..] == ["dropped fern 255 stale from {repeater_a}"]
   })
 }
 
@@ -63,9 +48,9 @@ test "copies and malformed datagrams are recorded with their sender" {
     since = checkpoint()
     send(["fern 7 a", "fern 7 a", "hello", "fern 8 {"x".repeat(60_000)}"])
     expect records(since) == [
-      "dropped fern 7 duplicate from 127.0.0.1",
-      "malformed from 127.0.0.1",
-      "malformed from 127.0.0.1",
+      "dropped fern 7 duplicate from {repeater_a}",
+      "malformed from {repeater_a}",
+      "malformed from {repeater_a}",
     ]
   })
 }
@@ -80,11 +65,11 @@ test "--silence records a sensor that falls silent, gets stuck and comes back" {
     send(["fern 0 b", "fern 1 c", "fern 61 d"])
     wait(1h)
     expect records(since) == [
-      "dropped fern 60 duplicate from 127.0.0.1",
+      "dropped fern 60 duplicate from {repeater_a}",
       "silent fern",
-      "dropped fern 0 stale from 127.0.0.1",
+      "dropped fern 0 stale from {repeater_a}",
       "stuck fern",
-      "dropped fern 1 stale from 127.0.0.1",
+      "dropped fern 1 stale from {repeater_a}",
       "back fern",
       "silent fern",
     ]
@@ -108,7 +93,7 @@ test "without --silence, no sensor is ever silent" {
     send(["fern 1 a"])
     wait(1h)
     send(["fern 1 a", "fern 2 b"])
-    expect records(since) == ["dropped fern 1 duplicate from 127.0.0.1"]
+    expect records(since) == ["dropped fern 1 duplicate from {repeater_a}"]
   })
 }
 
@@ -133,23 +118,16 @@ test "nor does one whose time runs out just as a suspended relay gets its stop s
 
 test "--silence must be above zero" {
   silence = each("0s", "-1s")
-  scenarios.run(main, autostart: false, () => {
-    result = scenarios.run_command(
-      "--listen 127.0.0.1:8090 --collector 127.0.0.1:9000 --rate 5 --silence {silence}"
-    )
+  before_start(() => {
+    result = scenarios.run_command("{addresses} --rate 5 --silence {silence}")
 
     expect result.exit_code == 2 and result.stdout == "" and result.stderr.contains("--silence")
   })
 }
 
-// Sends the collector's answer, if there is one, and returns the next request.
-fn answer(text: Str, limit: Duration = 3s) -> Text {
-  write_bytes("collector", text, limit).bytes().utf8_lossy()
-}
-
 test "the collector gets each event once, in counter order" {
   with_relay(() => {
-    listen_at("collector", 9000)
+    open_collector()
     send(["fern 0 c", "fern 254 a", "fern 0 c", "fern 255 b"])
     expect answer("") == "fern 254 a\n"
     expect answer("ok\n") == "fern 255 b\n"
@@ -162,7 +140,7 @@ test "the collector gets each event once, in counter order" {
 test "--rate sets how many requests the collector gets in a second" {
   rate = each(1, 3)
   with_relay("--rate {rate}", () => {
-    listen_at("collector", 9000)
+    open_collector()
     for counter in 0..4 * rate { send(["fern {counter} x"]) }
     times = List.filled_by(4 * rate, counter => {
       expect answer(if counter == 0 { "" } else { "ok\n" }) == "fern {counter} x\n"
@@ -177,13 +155,13 @@ test "--rate sets how many requests the collector gets in a second" {
 
 test "there are no turns in the first second, so a restart can't go over the limit" {
   with_relay("--rate 1 --hold 0s", () => {
-    listen_at("collector", 9000)
+    open_collector()
     send(["fern 1 a"])
     expect answer("") == "fern 1 a\n"
     first_at = checkpoint().at
     kill()
-    close("collector")
-    listen_at("collector", 9000)
+    close_collector()
+    open_collector()
     start([])
     send(["fern 2 b"])
     expect answer("") == "fern 2 b\n"
@@ -193,7 +171,7 @@ test "there are no turns in the first second, so a restart can't go over the lim
 
 test "a busy collector gets the same event again after a pause" {
   with_relay(() => {
-    listen_at("collector", 9000)
+    open_collector()
     send(["fern 1 a", "fern 2 b"])
     expect answer("") == "fern 1 a\n"
     expect answer("busy\n", limit: 950ms) == ""
@@ -207,7 +185,7 @@ test "events wait out the collector's outage" {
     since = checkpoint()
     send(["fern 1 a", "fern 2 b"])
     wait(5m)
-    listen_at("collector", 9000)
+    open_collector()
     expect answer("", limit: 11s) == "fern 1 a\n"
     expect answer("ok\n") == "fern 2 b\n"
     expect records(since).is_empty()
@@ -217,11 +195,11 @@ test "events wait out the collector's outage" {
 test "a collector may hang up on an idle relay" {
   with_relay(() => {
     since = checkpoint()
-    listen_at("collector", 9000)
+    open_collector()
     send(["fern 1 a"])
     expect answer("") == "fern 1 a\n" and answer("ok\n") == ""
-    close("collector")
-    listen_at("collector", 9000)
+    close_collector()
+    open_collector()
     send(["fern 2 b"])
     expect answer("") == "fern 2 b\n"
     expect records(since).is_empty()
@@ -231,11 +209,11 @@ test "a collector may hang up on an idle relay" {
 test "a collector may hang up while an event waits for its turn" {
   with_relay("--rate 1", () => {
     since = checkpoint()
-    listen_at("collector", 9000)
+    open_collector()
     send(["fern 1 a", "fern 2 b"])
     expect answer("") == "fern 1 a\n" and answer("ok\n", limit: 300ms) == ""
-    close("collector")
-    listen_at("collector", 9000)
+    close_collector()
+    open_collector()
     expect answer("") == "fern 2 b\n"
     expect records(since).is_empty()
   })
@@ -247,14 +225,14 @@ test "a collector that soon hangs up on an idle connection still gets every even
     send(["fern 1 a", "fern 2 b", "fern 3 c"])
     var requests = List<Text>()
     for _ in 0..10 {
-      listen_at("collector", 9000)
+      open_collector()
       var request = answer("", limit: 600ms)
       while not request.is_empty() {
         requests.push(request)
         request = answer("ok\n", limit: 600ms)
       }
 
-      close("collector")
+      close_collector()
     }
 
     expect requests == ["fern 1 a\n", "fern 2 b\n", "fern 3 c\n"]
@@ -265,7 +243,7 @@ test "a collector that soon hangs up on an idle connection still gets every even
 test "the collector has 10 seconds to answer" {
   with_relay(() => {
     since = checkpoint()
-    listen_at("collector", 9000)
+    open_collector()
     send(["fern 1 a"])
     expect answer("") == "fern 1 a\n"
     wait(9800ms)
@@ -281,7 +259,7 @@ test "an event that isn't confirmed is reported missing, and isn't sent again" {
   trouble = each(Trouble.all)
   with_relay(() => {
     since = checkpoint()
-    listen_at("collector", 9000)
+    open_collector()
     send(["fern 1 a"])
     expect answer("") == "fern 1 a\n"
     match trouble {
@@ -290,8 +268,8 @@ test "an event that isn't confirmed is reported missing, and isn't sent again" {
       :nonsense => expect answer("what?\n") == ""
     }
 
-    close("collector")
-    listen_at("collector", 9000)
+    close_collector()
+    open_collector()
     send(["fern 2 b"])
     expect answer("") == "fern 2 b\n"
     expect records(since) == ["missing fern 1 unconfirmed"]
@@ -301,11 +279,11 @@ test "an event that isn't confirmed is reported missing, and isn't sent again" {
 test "an event isn't sent if the collector may have missed the one that put it in order" {
   with_relay("--rate 5 --hold 0s", () => {
     since = checkpoint()
-    listen_at("collector", 9000)
+    open_collector()
     send(["fern 0 a", "fern 100 b"])
     expect answer("") == "fern 0 a\n" and answer("ok\n") == "fern 100 b\n"
-    close("collector")
-    listen_at("collector", 9000)
+    close_collector()
+    open_collector()
 
     // The collector's last counter is 0 or 100, and only the third of these is newer than both.
     send(["fern 200 c", "fern 50 d", "fern 101 e"])
@@ -329,7 +307,7 @@ test "an idle relay stops at once" {
 test "a shutdown forwards the events that were still held" {
   with_relay(() => {
     since = checkpoint()
-    listen_at("collector", 9000)
+    open_collector()
     wait(1s)
     send(["fern 3 c", "fern 1 a"])
     _ = tasks.all(send_sigterm, () => {
@@ -346,7 +324,7 @@ test "a shutdown reports what the collector didn't take in time" {
   is_listening = each(true, false)
   with_relay(() => {
     since = checkpoint()
-    if is_listening { listen_at("collector", 9000) }
+    if is_listening { open_collector() }
     send(["fern 1 a", "fern 2 b"])
     send_sigterm()
     first_cause = if is_listening { "unconfirmed" } else { "shutdown" }
@@ -366,13 +344,12 @@ test "a failed socket ends the relay with exit code 1" {
 }
 
 test "if the record's pipe is closed, the relay warns, goes on forwarding, and exits with 1" {
-  scenarios.run(main, autostart: false, () => {
-    listen_at("collector", 9000)
-    process = start_command("--listen 127.0.0.1:8090 --collector 127.0.0.1:9000 --rate 5")
+  before_start(() => {
+    open_collector()
+    process = start_command("{addresses} --rate 5")
     wait(1s)
     expect process.stdout() == "listening on 127.0.0.1:8090\n"
     process.close_output()
-    udp_connect_to("repeater", 8090)
     send(["hello", "fern 1 a"])
     expect process.stderr().contains("can't write the record")
     expect answer("") == "fern 1 a\n" and answer("ok\n") == ""
@@ -384,7 +361,7 @@ test "if the record's pipe is closed, the relay warns, goes on forwarding, and e
 test "a stop cuts short neither the first second, nor the second after `busy`, nor a turn" {
   with_relay("--rate 2", () => {
     started_at = checkpoint().at
-    listen_at("collector", 9000)
+    open_collector()
     send(["fern 1 a", "fern 2 b", "fern 3 c"])
     _ = tasks.all(send_sigterm, () => {
       expect answer("") == "fern 1 a\n" and checkpoint().at - started_at > 900

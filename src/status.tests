@@ -1,114 +1,20 @@
 // These tests ask the real main for its status, on a simulated network and clock.
 import fake_net { Network }
-import test_peers
 import server/scenarios { Checkpoint, checkpoint, send_sigterm, wait }
-import ./helpers { read_record, texts }
-import ./main as program
-
-shared port Heard = RequestLog { answer, set_busy_for, all, confirmed, times_of }
-
-// `event` is a sensor and a counter.
-data Request { event: Text, at: Moment, was_busy: Bool }
-
-// The requests that the collector has had.
-type RequestLog { requests: List<Request> = [], busy_for: Text? = none }
-
-fn RequestLog.answer(edit self, line: Str) -> Text {
-  was_busy = @busy_for is some(prefix) and line.starts_with(prefix)
-  @requests.push(Request { event: line.trim_suffix(" x"), at: Clock.now(), was_busy })
-  if was_busy { "busy\n" } else { "ok\n" }
+import ./helpers { read_record }
+import ./scenes/rig {
+  Collector, addresses, answer, ask, before_start, close_collector, connect, exchange, forget, host,
+  is_served, line_has, next_answer, number_in, open_collector, outline, records, repeater_a,
+  repeater_b, run_collector, send_events, with_status,
 }
 
-fn RequestLog.set_busy_for(edit self, take prefix: Text?) { @busy_for = prefix }
-fn RequestLog.all(self) -> List<Text> { @requests.map(request => request.event) }
-
-fn RequestLog.confirmed(self) -> List<Text> {
-  @requests.filter(request => not request.was_busy).map(request => request.event)
-}
-
-fn RequestLog.times_of(self, prefix: Str) -> List<Moment> {
-  @requests.filter(request => request.event.starts_with(prefix)).map(request => request.at)
-}
-
-with scenarios, Heard = RequestLog {}
-
-const host: Host = "127.0.0.1"
-const a = "127.0.0.2"
-const b = "127.0.0.3"
-const addresses = "--listen 127.0.0.1:8090 --collector 127.0.0.1:9000"
-
-fn run_collector() {
-  listener = net.listen(host, 9000) catch _ { panic("the port is free") }
-  while Net.accept(listener) is :ok(connection) {
-    var input = List<u8>()
-    while Net.read(connection, edit input, 1024) is :ok(_) {
-      while test_peers.read_line(edit input) is some(request) {
-        _ = Net.write(connection, Heard.answer(request.utf8_lossy()))
-      }
-    }
-  }
-}
-
-fn with_relay(
-  options: Str = "",
-  rate: Int = 1000,
-  collector: concurrent fn() = run_collector,
-  scene: fn(),
-) {
-  arguments = "{addresses} --rate {rate} --status 127.0.0.1:7002 --hold 200ms {options}"
-  scenarios.run(program.main, settings: arguments.words().list(), beside: collector, () => {
-    wait(1s)
-    scene()
-  })
-}
-
-// Each datagram comes from a port of its own.
-fn send(sensor: Str, counters: [Int], from: Str = a) {
-  fake_net.at(from)
-  for counter in counters {
-    :ok(socket) = Udp.connect(host, 8090) else panic("the mesh is up")
-    expect Udp.write(socket, "{sensor} {counter} x") is :sent
-  }
-}
-
-fn connect() -> net.Conn {
-  :ok(connection) = Net.connect(host, 7002) else panic("the relay is listening")
-  connection
-}
-
-// Returns the lines before `end`, or none if the connection is closed first.
-fn next_answer(connection: net.Conn) -> List<Text>? {
-  var input = List<u8>()
-  while input != "end\n" and not input.ends_with("\nend\n") {
-    read = tasks.limit_waits(5s, () => Net.read(connection, edit input, 1))
-    expect read is not :timed_out
-    if read is not :ok(_) { return none }
-  }
-
-  input[..input.size - 4].utf8_lossy().lines().map(line => copy line)
-}
-
-fn exchange(connection: net.Conn, text: Str) -> List<Text>? {
-  _ = Net.write(connection, text)
-  next_answer(connection)
-}
-
-// Asks once the holds have ended.
-fn ask(request: Str) -> List<Text> {
-  wait(300ms)
-  exchange(connect(), "{request}\n") else panic("there's no answer")
-}
-
-fn fern_has(parts: [Str]) -> Bool {
-  [line] = ask("sensor fern")[..] else return false
-  parts.all(part => "{line} ".contains(" {part} "))
-}
+with scenarios, Collector = rig.RequestLog()
 
 test "a report counts a sensor's copies and gaps, and goes by its latest accepted event" {
-  with_relay(() => {
-    send("fern", [254, 255, 255, 2])
+  with_status(() => {
+    send_events("fern", [254, 255, 255, 2])
     wait(1s)
-    send("fern", [1], from: b)
+    send_events("fern", [1], from: repeater_b)
     wait(200ms)
     expect ask("problems").is_empty()
     expect ask("report") == [
@@ -120,25 +26,27 @@ test "a report counts a sensor's copies and gaps, and goes by its latest accepte
 }
 
 test "a sensor is lossy until its fifth-latest gap is 100 counters back" {
-  with_relay(() => {
-    send("fern", [0, 5])
-    expect fern_has(["ok", "loss=4/6"])
-    send("fern", [7])
-    expect fern_has(["lossy blame=unclear", "loss=5/8"])
-    send("fern", List.filled_by(93, i => 8 + i))
-    expect fern_has(["lossy", "loss=5/100"])
-    send("fern", [101])
-    expect fern_has(["ok", "loss=4/100 accepted=97", "gaps=5"])
+  with_status(() => {
+    send_events("fern", [0, 5])
+    expect line_has("fern", ["ok", "loss=4/6"])
+    send_events("fern", [7])
+    expect line_has("fern", ["lossy blame=unclear", "loss=5/8"])
+    send_events("fern", List.filled_by(93, i => 8 + i))
+    expect line_has("fern", ["lossy", "loss=5/100"])
+    send_events("fern", [101])
+    expect line_has("fern", ["ok", "loss=4/100 accepted=97", "gaps=5"])
   })
 }
 
-fn outline(request: Str) -> List<Text> { ask(request).map(line => copy line.cut_text(" via=").0) }
-
 test "blame follows a sensor that moves to another repeater" {
-  with_relay(() => {
+  with_status(() => {
     for sensor in ["a1", "a2", "a3", "b1", "b2", "b3"] {
       counters = [0, if sensor is "a1" | "b1" | "b2" { 6 } else { 1 }]
-      send(sensor, counters, from: if sensor.starts_with("a") { a } else { b })
+      send_events(
+        sensor,
+        counters,
+        from: if sensor.starts_with("a") { repeater_a } else { repeater_b },
+      )
     }
 
     expect outline("problems") == [
@@ -148,7 +56,7 @@ test "blame follows a sensor that moves to another repeater" {
       "sensor b2 lossy blame=repeater",
     ]
 
-    send("b2", [7])
+    send_events("b2", [7])
     expect outline("report") == [
       "repeater 127.0.0.2 ok sensors=4 failing=2",
       "repeater 127.0.0.3 ok sensors=2 failing=1",
@@ -163,63 +71,56 @@ test "blame follows a sensor that moves to another repeater" {
 }
 
 test "a report shows a sensor that's silent, then stuck, and then back" {
-  with_relay("--silence 2s", () => {
+  with_status("--silence 2s", () => {
     since = checkpoint()
-    send("fern", [60])
+    send_events("fern", [60])
     wait(1s)
-    send("fern", [60])
+    send_events("fern", [60])
     wait(1050ms)
     expect since.output().ends_with(" silent fern\n")
-    expect fern_has(["silent blame=unclear"])
+    expect line_has("fern", ["silent blame=unclear"])
     wait(650ms)
-    send("fern", [0, 1])
-    expect fern_has(["stuck blame=counter", "age=3"])
+    send_events("fern", [0, 1])
+    expect line_has("fern", ["stuck blame=counter", "age=3"])
     expect ask("report")[0] == "repeater 127.0.0.2 ok sensors=1 failing=0"
     wait(350ms)
-    send("fern", [61])
-    expect fern_has(["ok"])
+    send_events("fern", [61])
+    expect line_has("fern", ["ok"])
     wait(650ms)
     send_sigterm()
     expect records(since) == [
-      "dropped fern 60 duplicate from {a}",
+      "dropped fern 60 duplicate from {repeater_a}",
       "silent fern",
-      "dropped fern 0 stale from {a}",
+      "dropped fern 0 stale from {repeater_a}",
       "stuck fern",
-      "dropped fern 1 stale from {a}",
+      "dropped fern 1 stale from {repeater_a}",
       "back fern",
     ]
   })
 }
 
 test "events that the collector hasn't confirmed are waiting or lost, and aren't gaps" {
-  with_relay(collector: scenarios.no_service, () => {
-    listener = net.listen(host, 9000) catch _ { panic("the port is free") }
-    send("fern", [0, 1, 2, 3])
-    :ok(first) = Net.accept(listener) else panic("the relay connects")
-    reply(first, "fern 0 x", "ok\n")
-    reply(first, "fern 1 x", "")
-    Net.close(first)
-    :ok(second) = Net.accept(listener) else panic("the relay connects again")
-    for _ in 0..3 { reply(second, "fern 2 x", "busy\n") }
-    expect fern_has(["ok", "loss=0/4 accepted=4 forwarded=1 waiting=2 lost=1 gaps=0"])
-    reply(second, "fern 2 x", "ok\n")
-    reply(second, "fern 3 x", "")
-    expect fern_has(["forwarded=2 waiting=1 lost=1"])
-    expect Net.write(second, "ok\n") is :sent
-    expect fern_has(["forwarded=3 waiting=0 lost=1"])
+  with_status(collector: scenarios.no_service, () => {
+    open_collector()
+    send_events("fern", [0, 1, 2, 3])
+    expect answer("") == "fern 0 x\n" and answer("ok\n") == "fern 1 x\n"
+    close_collector()
+    open_collector()
+    expect answer("") == "fern 2 x\n"
+    for _ in 0..2 { expect answer("busy\n") == "fern 2 x\n" }
+    expect answer("busy\n", limit: 1ms) == ""
+    expect line_has("fern", ["ok", "loss=0/4 accepted=4 forwarded=1 waiting=2 lost=1 gaps=0"])
+    expect answer("") == "fern 2 x\n" and answer("ok\n") == "fern 3 x\n"
+    expect line_has("fern", ["forwarded=2 waiting=1 lost=1"])
+    expect answer("ok\n", limit: 1ms) == ""
+    expect line_has("fern", ["forwarded=3 waiting=0 lost=1"])
   })
-}
-
-fn reply(connection: net.Conn, request: Str, text: Str) {
-  var input = List<u8>()
-  while not input.has('\n') { expect Net.read(connection, edit input, 1024) is :ok(_) }
-  expect input == "{request}\n" and Net.write(connection, text) is :sent
 }
 
 test "a connection stays open after an error" {
   ending = each("\n", "\r\n")
-  with_relay(() => {
-    send("moss", [256])
+  with_status(() => {
+    send_events("moss", [256])
     connection = connect()
     expect exchange(connection, "report{ending}") == []
     expect exchange(connection, "sensor moss{ending}") == ["error unknown sensor"]
@@ -230,7 +131,7 @@ test "a connection stays open after an error" {
 }
 
 test "`status on` comes straight after `listening on`, with the real port" {
-  scenarios.run(program.main, autostart: false, () => {
+  before_start(() => {
     process = scenarios.start_command("{addresses} --rate 5 --status 127.0.0.1:0")
     wait(1s)
     ["listening on 127.0.0.1:8090", line] = process.stdout().lines()[..] else panic("no two lines")
@@ -244,14 +145,12 @@ test "`status on` comes straight after `listening on`, with the real port" {
 }
 
 test "if the status port is taken, the relay doesn't start" {
-  scenarios.run(program.main, autostart: false, beside: run_collector, () => {
+  before_start(run_collector, () => {
     wait(1s)
     result = scenarios.run_command("{addresses} --rate 5 --status 127.0.0.1:9000")
     expect result.exit_code == 1 and result.stdout == ""
   })
 }
-
-fn is_served(connection: net.Conn) -> Bool { exchange(connection, "problems\n") is not none }
 
 // Whether the relay has closed a connection on which it owes no answer.
 fn is_closed(connection: net.Conn) -> Bool {
@@ -260,7 +159,7 @@ fn is_closed(connection: net.Conn) -> Bool {
 }
 
 test "a 17th client is closed at once, and a new one is answered once one has left" {
-  with_relay(() => {
+  with_status(() => {
     clients = List.filled_by(16, _ => connect())
     wait(10s)
     for _ in 0..3 { expect is_closed(connect()) }
@@ -273,7 +172,7 @@ test "a 17th client is closed at once, and a new one is answered once one has le
 
 test "a request may have 256 bytes, and one more closes the connection without waiting for its end" {
   ending = each("\n", "\r\n")
-  with_relay(() => {
+  with_status(() => {
     connection = connect()
     for byte in "{"x".repeat(256)}{ending}".bytes {
       expect not is_closed(connection) and Net.write(connection, [byte]) is :sent
@@ -286,7 +185,7 @@ test "a request may have 256 bytes, and one more closes the connection without w
 }
 
 test "a client may send its requests ahead, and close its sending side" {
-  with_relay(() => {
+  with_status(() => {
     connection = connect()
     expect Net.write(connection, "hello\nsensor moss\r\nreport\nreport") is :sent
     Net.shutdown(connection)
@@ -298,7 +197,7 @@ test "a client may send its requests ahead, and close its sending side" {
 
 test "a client is closed 30 seconds after the last thing that it sent" {
   parts = each(0, 3)
-  with_relay(() => {
+  with_status(() => {
     connection = connect()
     for _ in 0..parts {
       wait(20s)
@@ -314,7 +213,7 @@ test "a client is closed 30 seconds after the last thing that it sent" {
 
 // Its answers are far more than the network holds.
 fn stalled_client() -> net.Conn {
-  for sensor in 0..100 { send("bay-{sensor}", [0]) }
+  for sensor in 0..100 { send_events("bay-{sensor}", [0]) }
   connection = connect()
   expect Net.write(connection, "report\n".repeat(100)) is :sent
   wait(1s)
@@ -328,7 +227,7 @@ fn has_a_client() -> Bool {
 }
 
 test "a client that leaves in the middle of an answer gives its seat back" {
-  with_relay(() => {
+  with_status(() => {
     net.reset(stalled_client())
     expect not has_a_client()
   })
@@ -338,7 +237,7 @@ type Activity = sends | takes
 
 test "a client that's behind with its answers stays while it sends or takes anything" {
   activity = each(Activity.all)
-  with_relay(() => {
+  with_status(() => {
     connection = stalled_client()
     var input = List<u8>()
     for _ in 0..4 {
@@ -357,12 +256,12 @@ test "a client that's behind with its answers stays while it sends or takes anyt
 }
 
 test "a stalled client holds up no event and no other client, and a stop closes them all" {
-  with_relay(() => {
+  with_status(() => {
     since = checkpoint()
     _stalled = stalled_client()
     idle = connect()
-    send("fern", [0])
-    expect fern_has(["forwarded=1"])
+    send_events("fern", [0])
+    expect line_has("fern", ["forwarded=1"])
     stopped = checkpoint()
     send_sigterm()
     expect checkpoint().at - stopped.at < 500 and is_closed(idle)
@@ -371,9 +270,9 @@ test "a stalled client holds up no event and no other client, and a stop closes 
 }
 
 test "a stop closes the clients at once, while the collector still has its 3 seconds" {
-  with_relay(collector: scenarios.no_service, () => {
+  with_status(collector: scenarios.no_service, () => {
     connection = connect()
-    send("fern", [0])
+    send_events("fern", [0])
     expect is_served(connection)
     since = checkpoint()
     _ = tasks.all(send_sigterm, () => {
@@ -386,30 +285,26 @@ test "a stop closes the clients at once, while the collector still has its 3 sec
 }
 
 test "a failed socket ends the relay, even with a client connected" {
-  with_relay(() => {
+  with_status(() => {
     since = checkpoint()
     connection = connect()
     Udp.receive.answer_next(:closed)
-    send("fern", [0])
+    send_events("fern", [0])
     wait(4s)
     expect since.exit_codes() == [1] and is_closed(connection)
   })
 }
 
-fn number_in(line: Str, name: Str) -> Int {
-  line.cut_text(" {name}=").1?.cut(' ').0.to_int() else panic("there's no {name} in {line}")
-}
-
 // Each reading goes to every sensor in turn, so a report that mixed two moments could show a later
 // sensor ahead of an earlier one.
 test "clients that ask at the same time each see one moment, and change nothing" {
-  with_relay(() => {
+  with_status(() => {
     since = checkpoint()
     Network.set_faults(fake_net.Faults { buffer_bytes: 100 })
     _ = tasks.all(
       () => for counter in 0..20 {
         for sensor in 0..5 {
-          send("bay-{sensor}", [counter])
+          send_events("bay-{sensor}", [counter])
           _ = tasks.sleep(5ms)
         }
       },
@@ -432,34 +327,30 @@ test "clients that ask at the same time each see one moment, and change nothing"
   })
 }
 
-fn records(since: Checkpoint) -> List<Text> { texts(read_record(since.output())) }
-
-fn forget(sensor: Str) { expect ask("forget {sensor}") == ["forgotten {sensor}"] }
-
 test "a stuck sensor that's forgotten starts again, with any counter" {
-  with_relay("--silence 2s", () => {
+  with_status("--silence 2s", () => {
     since = checkpoint()
-    send("fern", [60])
+    send_events("fern", [60])
     wait(3s)
-    send("fern", [0])
+    send_events("fern", [0])
     forget("fern")
-    send("fern", [2, 1])
+    send_events("fern", [2, 1])
     expect ask("sensor fern") == [
       "sensor fern ok blame=none via=127.0.0.2 age=0 loss=0/2 accepted=2 forwarded=2 waiting=0 "
         + "lost=0 gaps=0 duplicates=0 stale=0",
     ]
 
-    expect Heard.all() == ["fern 60", "fern 1", "fern 2"]
+    expect Collector.requests() == ["fern 60", "fern 1", "fern 2"]
     expect records(since)
-      == ["silent fern", "dropped fern 0 stale from {a}", "stuck fern", "forgotten fern"]
+      == ["silent fern", "dropped fern 0 stale from {repeater_a}", "stuck fern", "forgotten fern"]
   })
 }
 
 test "a forgotten sensor doesn't count for its repeater" {
-  with_relay(() => {
-    for sensor in ["bed1", "bed2", "bed3"] { send(sensor, [0]) }
-    send("bed4", [0], from: b)
-    for sensor in ["bed1", "bed2"] { send(sensor, [6]) }
+  with_status(() => {
+    for sensor in ["bed1", "bed2", "bed3"] { send_events(sensor, [0]) }
+    send_events("bed4", [0], from: repeater_b)
+    for sensor in ["bed1", "bed2"] { send_events(sensor, [6]) }
     expect ask("problems")[0] == "repeater 127.0.0.2 suspect sensors=3 failing=2"
     for sensor in ["bed1", "bed4"] { forget(sensor) }
     expect outline("report") == [
@@ -471,16 +362,16 @@ test "a forgotten sensor doesn't count for its repeater" {
 }
 
 test "a forgotten sensor only falls silent after a new event" {
-  with_relay("--silence 2s", () => {
+  with_status("--silence 2s", () => {
     since = checkpoint()
     start = Clock.now()
-    for sensor in ["fern", "moss"] { send(sensor, [0]) }
+    for sensor in ["fern", "moss"] { send_events(sensor, [0]) }
     wait(700ms)
     forget("fern")
     _ = tasks.sleep(start + 1500ms - Clock.now())
-    send("fern", [0])
+    send_events("fern", [0])
     wait(4500ms)
-    expect Heard.all() == ["fern 0", "moss 0", "fern 0"]
+    expect Collector.requests() == ["fern 0", "moss 0", "fern 0"]
     expect records(since) == ["forgotten fern", "silent moss", "silent fern"]
     for i, line in read_record(since.output()) {
       expect 0s <= line.at - start - [1s, 2s, 3500ms][i] < 50ms
@@ -489,29 +380,29 @@ test "a forgotten sensor only falls silent after a new event" {
 }
 
 test "copies and order start afresh for the forgotten sensor, and for no other" {
-  with_relay(() => {
+  with_status(() => {
     since = checkpoint()
-    for sensor in ["fern", "moss"] { send(sensor, [10]) }
+    for sensor in ["fern", "moss"] { send_events(sensor, [10]) }
     forget("fern")
-    for sensor in ["fern", "moss"] { send(sensor, [10, 9]) }
+    for sensor in ["fern", "moss"] { send_events(sensor, [10, 9]) }
     [moss] = ask("sensor moss")[..] else panic("there's one line")
     expect ["accepted", "duplicates", "stale"].all(name => number_in(moss, name) == 1)
-    send("fern", [10])
+    send_events("fern", [10])
     wait(500ms)
-    expect Heard.all() == ["fern 10", "moss 10", "fern 9", "fern 10"]
+    expect Collector.requests() == ["fern 10", "moss 10", "fern 9", "fern 10"]
     expect records(since) == [
       "forgotten fern",
-      "dropped moss 10 duplicate from {a}",
-      "dropped moss 9 stale from {a}",
-      "dropped fern 10 duplicate from {a}",
+      "dropped moss 10 duplicate from {repeater_a}",
+      "dropped moss 9 stale from {repeater_a}",
+      "dropped fern 10 duplicate from {repeater_a}",
     ]
   })
 }
 
 test "only a known sensor is forgotten, and the next request already finds it gone" {
-  with_relay(() => {
+  with_status(() => {
     since = checkpoint()
-    send("fern", [0])
+    send_events("fern", [0])
     expect ask("forget moss") == ["error unknown sensor"]
     for request in ["forget", "forget fern moss", "forget fern!"] {
       expect ask(request) == ["error bad request"]
@@ -525,50 +416,48 @@ test "only a known sensor is forgotten, and the next request already finds it go
 }
 
 test "forgetting ends a sensor's holds, and a new first event waits out a whole one" {
-  with_relay(() => {
+  with_status(() => {
     since = checkpoint()
     connection = connect()
-    send("fern", [103, 101])
+    send_events("fern", [103, 101])
     wait(100ms)
     expect exchange(connection, "forget fern\n") == ["forgotten fern"]
-    send("fern", [101])
+    send_events("fern", [101])
     wait(150ms)
-    expect Heard.all() == ["fern 101", "fern 103"]
-    expect fern_has(["loss=0/1 accepted=1 forwarded=1 waiting=0 lost=0 gaps=0"])
-    expect Heard.all() == ["fern 101", "fern 103", "fern 101"]
+    expect Collector.requests() == ["fern 101", "fern 103"]
+    expect line_has("fern", ["loss=0/1 accepted=1 forwarded=1 waiting=0 lost=0 gaps=0"])
+    expect Collector.requests() == ["fern 101", "fern 103", "fern 101"]
     expect records(since) == ["missing fern 102 gap", "forgotten fern"]
   })
 }
 
 test "events from before still go to the collector first, but aren't counted or compared" {
-  with_relay(collector: scenarios.no_service, () => {
+  with_status(collector: scenarios.no_service, () => {
     since = checkpoint()
-    listener = net.listen(host, 9000) catch _ { panic("the port is free") }
-    send("fern", [60, 61])
-    :ok(first) = Net.accept(listener) else panic("the relay connects")
-    reply(first, "fern 60 x", "")
+    open_collector()
+    send_events("fern", [60, 61])
+    expect answer("") == "fern 60 x\n"
     forget("fern")
-    send("fern", [5])
+    send_events("fern", [5])
     forget("fern")
-    send("fern", [0])
-    Net.close(first)
-    :ok(second) = Net.accept(listener) else panic("the relay connects again")
-    reply(second, "fern 61 x", "ok\n")
-    reply(second, "fern 5 x", "ok\n")
-    reply(second, "fern 0 x", "")
-    expect fern_has(["accepted=1 forwarded=0 waiting=1 lost=0"])
-    expect Net.write(second, "ok\n") is :sent
-    expect fern_has(["accepted=1 forwarded=1 waiting=0 lost=0"])
+    send_events("fern", [0])
+    close_collector()
+    open_collector()
+    expect answer("") == "fern 61 x\n"
+    expect answer("ok\n") == "fern 5 x\n" and answer("ok\n") == "fern 0 x\n"
+    expect line_has("fern", ["accepted=1 forwarded=0 waiting=1 lost=0"])
+    expect answer("ok\n", limit: 1ms) == ""
+    expect line_has("fern", ["accepted=1 forwarded=1 waiting=0 lost=0"])
     expect records(since) == ["forgotten fern", "forgotten fern", "missing fern 60 unconfirmed"]
   })
 }
 
 test "a stop reports a forgotten sensor's waiting events" {
-  with_relay(collector: scenarios.no_service, () => {
+  with_status(collector: scenarios.no_service, () => {
     since = checkpoint()
-    send("fern", [1, 2])
+    send_events("fern", [1, 2])
     forget("fern")
-    send("fern", [0])
+    send_events("fern", [0])
     forget("fern")
     send_sigterm()
     expect records(since)[2..] == [1, 2, 0].map(counter => "missing fern {counter} shutdown")
@@ -577,10 +466,10 @@ test "a stop reports a forgotten sensor's waiting events" {
 }
 
 test "a `forget` that comes after the socket has failed doesn't keep the relay running" {
-  with_relay(collector: scenarios.no_service, () => {
+  with_status(collector: scenarios.no_service, () => {
     since = checkpoint()
     Udp.receive.answer_next(:closed)
-    send("fern", [0])
+    send_events("fern", [0])
     wait(1s)
     expect exchange(connect(), "forget fern\n") is none
     wait(1s)
@@ -589,9 +478,9 @@ test "a `forget` that comes after the socket has failed doesn't keep the relay r
 }
 
 test "of the clients that forget a sensor at the same time, just one is told that it did" {
-  with_relay(() => {
+  with_status(() => {
     since = checkpoint()
-    for sensor in 0..4 { send("bay-{sensor}", [0]) }
+    for sensor in 0..4 { send_events("bay-{sensor}", [0]) }
     wait(100ms)
     answers = simulate(only: [], () => tasks.map_index(12, client => {
       exchange(connect(), "forget bay-{client % 4}\n") else panic("there's no answer")
@@ -605,87 +494,87 @@ test "of the clients that forget a sensor at the same time, just one is told tha
     expect answers.flat_map(lines => lines).filter(line => forgotten.has(line)).sorted()
       == forgotten
     expect records(since).sorted() == forgotten and ask("report").is_empty()
-    expect Heard.all().sorted() == List.filled_by(4, sensor => "bay-{sensor} 0")
+    expect Collector.requests().sorted() == List.filled_by(4, sensor => "bay-{sensor} 0")
   })
 }
 
 test "a `forget` doesn't overtake the datagrams that reached the relay before it" {
-  with_relay(() => {
+  with_status(() => {
     connection = connect()
     expect is_served(connection)
     scenarios.main_host().pause(1s)
-    send("fern", List.filled_by(60, i => 1 + i))
+    send_events("fern", List.filled_by(60, i => 1 + i))
     wait(10ms)
     expect exchange(connection, "forget fern\n") == ["forgotten fern"]
     expect ask("report").is_empty()
-    send("fern", [0])
-    expect fern_has(["accepted=1 forwarded=1"])
+    send_events("fern", [0])
+    expect line_has("fern", ["accepted=1 forwarded=1"])
   })
 }
 
 test "after `busy`, only that sensor waits, and the fifth gets a warning" {
-  with_relay(rate: 100, () => {
+  with_status(rate: 100, () => {
     since = checkpoint()
-    Heard.set_busy_for("moss")
-    send("moss", [0, 1])
+    Collector.set_busy_for("moss")
+    send_events("moss", [0, 1])
     wait(500ms)
-    send("fern", List.filled_by(20, counter => counter))
+    send_events("fern", List.filled_by(20, counter => counter))
     wait(1s)
-    expect Heard.confirmed() == List.filled_by(20, counter => "fern {counter}")
+    expect Collector.confirmed() == List.filled_by(20, counter => "fern {counter}")
     expect ask("sensor moss")[0].contains(" accepted=2 forwarded=0 waiting=2 lost=0 ")
     for _ in 0..12 {
       wait(500ms)
-      expect since.log_lines().size == if Heard.times_of("moss 0").size < 5 { 0 } else { 1 }
+      expect since.log_lines().size == if Collector.times_of("moss 0").size < 5 { 0 } else { 1 }
     }
 
-    tries = Heard.times_of("moss 0")
+    tries = Collector.times_of("moss 0")
     expect tries.size == 8 and every i in 1..8 { tries[i] - tries[i - 1] >= 1s }
-    expect since.was_logged("moss 0") and not Heard.all().has("moss 1")
-    Heard.set_busy_for(none)
+    expect since.was_logged("moss 0") and not Collector.requests().has("moss 1")
+    Collector.set_busy_for(none)
     wait(1100ms)
-    expect Heard.confirmed()[20..] == ["moss 0", "moss 1"] and since.output() == ""
+    expect Collector.confirmed()[20..] == ["moss 0", "moss 1"] and since.output() == ""
   })
 }
 
 test "sensors have their turns, within the limit, while the collector answers `busy` to all" {
-  with_relay(rate: 5, () => {
+  with_status(rate: 5, () => {
     since = checkpoint()
-    Heard.set_busy_for("")
-    for sensor in 0..8 { send("bay-{sensor}", [0, 1]) }
+    Collector.set_busy_for("")
+    for sensor in 0..8 { send_events("bay-{sensor}", [0, 1]) }
     wait(3s)
-    expect Set.of(Heard.all()) == Set.of(List.filled_by(8, sensor => "bay-{sensor} 0"))
-    Heard.set_busy_for(none)
+    expect Set.of(Collector.requests()) == Set.of(List.filled_by(8, sensor => "bay-{sensor} 0"))
+    Collector.set_busy_for(none)
     wait(5s)
     for sensor in 0..8 {
-      own = Heard.confirmed().filter(event => event.starts_with("bay-{sensor}"))
+      own = Collector.confirmed().filter(event => event.starts_with("bay-{sensor}"))
       expect own == ["bay-{sensor} 0", "bay-{sensor} 1"]
-      expect Heard.times_of("bay-{sensor} 1").size == 1
+      expect Collector.times_of("bay-{sensor} 1").size == 1
     }
 
-    times = Heard.times_of("")
+    times = Collector.times_of("")
     expect every i in 5..times.size { times[i] - times[i - 5] > 1s }
     expect since.output() == ""
   })
 }
 
 test "a stop reports an event that only gets `busy`, and those behind it" {
-  with_relay(() => {
+  with_status(() => {
     since = checkpoint()
-    Heard.set_busy_for("moss")
-    send("moss", [0, 1])
-    send("fern", [0])
+    Collector.set_busy_for("moss")
+    send_events("moss", [0, 1])
+    send_events("fern", [0])
     wait(2s)
     stopped = checkpoint()
     send_sigterm()
-    expect Heard.confirmed() == ["fern 0"] and Heard.times_of("moss 0").size == 5
+    expect Collector.confirmed() == ["fern 0"] and Collector.times_of("moss 0").size == 5
     expect records(since) == ["missing moss 0 shutdown", "missing moss 1 shutdown"]
     expect since.exit_codes() == [0] and checkpoint().at - stopped.at < 4000
   })
 }
 
 test "16 clients that ask without pause each get every answer, in order, and take turns" {
-  with_relay(() => {
-    for sensor in 0..50 { send("bay-{sensor}", [0]) }
+  with_status(() => {
+    for sensor in 0..50 { send_events("bay-{sensor}", [0]) }
     clients = List.filled_by(16, _ => connect())
     wait(300ms)
     start = Clock.now()
@@ -716,12 +605,12 @@ fn timed_records(since: Checkpoint, start: Moment) -> List<Text> {
 }
 
 test "late copies only hide a dead repeater until its sensors fall silent again" {
-  with_relay("--silence 1s", () => {
+  with_status("--silence 1s", () => {
     since = checkpoint()
     start = Clock.now()
-    for sensor in ["bed1", "bed2", "bed3"] { send(sensor, [0]) }
+    for sensor in ["bed1", "bed2", "bed3"] { send_events(sensor, [0]) }
     wait_until(start + 1500ms)
-    for sensor in ["bed1", "bed2"] { send(sensor, [0]) }
+    for sensor in ["bed1", "bed2"] { send_events(sensor, [0]) }
     wait_until(start + 3700ms)
     expect outline("report") == [
       "repeater 127.0.0.2 suspect sensors=3 failing=3",
@@ -732,14 +621,14 @@ test "late copies only hide a dead repeater until its sensors fall silent again"
 
     expect ask("sensor bed1")[0].contains(" age=4 ")
     wait_until(start + 5s)
-    send("bed1", [1])
+    send_events("bed1", [1])
     wait(100ms)
     expect timed_records(since, start).sorted() == [
       "10 silent bed1",
       "10 silent bed2",
       "10 silent bed3",
-      "15 dropped bed1 0 duplicate from {a}",
-      "15 dropped bed2 0 duplicate from {a}",
+      "15 dropped bed1 0 duplicate from {repeater_a}",
+      "15 dropped bed2 0 duplicate from {repeater_a}",
       "15 stuck bed1",
       "15 stuck bed2",
       "25 silent bed1",
@@ -750,21 +639,21 @@ test "late copies only hide a dead repeater until its sensors fall silent again"
 }
 
 test "a sensor stays stuck for as long as it can be heard, and a forgotten one doesn't fall silent" {
-  with_relay("--silence 1s", () => {
+  with_status("--silence 1s", () => {
     since = checkpoint()
     start = Clock.now()
-    send("fern", [60])
+    send_events("fern", [60])
     for tenths in [15, 20, 25, 30, 35, 40, 45, 60] {
       wait_until(start + 100ms * tenths)
-      send("fern", [0])
+      send_events("fern", [0])
     }
 
     wait_until(start + 6200ms)
     forget("fern")
     wait_until(start + 9s)
     lines = timed_records(since, start)
-    expect lines.count(line => line.ends_with(" dropped fern 0 stale from {a}")) == 8
-    expect lines.filter(line => not line.ends_with(" stale from {a}"))
+    expect lines.count(line => line.ends_with(" dropped fern 0 stale from {repeater_a}")) == 8
+    expect lines.filter(line => not line.ends_with(" stale from {repeater_a}"))
       == ["10 silent fern", "15 stuck fern", "55 silent fern", "60 stuck fern", "65 forgotten fern"]
   })
 }
@@ -774,13 +663,13 @@ fn run_late_collector() {
 }
 
 test "a stop doesn't pass over a collector that has come back" {
-  with_relay(collector: run_late_collector, () => {
+  with_status(collector: run_late_collector, () => {
     since = checkpoint()
-    send("fern", [0, 1, 2, 3, 4])
+    send_events("fern", [0, 1, 2, 3, 4])
     wait(16s)
-    expect Heard.all().is_empty()
+    expect Collector.requests().is_empty()
     send_sigterm()
-    expect Heard.all() == List.filled_by(5, counter => "fern {counter}")
+    expect Collector.requests() == List.filled_by(5, counter => "fern {counter}")
     expect since.output() == "" and since.exit_codes() == [0]
   })
 }
