@@ -1,0 +1,28 @@
+// Options, and what the relay does as it starts.
+import net
+import server/scenarios { wait }
+import ./rig { Collector, addresses, before_start, exchange, host, run_collector }
+
+with scenarios, Collector = rig.RequestLog()
+
+test "`status on` comes straight after `listening on`, with the real port" {
+  before_start(() => {
+    process = scenarios.start_command("{addresses} --rate 5 --status 127.0.0.1:0")
+    wait(1s)
+    ["listening on 127.0.0.1:8090", line] = process.stdout().lines()[..] else panic("no two lines")
+    port = line.strip_prefix("status on 127.0.0.1:")?.to_int() else panic("there's no port")
+    connection = net.connect(host, net.Port.of(port) else panic("it's a port")) catch _ {
+      panic("the relay is listening")
+    }
+
+    expect exchange(connection, "report\n") == []
+  })
+}
+
+test "if the status port is taken, the relay doesn't start" {
+  before_start(run_collector, () => {
+    wait(1s)
+    result = scenarios.run_command("{addresses} --rate 5 --status 127.0.0.1:9000")
+    expect result.exit_code == 1 and result.stdout == ""
+  })
+}
