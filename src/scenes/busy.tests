@@ -1,8 +1,21 @@
 // A collector that answers `busy`.
 import server/scenarios { checkpoint, send_sigterm, wait }
-import ./rig { Collector, ask, records, send_events, with_status }
+import ./rig {
+  Collector, answer, ask, open_collector, records, send, send_events, with_relay, with_status,
+}
 
 with scenarios, Collector = rig.RequestLog()
+
+test "a busy collector gets the same event again after a pause" {
+  with_relay(() => {
+    open_collector()
+    send(["fern 1 a", "fern 2 b"])
+    expect answer("") == "fern 1 a\n"
+    expect answer("busy\n", limit: 950ms) == ""
+    expect answer("", limit: 200ms) == "fern 1 a\n"
+    expect answer("ok\n") == "fern 2 b\n"
+  })
+}
 
 test "after `busy`, only that sensor waits, and the fifth gets a warning" {
   with_status(rate: 100, () => {

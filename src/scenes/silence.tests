@@ -1,10 +1,73 @@
 // Sensors that fall silent, get stuck and come back.
 import tasks
-import server/scenarios { Checkpoint, checkpoint, wait }
+import server/scenarios { Checkpoint, checkpoint, send_sigterm, wait }
 import /src/helpers { read_record }
-import ./rig { Collector, ask, forget, outline, repeater_a, send_events, with_status }
+import ./rig {
+  Collector, ask, forget, outline, records, repeater_a, send, send_events, with_relay, with_status,
+}
 
 with scenarios, Collector = rig.RequestLog()
+
+test "--silence records a sensor that falls silent, gets stuck and comes back" {
+  with_relay("--rate 5 --hold 200ms --silence 2s", () => {
+    since = checkpoint()
+    send(["fern 60 a"])
+    wait(1s)
+    send(["fern 60 a"])
+    wait(2s)
+    send(["fern 0 b", "fern 1 c", "fern 61 d"])
+    wait(1h)
+    expect records(since) == [
+      "dropped fern 60 duplicate from {repeater_a}",
+      "silent fern",
+      "dropped fern 0 stale from {repeater_a}",
+      "stuck fern",
+      "dropped fern 1 stale from {repeater_a}",
+      "back fern",
+      "silent fern",
+    ]
+  })
+}
+
+test "a sensor can fall silent while its event is still held" {
+  with_relay("--rate 5 --hold 1m --silence 2s", () => {
+    since = checkpoint()
+    send(["fern 1 a"])
+    wait(1950ms)
+    expect records(since).is_empty()
+    wait(100ms)
+    expect records(since) == ["silent fern"]
+  })
+}
+
+test "without --silence, no sensor is ever silent" {
+  with_relay(() => {
+    since = checkpoint()
+    send(["fern 1 a"])
+    wait(1h)
+    send(["fern 1 a", "fern 2 b"])
+    expect records(since) == ["dropped fern 1 duplicate from {repeater_a}"]
+  })
+}
+
+test "no sensor falls silent during a shutdown" {
+  with_relay("--rate 5 --silence 1s", () => {
+    since = checkpoint()
+    send(["fern 1 a"])
+    send_sigterm()
+    expect records(since) == ["missing fern 1 shutdown"] and checkpoint().at - since.at >= 3000
+  })
+}
+
+test "nor does one whose time runs out just as a suspended relay gets its stop signal" {
+  with_relay("--rate 5 --hold 0s --silence 1s", () => {
+    since = checkpoint()
+    send(["fern 1 a"])
+    scenarios.main_host().pause(2s)
+    send_sigterm()
+    expect records(since) == ["missing fern 1 shutdown"]
+  })
+}
 
 fn wait_until(at: Moment) { _ = tasks.sleep(at - Clock.now()) }
 

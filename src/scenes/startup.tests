@@ -5,6 +5,15 @@ import ./rig { Collector, addresses, before_start, exchange, host, run_collector
 
 with scenarios, Collector = rig.RequestLog()
 
+test "--silence must be above zero" {
+  silence = each("0s", "-1s")
+  before_start(() => {
+    result = scenarios.run_command("{addresses} --rate 5 --silence {silence}")
+
+    expect result.exit_code == 2 and result.stdout == "" and result.stderr.contains("--silence")
+  })
+}
+
 test "`status on` comes straight after `listening on`, with the real port" {
   before_start(() => {
     process = scenarios.start_command("{addresses} --rate 5 --status 127.0.0.1:0")

@@ -1,0 +1,42 @@
+// Holds, copies and counter order.
+import server/scenarios { checkpoint, wait }
+import ./rig { answer, open_collector, records, repeater_a, send, with_relay }
+
+with scenarios
+
+test "a gap is recorded when the hold time ends, and its event is stale if it turns up" {
+  with_relay(() => {
+    since = checkpoint()
+    send(["fern 253 a", "fern 1 e"])
+    wait(1800ms)
+    expect records(since).is_empty()
+    wait(400ms)
+    expect records(since) == ["missing fern 254,255,0 gap"]
+    send(["fern 255 c"])
+    expect records(since)[1..] == ["dropped fern 255 stale from {repeater_a}"]
+  })
+}
+
+test "--hold sets how long a gap is waited for, which is 2 seconds by default" {
+  (option, hold) = each(("--hold 500ms", 500ms), ("--hold 7s", 7s), ("", 2s))
+  with_relay("--rate 5 {option}", () => {
+    since = checkpoint()
+    send(["fern 1 a", "fern 3 c"])
+    wait(hold - 50ms)
+    expect records(since).is_empty()
+    wait(100ms)
+    expect records(since) == ["missing fern 2 gap"]
+  })
+}
+
+test "the collector gets each event once, in counter order" {
+  with_relay(() => {
+    open_collector()
+    send(["fern 0 c", "fern 254 a", "fern 0 c", "fern 255 b"])
+    expect answer("") == "fern 254 a\n"
+    expect answer("ok\n") == "fern 255 b\n"
+    send(["fern 254 a", "fern 253 z"])
+    expect answer("ok\n") == "fern 0 c\n"
+    expect answer("ok\n") == ""
+  })
+}
