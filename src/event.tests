@@ -4,7 +4,7 @@ test "a datagram holds a sensor, a counter and a reading" {
     == Event { sensor: "bay-2.fern", counter: 255, reading: "21.5 °C" }
 }
 
-test "anything else is refused" {
+test "a datagram that isn't a sensor, a counter and a reading is refused" {
   expect parse(each("", "fern", "fern 1", "fern 1 ", " 1 x", "fern  x", "fé 1 x")) is none
 }
 

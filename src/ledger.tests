@@ -30,7 +30,7 @@ test "after an unconfirmed event, the next has to be in order whether or not tha
   expect ledger_after([], [0, 100]).allowed() == counters(101, 27)
 }
 
-test "if no counter could be in order both ways, the last event that was sent decides" {
+test "if no counter is newer than both the last sent and the last confirmed, the last sent decides" {
   sent = u8(each(127, 128, 129))
   expect ledger_after([0], [100, sent]).allowed() == counters(sent + 1, 127)
 }

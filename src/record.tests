@@ -205,7 +205,7 @@ test "each line that's left out is counted where it would have been" (
 
 type Failures = List<Bool> where it.size <= 12
 
-test "so is each line whose write failed, if a later one succeeds" (
+test "each line whose write failed is counted in its place, if a later write succeeds" (
   steps: Steps,
   line_ms: LineMs,
   room: Room,

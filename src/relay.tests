@@ -226,7 +226,7 @@ test "a reading that's 64 past the newest held one is fresh, and is held in its 
   })
 }
 
-test "one that's 65 past it is dropped, like a copy, and cuts no hold short"
+test "a reading that's 65 past the newest held one is dropped, and cuts no hold short"
     with Pace = pace.new(1000) {
   after_first_reading(() => {
     send_together([100, 165, 0])

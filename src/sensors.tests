@@ -191,11 +191,11 @@ test "new sensors agree with a model that has no wrapping" (steps: List<Step>) {
   expect_agreement(steps + [:wait(20)])
 }
 
-test "sensors that have had a release agree with that model" (steps: List<Step>) {
+test "sensors that have had a release agree with a model that has no wrapping" (steps: List<Step>) {
   expect_agreement(Plant.all.map(plant => Step.near(plant, 0)) + [:wait(20)] + steps + [:wait(20)])
 }
 
-test "a sensor that's forgotten agrees with that model, whatever its next counter" {
+test "a forgotten sensor agrees with a model that has no wrapping, whatever its next counter" {
   start = [Step.near(:fern, 0), :wait(20), :near(:fern, each(1, 3)), :forget(:fern)]
   expect_agreement(start + [Step.anywhere(:fern, i8(each(-128..128))), :wait(19), :wait(1)])
 }

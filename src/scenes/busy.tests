@@ -17,7 +17,7 @@ test "a busy collector gets the same event again after a pause" {
   })
 }
 
-test "after `busy`, only that sensor waits, and the fifth gets a warning" {
+test "after `busy`, only that sensor waits, and an event's fifth `busy` gets a warning" {
   with_status(rate: 100, () => {
     since = checkpoint()
     Collector.set_busy_for("moss")

@@ -114,7 +114,7 @@ test "forgetting ends a sensor's holds, and a new first event waits out a whole 
   })
 }
 
-test "events from before still go to the collector first, but aren't counted or compared" {
+test "events from before a `forget` still go to the collector first, but aren't counted or compared" {
   with_status(collector: scenarios.no_service, () => {
     since = checkpoint()
     open_collector()

@@ -59,7 +59,7 @@ test "no sensor falls silent during a shutdown" {
   })
 }
 
-test "nor does one whose time runs out just as a suspended relay gets its stop signal" {
+test "a sensor doesn't fall silent if its time runs out as a suspended relay gets its stop signal" {
   with_relay("--rate 5 --hold 0s --silence 1s", () => {
     since = checkpoint()
     send(["fern 1 a"])
