@@ -1,7 +1,8 @@
 // A collector that answers `busy`.
 import server/scenarios { checkpoint, send_sigterm, wait }
 import ./rig {
-  Collector, answer, ask, open_collector, records, send, send_events, with_relay, with_status,
+  Collector, answer, ask, forget, line_has, open_collector, records, send, send_events, with_relay,
+  with_status,
 }
 
 with scenarios, Collector = rig.RequestLog()
@@ -74,5 +75,39 @@ test "a stop reports an event that only gets `busy`, and those behind it" {
     expect Collector.confirmed() == ["fern 0"] and Collector.times_of("moss 0").size == 5
     expect records(since) == ["missing moss 0 shutdown", "missing moss 1 shutdown"]
     expect since.exit_codes() == [0] and checkpoint().at - stopped.at < 4000
+  })
+}
+
+test "an event that gets `busy` stays ahead of its sensor's others after a `forget`, uncounted" {
+  with_status(() => {
+    since = checkpoint()
+    Collector.set_busy_for("")
+    send_events("moss", [60, 61])
+    wait(200ms)
+    forget("moss")
+    send_events("moss", [0])
+    wait(700ms)
+    expect line_has("moss", ["accepted=1 forwarded=0 waiting=1 lost=0"])
+    expect Set.of(Collector.requests()).keys() == ["moss 60"]
+    Collector.set_busy_for(none)
+    wait(1s)
+    expect Collector.confirmed() == ["moss 60", "moss 61", "moss 0"]
+    expect line_has("moss", ["accepted=1 forwarded=1 waiting=0 lost=0"])
+    expect records(since) == ["forgotten moss"]
+  })
+}
+
+test "a try after `busy` that's still unanswered at a stop is unconfirmed" {
+  with_status(collector: scenarios.no_service, () => {
+    open_collector()
+    since = checkpoint()
+    send_events("fern", [0, 1])
+    expect answer("") == "fern 0 x\n" and answer("busy\n") == "fern 0 x\n"
+    wait(2s - 1ms * (checkpoint().at - since.at))
+    stopped = checkpoint()
+    send_sigterm()
+    expect since.exit_codes() == [0] and checkpoint().at - stopped.at < 4000
+    expect records(since) == ["missing fern 0 unconfirmed", "missing fern 1 shutdown"]
+    expect Net.write.calls.count(call => call.args.bytes.starts_with("fern ")) == 2
   })
 }

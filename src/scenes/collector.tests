@@ -1,8 +1,11 @@
 // Forwarding: the limit, outages, and requests that aren't confirmed.
-import server/scenarios { checkpoint, kill, wait, start }
-import ./rig { answer, close_collector, open_collector, records, send, with_relay }
+import server/scenarios { checkpoint, kill, start, wait }
+import ./rig {
+  Collector, answer, close_collector, line_has, open_collector, records, send, send_events,
+  with_relay, with_status,
+}
 
-with scenarios
+with scenarios, Collector = rig.RequestLog()
 
 test "--rate sets how many requests the collector gets in a second" {
   rate = each(1, 3)
@@ -149,5 +152,21 @@ test "an event isn't sent if the collector may have missed the one that put it i
       "missing fern 200 out_of_order",
       "missing fern 50 out_of_order",
     ]
+  })
+}
+
+test "`ok` may end with CRLF, but `OK` leaves the event unconfirmed, with a warning" {
+  with_status(collector: scenarios.no_service, () => {
+    open_collector()
+    since = checkpoint()
+    send_events("fern", [0, 1, 2])
+    expect answer("") == "fern 0 x\n" and answer("ok\r\n") == "fern 1 x\n"
+    expect answer("OK\n", limit: 50ms) == ""
+    close_collector()
+    open_collector()
+    expect answer("") == "fern 2 x\n" and answer("ok\r\n") == ""
+    expect records(since) == ["missing fern 1 unconfirmed"]
+    expect since.was_logged("the collector answered OK")
+    expect line_has("fern", ["accepted=3 forwarded=2 waiting=0 lost=1"])
   })
 }

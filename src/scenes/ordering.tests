@@ -1,8 +1,10 @@
 // Holds, copies and counter order.
 import server/scenarios { checkpoint, wait }
-import ./rig { answer, open_collector, records, repeater_a, send, with_relay }
+import ./rig {
+  Collector, answer, open_collector, records, repeater_a, send, with_relay, with_status,
+}
 
-with scenarios
+with scenarios, Collector = rig.RequestLog()
 
 test "a gap is recorded when the hold time ends, and its event is stale if it turns up" {
   with_relay(() => {
@@ -38,5 +40,17 @@ test "the collector gets each event once, in counter order" {
     send(["fern 254 a", "fern 253 z"])
     expect answer("ok\n") == "fern 0 c\n"
     expect answer("ok\n") == ""
+  })
+}
+
+test "a reading is forwarded as it came, its counter is a number, and capitals matter in a name" {
+  with_status(collector: scenarios.no_service, () => {
+    open_collector()
+    since = checkpoint()
+    send(["fern 007 21.5  °C", "Fern 7 x"])
+    expect answer("") == "fern 7 21.5  °C\n" and answer("ok\n") == "Fern 7 x\n"
+    send(["fern 7 y"])
+    expect answer("ok\n") == ""
+    expect records(since) == ["dropped fern 7 duplicate from {repeater_a}"]
   })
 }

@@ -5,6 +5,14 @@ import ./rig { Collector, addresses, before_start, exchange, host, run_collector
 
 with scenarios, Collector = rig.RequestLog()
 
+test "--rate is required, and must be above zero" {
+  rate = each("--rate 0", "")
+  before_start(() => {
+    result = scenarios.run_command("{addresses} {rate}")
+    expect result.exit_code == 2 and result.stdout == "" and result.stderr.contains("--rate")
+  })
+}
+
 test "--silence must be above zero" {
   silence = each("0s", "-1s")
   before_start(() => {
@@ -25,6 +33,14 @@ test "`status on` comes straight after `listening on`, with the real port" {
     }
 
     expect exchange(connection, "report\n") == []
+  })
+}
+
+test "if the sensors' port is taken, the relay doesn't start" {
+  before_start(() => {
+    _taken = net.listen_udp(host, 8090) catch _ { panic("the port is free") }
+    result = scenarios.run_command("{addresses} --rate 5")
+    expect result.exit_code == 1 and result.stdout == ""
   })
 }
 
