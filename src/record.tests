@@ -2,11 +2,10 @@
 import fake_net { Network }
 import net
 import rate_limit
-import settings
 import sim
 import system
 import tasks
-import test_peers { with_peers }
+import test_peers
 import ./backlog { Backlog }
 import ./forgets { Forgets }
 import ./helpers { Happening, read_record, texts }
@@ -14,9 +13,9 @@ import ./monitor { Monitor }
 import ./pace { Pace }
 import ./printer { Printer }
 import ./relay
+import ./simulations/rig { listen, open_mesh, run_relay }
 import ./spool { Spool }
 
-const host: Host = "127.0.0.1"
 const malformed_line = "malformed from 127.0.0.1"
 
 shared port Reader = SlowReader {
@@ -83,30 +82,31 @@ fn is_prompt(effect: Happening, cause: Happening) -> Bool {
   effect.text == cause.text and 0s <= effect.at - cause.at <= 1ms
 }
 
-// Runs the relay, and stops it when `traffic` returns. Returns the requests.
-fn run_relay(hold_time: Duration = 0s, traffic: concurrent fn(net.Socket)) -> List<Happening> {
-  socket = net.listen_udp(host, 8090)
-  :ok(mesh) = Udp.connect(host, 8090) else panic("the mesh is up")
-  address = settings.parse_peer(system.any_setting("127.0.0.1:9000")) else panic("it's an address")
+// Runs the relay with a collector that confirms at once, and returns what that was sent.
+fn requests_during(
+  hold_time: Duration = 0s,
+  traffic: concurrent fn(net.Socket),
+) -> List<Happening> {
+  socket = listen()
+  mesh = open_mesh()
   var requests = List<Happening>()
   start = Clock.now()
-  outcome = with_peers(
-    24h,
-    [test_peers.Server { port: 9000 }],
-    [],
-    (event, received) => {
-      line = test_peers.read_line(edit received) else return []
-      requests.push(Happening { at: start + 1ms * event.at_ms, text: line.utf8_lossy() })
+  end = run_relay(
+    socket,
+    hold: hold_time,
+    time_limit: 24h,
+    (event, request_line) => {
+      requests.push(Happening { at: start + 1ms * event.at_ms, text: request_line else return [] })
       [test_peers.send(0, "ok\n")]
     },
-    () => relay.run(socket, address, hold_time, () => {
+    () => {
       _ = tasks.sleep(1s)  // There are no turns before that.
       traffic(mesh)
-    }),
+    },
   )
 
   was_written = Stdout.write_unbuffered.calls.all(call => call.result is some(:done))
-  expect outcome.result == if was_written { relay.End.canceled } else { :record_failed }
+  expect end == if was_written { relay.End.canceled } else { :record_failed }
   requests
 }
 
@@ -137,7 +137,7 @@ fn play(steps: [Step]) -> List<Happening> {
     at += step.duration()
   }
 
-  requests = run_relay(
+  requests = requests_during(
     mesh => for i, step in steps {
       match step {
         :readings => for _ in 0..2 { expect Udp.write(mesh, "bay-{i} 0 x") is :sent }
@@ -168,7 +168,7 @@ test "however the reader dawdles, it gets every line with its own time, and hold
 
 test "a reader that pauses for 10 seconds holds up no reading, and then gets 5,000 lines" {
   start = Clock.now() + 1s
-  requests = run_relay(mesh => {
+  requests = requests_during(mesh => {
     Reader.stall(10s)
     for _ in 0..100 {
       send_all(mesh, List.filled(50, "hello"))
@@ -256,7 +256,7 @@ fn send_gaps(mesh: net.Socket) {
 
 test "a file loses no line, however many come at once" with Printer = printer.new(Spool(3)) {
   sim.set_max_delay(0ms)  // No other task runs during a write to a real file.
-  _ = run_relay(hold_time: 2s, mesh => {
+  _ = requests_during(hold_time: 2s, mesh => {
     send_gaps(mesh)
     _ = tasks.sleep(1m)
   })
@@ -267,7 +267,7 @@ test "a file loses no line, however many come at once" with Printer = printer.ne
 test "from a stop on, no line is left out, however long the reader takes"
     with Printer = printer.new(Spool(3)),
       Pace = pace.Pacer(rate_limit.WindowLimit { n: 1, per: 24h }) {
-  requests = run_relay(hold_time: 2s, mesh => {
+  requests = requests_during(hold_time: 2s, mesh => {
     Reader.stall(1h)
     for _ in 0..10 {
       send_all(mesh, ["hello"])
@@ -289,7 +289,7 @@ test "from a stop on, no line is left out, however long the reader takes"
 // With the record's queue full, the intake yields as it forgets, so requests come while it's busy.
 test "a stalled reader holds up no `forget`, and its line is counted"
     with Printer = printer.new(Spool(1)) {
-  _ = run_relay(mesh => {
+  _ = requests_during(mesh => {
     Reader.stall(1m)
     send_all(mesh, List.filled_by(12, i => "bay-{i} 0 x"))
     _ = tasks.sleep(1s)

@@ -4,18 +4,17 @@ import fake_net { Faults, Network }
 import rate_limit
 import sim
 import system { FakeStdout }
-import test_peers { with_peers }
+import test_peers
 import ./event { SensorName }
 import ./forgets { Forgets }
 import ./helpers { read_record, texts }
 import ./monitor { Monitor }
 import ./outbox
 import ./pace { Pace }
+import ./simulations/rig { collector_port, hold_time, listen, open_mesh, run_relay }
 import ./vitals { Counts }
 
-const host: Host = "127.0.0.1"
 const plants: List<Text> = ["fern", "moss"]
-const hold_time = 2s
 
 data Request { sensor: Text, number: Int, at_ms: Int }
 
@@ -58,7 +57,7 @@ fn counters_reported_missing(sensor: Str) -> List<Int> {
 
 // Returns the port that it was sent from.
 fn send_reading(sensor: Str, number: Int) -> ignorable Int {
-  :ok(socket) = Udp.connect(host, 8090) else panic("the mesh is up")
+  socket = open_mesh()
   _ = Udp.write(socket, "{sensor} {number % 256} {number}")
   LocalPort.of_socket(socket) else panic("an open socket has a port")
 }
@@ -70,10 +69,6 @@ fn was_received_from(port: Int) -> Bool {
 }
 
 fn was_recorded(text: Str) -> Bool { records().any(line => line.contains(text)) }
-
-fn collector_address() -> settings.Peer {
-  settings.parse_peer(system.any_setting("127.0.0.1:9000")) else panic("it's an address")
-}
 
 // Runs the relay until `traffic` returns.
 fn with_relay(socket: net.Socket, traffic: concurrent fn()) {
@@ -92,28 +87,20 @@ fn expected_end() -> End? {
 
 // The collector confirms each request after 5 ms.
 fn serve(socket: net.Socket, traffic: concurrent fn()) -> End? {
-  outcome = with_peers(
-    1h,
-    [test_peers.Server { port: 9000 }],
-    [],
-    (event, received) => {
-      line = test_peers.read_line(edit received) else return []
-      text = line.utf8_lossy()
-      [sensor, _, reading] = text.words().list()[..] else panic("a request has three words")
-      number = reading.to_int() else panic("a reading is a number")
-      Heard.add(Request { sensor, number, at_ms: event.at_ms })
-      [test_peers.send(5, "ok\n")]
-    },
-    () => run(socket, collector_address(), hold_time, traffic),
-  )
-  outcome.result
+  run_relay(socket, (event, request_line) => {
+    line = request_line else return []
+    [sensor, _, reading] = line.words().list()[..] else panic("a request has three words")
+    number = reading.to_int() else panic("a reading is a number")
+    Heard.add(Request { sensor, number, at_ms: event.at_ms })
+    [test_peers.send(5, "ok\n")]
+  }, traffic)
 }
 
 fn scarce_turns(n: Int) -> pace.Pacer { pace.Pacer(rate_limit.WindowLimit { n, per: 24h }) }
 
 // If a copy took one of the 24 turns, a real event would go without.
 test "a mesh that repeats and reorders costs one turn for each event" with Pace = scarce_turns(24) {
-  socket = net.listen_udp(host, 8090)
+  socket = listen()
   Network.set_faults(Faults { duplicates_per_1000: 600, max_datagram_delay_ms: 1500 })
   always(is_in_order_without_copies, () => simulate(only: [], () => with_relay(socket, () => {
     tasks.each_index(plants.size, i => {
@@ -132,7 +119,7 @@ test "a mesh that repeats and reorders costs one turn for each event" with Pace 
 }
 
 test "duplicates and stale events never ask for a turn" with Pace = pace.new(5) {
-  socket = net.listen_udp(host, 8090)
+  socket = listen()
   always(
     // Every datagram from the third on is a duplicate or is stale.
     () => Udp.write.calls.get(2) is not some(third)
@@ -151,7 +138,7 @@ test "duplicates and stale events never ask for a turn" with Pace = pace.new(5) 
 }
 
 test "no second has more requests than the collector allows" with Pace = pace.new(5) {
-  socket = net.listen_udp(host, 8090)
+  socket = listen()
   with_relay(socket, () => {
     for number in 0..20 {
       for sensor in plants { send_reading(sensor, number) }
@@ -167,7 +154,7 @@ test "no second has more requests than the collector allows" with Pace = pace.ne
 
 test "one lost datagram costs a fast sensor no other reading" with Pace = pace.new(1000) {
   is_new = each(false, true)
-  socket = net.listen_udp(host, 8090)
+  socket = listen()
   with_relay(socket, () => {
     send_reading("fern", 0)
     if not is_new { _ = tasks.sleep(3s) }
@@ -185,7 +172,7 @@ test "one lost datagram costs a fast sensor no other reading" with Pace = pace.n
 
 // Runs `traffic` once fern's counter 0 has been forwarded.
 fn after_first_reading(traffic: concurrent fn()) {
-  with_relay(net.listen_udp(host, 8090), () => {
+  with_relay(listen(), () => {
     send_reading("fern", 0)
     _ = tasks.sleep(3s)
     traffic()
@@ -261,15 +248,18 @@ test "however soon an idle connection is closed, the collector gets its rate and
 ) with Pace = pace.new(rate) {
   // The odd 50 ms keeps a hang-up from crossing a request, which would leave that one unconfirmed.
   idle_ms = 100 * idle_tenths + 50
-  socket = net.listen_udp(host, 8090)
   var times = List<Int>(), hang_up_at = 0
-  _ = with_peers(
-    1h,
-    [test_peers.Server { port: 9000, dials: (dial_delays + [0]).map(ms => :delay(ms)) }],
-    [],
-    (event, received) => {
+  server = test_peers.Server {
+    port: collector_port,
+    dials: (dial_delays + [0]).map(ms => :delay(ms)),
+  }
+
+  _ = run_relay(
+    listen(),
+    server: server,
+    (event, request_line) => {
       if event.kind is :timer and event.at_ms >= hang_up_at { return Answer.hang_up.steps() }
-      is_request = test_peers.read_line(edit received) is not none
+      is_request = request_line is not none
       if not is_request and event.kind is not :opened { return [] }
       hang_up_at = event.at_ms + idle_ms
       wake = test_peers.Step { after_ms: idle_ms, action: :wake }
@@ -277,10 +267,10 @@ test "however soon an idle connection is closed, the collector gets its rate and
       times.push(event.at_ms)
       [test_peers.send(0, "ok\n"), wake]
     },
-    () => run(socket, collector_address(), hold_time, () => {
+    () => {
       for number in 0..12 { send_reading("fern", number) }
       _ = tasks.sleep(2m)
-    }),
+    },
   )
 
   expect times.size == 12 and records().is_empty()
@@ -292,20 +282,17 @@ test "however soon an idle connection is closed, the collector gets its rate and
 
 // After a plain close, the system would go on trying to deliver the request.
 test "an unconfirmed request's connection is reset" with Pace = pace.new(5) {
-  socket = net.listen_udp(host, 8090)
   var endings = List<test_peers.EventKind>()
-  _ = with_peers(
-    1h,
-    [test_peers.Server { port: 9000 }],
-    [],
+  _ = run_relay(
+    listen(),
     (event, _) => {
       if event.kind is :ended | :reset { endings.push(event.kind) }
       []
     },
-    () => run(socket, collector_address(), hold_time, () => {
+    () => {
       send_reading("fern", 1)
       _ = tasks.sleep(20s)
-    }),
+    },
   )
 
   expect endings == [:reset] and was_recorded("missing fern 1 unconfirmed")
@@ -313,7 +300,7 @@ test "an unconfirmed request's connection is reset" with Pace = pace.new(5) {
 
 test "a connection that's closed as it opens is a failure, and costs no turn and no event"
     with Pace = scarce_turns(1) {
-  socket = net.listen_udp(host, 8090)
+  socket = listen()
   for _ in 0..5 { Net.peek.answer_next(:broken) }
   with_relay(socket, () => {
     send_reading("fern", 1)
@@ -327,21 +314,18 @@ test "a connection that's closed as it opens is a failure, and costs no turn and
 // A collector that hangs up on every request would otherwise lose events as fast as it has turns.
 test "a failing collector is tried less and less often, but at least every 10 seconds"
     with Pace = pace.new(5) {
-  socket = net.listen_udp(host, 8090)
   var times = List<Int>()
-  _ = with_peers(
-    1h,
-    [test_peers.Server { port: 9000 }],
-    [],
-    (event, received) => {
-      _ = test_peers.read_line(edit received) else return []
+  _ = run_relay(
+    listen(),
+    (event, request_line) => {
+      if request_line is none { return [] }
       times.push(event.at_ms)
       if times.size == 41 { Answer.ok.steps() } else { Answer.hang_up.steps() }
     },
-    () => run(socket, collector_address(), hold_time, () => {
+    () => {
       for number in 0..43 { send_reading("fern", number) }
       _ = tasks.sleep(10m)
-    }),
+    },
   )
 
   expect times.size == 43 and every i in 1..times.size { times[i] - times[i - 1] <= 10_010 }
@@ -352,7 +336,7 @@ test "a failing collector is tried less and less often, but at least every 10 se
 }
 
 test "if the sensors' socket fails, what's held is still forwarded" with Pace = pace.new(5) {
-  socket = net.listen_udp(host, 8090)
+  socket = listen()
   end = serve(socket, () => {
     send_reading("fern", 1)
     _ = tasks.sleep(100ms)
@@ -367,7 +351,7 @@ test "if the sensors' socket fails, what's held is still forwarded" with Pace = 
 
 test "whatever befalls the collector, each event is forwarded or reported missing"
     with Pace = pace.new(5) {
-  socket = net.listen_udp(host, 8090)
+  socket = listen()
   sent = [2, 1, 2, 5, 4, 1].map(number => (number, send_reading("fern", number)))
   always(is_in_order_without_copies, () => simulate(() => with_relay(socket, () => {
     _ = tasks.sleep(100ms * (1 + Sim.below(300)))
@@ -448,25 +432,23 @@ fn play(
   answers: [Answer],
   forget_at: [Position] = [],
 ) -> List<Exchange> {
-  socket = net.listen_udp(host, 8090)
-  :ok(mesh) = Udp.connect(host, 8090) else panic("the mesh is up")
+  socket = listen()
+  mesh = open_mesh()
   var exchanges = List<Exchange>(), asked_at = 0
-  outcome = with_peers(
-    1h,
-    [test_peers.Server { port: 9000 }],
-    [],
-    (event, received) => {
+  end = run_relay(
+    socket,
+    (event, request_line) => {
       // After `busy_and_leave` it closes the connection if that's idle, as a collector may.
       is_idle = exchanges.last()?.answer == :busy_and_leave and event.at_ms - asked_at >= 505
       if event.kind is :timer and is_idle { return Answer.hang_up.steps() }
-      line = test_peers.read_line(edit received) else return []
+      line = request_line else return []
       asked_at = event.at_ms
       request = sent_as(line, datagrams) else panic("the collector only gets what a sensor sent")
       answer = answers.get(exchanges.size) else :ok
       exchanges.push(Exchange { request, answer })
       answer.steps()
     },
-    () => run(socket, collector_address(), hold_time, () => {
+    () => {
       for i, step in steps {
         if forget_at.any(at => at == i) { expect forgets.ask("fern") is not none }
         if datagrams[i] is some(datagram) { expect Udp.write(mesh, datagram.line()) is :sent }
@@ -474,10 +456,10 @@ fn play(
       }
 
       _ = tasks.sleep(10m)
-    }),
+    },
   )
 
-  expect outcome.result == :canceled
+  expect end == :canceled
 
   // The collector never sees a request that crosses with such a close.
   written = Net.write.calls.filter_map(call => sent_as(call.args.bytes.trim(), datagrams))
@@ -619,15 +601,14 @@ type BusyPlan = List<BusyCounts> where it.size <= 5
 
 // Every event is released before the first turn. Returns the requests, each with its answer.
 fn play_busy(plan: BusyPlan) -> List<(Request, Answer)> {
-  socket = net.listen_udp(host, 8090)
-  :ok(mesh) = Udp.connect(host, 8090) else panic("the mesh is up")
+  socket = listen()
+  mesh = open_mesh()
   var exchanges = List<(Request, Answer)>()
-  _ = with_peers(
-    1h,
-    [test_peers.Server { port: 9000 }],
-    [],
-    (event, received) => {
-      line = (test_peers.read_line(edit received) else return []).utf8_lossy()
+  _ = run_relay(
+    socket,
+    hold: 100ms,
+    (event, request_line) => {
+      line = request_line else return []
       [sensor, counter, reading] = line.words().list()[..] else panic("a request has three words")
       number = counter.to_int() else panic("a counter is a number")
       tries =
@@ -636,7 +617,7 @@ fn play_busy(plan: BusyPlan) -> List<(Request, Answer)> {
       exchanges.push((Request { sensor, number, at_ms: event.at_ms }, answer))
       answer.steps()
     },
-    () => run(socket, collector_address(), 100ms, () => {
+    () => {
       for sensor, counts in plan {
         for counter, count in counts {
           expect Udp.write(mesh, "bay-{sensor} {counter} {count}") is :sent
@@ -644,7 +625,7 @@ fn play_busy(plan: BusyPlan) -> List<(Request, Answer)> {
       }
 
       _ = tasks.sleep(10m)
-    }),
+    },
   )
 
   exchanges
@@ -703,20 +684,23 @@ test "whatever its outage was, a collector that's up at a stop gets all that's w
   stop_tenths: Tenths,
 ) with Pace = pace.new(1000) {
   back_at = 3000 + 100 * length
-  socket = net.listen_udp(host, 8090)
-  _ = with_peers(
-    1h,
-    [test_peers.Server { port: 9000, opens_at_ms: if outage is :refuses { back_at } else { 0 } }],
-    [],
-    (event, received) => {
-      _ = test_peers.read_line(edit received) else return []
+  server = test_peers.Server {
+    port: collector_port,
+    opens_at_ms: if outage is :refuses { back_at } else { 0 },
+  }
+
+  _ = run_relay(
+    listen(),
+    server: server,
+    (event, request_line) => {
+      if request_line is none { return [] }
       if event.at_ms >= back_at { return Answer.ok.steps() }
       if outage is :hangs_up { Answer.hang_up.steps() } else { Answer.nonsense.steps() }
     },
-    () => run(socket, collector_address(), hold_time, () => {
+    () => {
       for number in 0..30 { send_reading("fern", number) }
       _ = tasks.sleep(1ms * back_at - 1s + 100ms * stop_tenths)
-    }),
+    },
   )
 
   counts = counts_of("fern")
