@@ -6,15 +6,16 @@ import sim
 import system
 import tasks
 import test_peers
-import ./backlog { Backlog }
-import ./forgets { Forgets }
-import ./helpers { Happening, read_record, texts }
-import ./monitor { Monitor }
-import ./pace { Pace }
-import ./printer { Printer }
-import ./relay
-import ./simulations/rig { listen, open_mesh, run_relay }
-import ./spool { Spool }
+import /src/backlog { Backlog }
+import /src/forgets { Forgets }
+import /src/helpers { Happening, read_record, texts }
+import /src/monitor { Monitor }
+import /src/pace { Pace }
+import /src/printer { Printer }
+import /src/record
+import /src/relay
+import /src/spool { Spool }
+import ./rig { listen, open_mesh, run_relay }
 
 const malformed_line = "malformed from 127.0.0.1"
 
@@ -316,7 +317,7 @@ test "however many lines a stalled reader misses, other tasks don't get a turn f
   var turns = 0
   tasks.cancel_when(
     () => while tasks.sleep(0s) is :woke { turns += 1 },
-    () => for _ in 0..count { forgotten("fern") },
+    () => for _ in 0..count { record.forgotten("fern") },
   )
 
   expect turns <= 2
