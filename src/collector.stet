@@ -18,18 +18,16 @@ const max_answer_size = 256
 const rest_after_busy = 1s
 const busy_answers_before_warning = 5
 
-type Answer = stored | busy | unknown
-
 // What came of one try at forwarding an event.
 type Outcome = stored | busy | missing(record.Cause)
 
 fn Outcome.may_be_stored(self) -> Bool { self is :stored | :missing(:unconfirmed) }
 
-type Link {
-  address: settings.Peer,
-  connection: net.Conn? = none,
-  busy_counts: Map<SensorName, Size> = Map(),  // of the events that are waiting for another try
-}
+type Link { address: settings.Peer, connection: net.Conn? = none }
+
+// How often each event that's waiting for another try has had `busy`. A sensor's next request after
+// `busy` has the same event, so it only needs one count.
+type BusyCounts { by_sensor: Map<SensorName, Size> = Map() }
 
 // Runs until the backlog is closed and empty, or the task is canceled.
 pub fn run(address: settings.Peer) {
@@ -61,7 +59,7 @@ pub fn run(address: settings.Peer) {
     }
   }
 
-  var link = Link { address }, ledger = Ledger()
+  var link = Link { address }, ledger = Ledger(), busy_counts = BusyCounts {}
   while backlog.next() is some(item) {
     // The ledger has the counter that was sent last for each sensor.
     invariant after Link.deliver(_, earlier) returned outcome {
@@ -72,7 +70,7 @@ pub fn run(address: settings.Peer) {
     }
 
     match item {
-      :event(event) => forward(event, edit link, edit ledger)
+      :event(event) => forward(event, edit link, edit ledger, edit busy_counts)
       :forgotten(sensor) => ledger.forget(sensor)
     }
   }
@@ -86,7 +84,7 @@ spec fn was_sent_since(sensor: SensorName) -> Bool {
 }
 
 // Has the collector store the event, or puts it back for another try, or else reports it missing.
-fn forward(event: Event, edit link: Link, edit ledger: Ledger) {
+fn forward(event: Event, edit link: Link, edit ledger: Ledger, edit busy_counts: BusyCounts) {
   // It's put back exactly if the collector said that it didn't take it.
   claim Backlog.put_back.calls.size == if ask returned :busy { 1 } else { 0 }
   claim before Backlog.put_back(kept, _) { kept == event }
@@ -100,7 +98,7 @@ fn forward(event: Event, edit link: Link, edit ledger: Ledger) {
   // The ledger decides whether it's sent, and is told what came of that.
   claim before Link.deliver(_, sent) { sent == event }
   claim Link.deliver.calls.size == if (old ledger).allows(event) { 1 } else { 0 }
-  claim Ledger.note_sent called == (ask returned :stored or ask returned :unknown)
+  claim Ledger.note_sent called == (ask returned :stored or ask returned :missing(_))
   claim before Ledger.note_sent(_, noted, is_confirmed) {
     noted == event and is_confirmed == Link.deliver returned :stored
   }
@@ -118,6 +116,7 @@ fn forward(event: Event, edit link: Link, edit ledger: Ledger) {
     :missing(:out_of_order)
   }
 
+  busy_counts.note(event, outcome)
   if outcome.may_be_stored() { ledger.note_sent(event, is_confirmed: outcome is :stored) }
   match outcome {
     :stored => count_outcome(event.sensor, :forwarded)
@@ -126,6 +125,18 @@ fn forward(event: Event, edit link: Link, edit ledger: Ledger) {
       count_outcome(event.sensor, :lost)
       record.missing(event.sensor, [event.counter], cause)
     }
+  }
+}
+
+// Warns once of an event that keeps getting `busy`.
+fn BusyCounts.note(edit self, event: Event, outcome: Outcome) {
+  earlier = @by_sensor.swap_remove(event.sensor) else 0
+  if outcome is not :busy { return }
+  count = Size.of(earlier + 1) else panic("no count of answers is that large")
+  @by_sensor[event.sensor] = count
+  if count == busy_answers_before_warning {
+    label: Text = "{event.sensor} {event.counter}"
+    Log.line("the collector keeps answering busy to {label}")
   }
 }
 
@@ -156,80 +167,67 @@ fn Link.deliver(edit self, event: Event) -> Outcome {
   // It's never sent again from here, where that would keep the other sensors waiting.
   claim ask.calls.size <= 1
   claim (result is :stored) == ask returned :stored and (result is :busy) == ask returned :busy
-  claim (result is :missing(:unconfirmed)) == ask returned :unknown
+  claim (result is :missing(:unconfirmed)) == ask returned :missing(_)
   claim result is :stored | :busy | :missing(:unconfirmed | :shutdown)
 
-  loop {
-    // All the waiting comes before connecting, since the collector may hang up on an idle
-    // connection. The turn is taken after it, so that it counts from when the request goes out.
-    if not pace.wait_until_free() { return :missing(:shutdown) }
-    @connect()
-    if tasks.is_canceled() { return :missing(:shutdown) }
-    connection = @connection else continue
-    if not Pace.try_take() {
-      panic("a free turn stays free, since no other task takes turns")
-    }
-
-    answer = ask(connection, event)
-    if answer is :unknown {
-      // A reset discards what's unsent, which could otherwise arrive after later events.
-      Net.reset_on_close(connection)
-      @back_off()
-    } else {
-      Pace.recover()
-    }
-
-    @count_busy(event, answer)
-    return match answer {
-      :stored => :stored
-      :busy => :busy
-      :unknown => :missing(:unconfirmed)
-    }
+  // The turn is taken last, so that it counts from when the request goes out.
+  connection = @wait_for_connection() else return :missing(:shutdown)
+  if not Pace.try_take() {
+    panic("a free turn stays free, since no other task takes turns")
   }
+
+  outcome = ask(connection, event)
+  if outcome is :missing(_) {
+    // A reset discards what's unsent, which could otherwise arrive after later events.
+    net.reset(connection)
+    Pace.back_off()
+  } else {
+    @connection = connection
+    Pace.recover()
+  }
+
+  outcome
 }
 
-// After `busy`, a sensor's next request has the same event, so it only needs one count.
-fn Link.count_busy(edit self, event: Event, answer: Answer) {
-  earlier = @busy_counts.swap_remove(event.sensor) else 0
-  if answer is not :busy { return }
-  count = Size.of(earlier + 1) else panic("no count of answers is that large")
-  @busy_counts[event.sensor] = count
-  if count == busy_answers_before_warning {
-    label: Text = "{event.sensor} {event.counter}"
-    Log.line("the collector keeps answering busy to {label}")
+// Waits until a turn is free and there's a connection to use it on, and takes that out of the link.
+// Returns none if the task is canceled first.
+fn Link.wait_for_connection(edit self) -> net.Conn? {
+  // All the waiting comes before connecting, since the collector may hang up on an idle connection.
+  while pace.wait_until_free() {
+    @connect()
+    if tasks.is_canceled() { break }
+    if @connection.take() is some(connection) { return connection }
   }
+
+  none
 }
 
 // The collector only speaks when it's asked, so any input here is a hang-up or a stray answer.
 fn is_usable(connection: net.Conn) -> Bool { Net.peek(connection) is :quiet }
 
-// Makes one attempt, unless there's a usable connection already. If that fails, there's none.
+// Makes one attempt, unless there's a usable connection already. If that fails, there's none,
+// and the next attempt is put off.
 fn Link.connect(edit self) {
   if @connection is some(connection) and is_usable(connection) { return }
   @connection = none
   connection = net.connect(@address.host, @address.port) catch e {
     if not tasks.is_canceled() { Log.line("can't reach the collector: {e}") }
-    return @back_off()
+    return Pace.back_off()
   }
 
   if not is_usable(connection) {
     Log.line("the collector hung up or spoke before it was asked")
-    return @back_off()
+    return Pace.back_off()
   }
 
   @connection = connection
 }
 
-// Drops the connection, and puts off the next attempt.
-fn Link.back_off(edit self) {
-  @connection = none
-  Pace.back_off()
-}
-
-fn ask(socket: net.Conn, event: Event) -> Answer {
+fn ask(socket: net.Conn, event: Event) -> Outcome {
   claim listener.Connection.send.calls.size <= 1
   claim before listener.Connection.send(_, request) { request == "{event.line()}\n" }
   claim (result is :stored) == was_answered("ok") and (result is :busy) == was_answered("busy")
+  claim result is :stored | :busy | :missing(:unconfirmed)
 
   line = tasks.limit_waits(answer_timeout, () => {
     var connection = listener.wrap_outgoing(socket.id(), answer_timeout)
@@ -237,13 +235,13 @@ fn ask(socket: net.Conn, event: Event) -> Answer {
     connection.read_line(max_answer_size)
   }) catch reason {
     Log.line("the collector didn't answer: {reason}")
-    return :unknown
+    return :missing(:unconfirmed)
   }
 
   if line == "ok" { return :stored }
   if line == "busy" { return :busy }
   Log.line("the collector answered {line.utf8_lossy()}")
-  :unknown
+  :missing(:unconfirmed)
 }
 
 spec fn was_answered(word: Str) -> Bool {
