@@ -105,8 +105,8 @@ fn forward(event: Event, edit link: Link, edit ledger: Ledger, edit busy_counts:
 
   // Unless it's put back, it's counted once, and as forwarded exactly if the collector confirmed
   // it.
-  claim count_outcome.calls.size == if ask returned :busy { 0 } else { 1 }
-  claim before count_outcome(sensor, fact) {
+  claim count_unless_forgotten.calls.size == if ask returned :busy { 0 } else { 1 }
+  claim before count_unless_forgotten(sensor, fact) {
     sensor == event.sensor and fact == if ask returned :stored { Fact.forwarded } else { :lost }
   }
 
@@ -119,13 +119,25 @@ fn forward(event: Event, edit link: Link, edit ledger: Ledger, edit busy_counts:
   busy_counts.note(event, outcome)
   if outcome.may_be_stored() { ledger.note_sent(event, is_confirmed: outcome is :stored) }
   match outcome {
-    :stored => count_outcome(event.sensor, :forwarded)
+    :stored => count_unless_forgotten(event.sensor, :forwarded)
     :busy => Backlog.put_back(event, Clock.monotonic() + rest_after_busy)
-    :missing(cause) => {
-      count_outcome(event.sensor, :lost)
-      record.missing(event.sensor, [event.counter], cause)
-    }
+    :missing(cause) => report_lost(event, cause)
   }
+}
+
+// Gives up on the event that left the backlog last.
+pub fn report_lost(event: Event, cause: record.Cause) {
+  count_unless_forgotten(event.sensor, :lost)
+  record.missing(event.sensor, [event.counter], cause)
+}
+
+// Counts the sensor's event that left the backlog last, unless its counts have been forgotten.
+fn count_unless_forgotten(sensor: SensorName, fact: Fact) {
+  claim Monitor.note.calls.size == if Backlog.has_mark(sensor) returned false { 1 } else { 0 }
+  claim Backlog.has_mark(sensor) called
+  claim before Monitor.note(noted, what) { noted == sensor and what == fact }
+
+  if not Backlog.has_mark(sensor) { _ = Monitor.note(sensor, fact) }
 }
 
 // Warns once of an event that keeps getting `busy`.
@@ -138,15 +150,6 @@ fn BusyCounts.note(edit self, event: Event, outcome: Outcome) {
     label: Text = "{event.sensor} {event.counter}"
     Log.line("the collector keeps answering busy to {label}")
   }
-}
-
-// Counts the sensor's event that left the backlog last, unless its counts have been forgotten.
-pub fn count_outcome(sensor: SensorName, fact: Fact) {
-  claim Monitor.note.calls.size == if Backlog.has_mark(sensor) returned false { 1 } else { 0 }
-  claim Backlog.has_mark(sensor) called
-  claim before Monitor.note(noted, what) { noted == sensor and what == fact }
-
-  if not Backlog.has_mark(sensor) { _ = Monitor.note(sensor, fact) }
 }
 
 // Sends one request, once there's a turn and a connection.

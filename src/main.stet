@@ -36,8 +36,14 @@ claim never uses collector.ask except [collector.Link.deliver]
 claim never uses Net.write except [collector.ask, client.Client.send]
 claim never uses ledger.Ledger.note_sent except [collector.forward]
 claim never uses record.missing except [intake.pass_on, collector.forward, relay.report_leftovers]
-claim never uses Monitor.note except [intake.take_in, intake.pass_on, collector.count_outcome]
-claim never uses collector.count_outcome except [collector.forward, relay.report_leftovers]
+
+claim never uses Monitor.note except [
+  intake.take_in,
+  intake.pass_on,
+  collector.count_unless_forgotten,
+]
+
+claim never uses collector.count_unless_forgotten except [collector.forward, relay.report_leftovers]
 claim never uses client.Client.send except [status.run]
 
 // There's one way to have a sensor forgotten, too.

@@ -82,15 +82,13 @@ fn report_leftovers() {
   }
 
   // Each is counted once, as lost.
-  claim collector.count_outcome.calls.size == popped_event_count()
-  claim before collector.count_outcome(sensor, fact) {
+  claim collector.count_unless_forgotten.calls.size == popped_event_count()
+  claim before collector.count_unless_forgotten(sensor, fact) {
     last Backlog.pop returned some(:event(event)) and sensor == event.sensor and fact is :lost
   }
 
   while Backlog.pop(MonotonicTime.distant_future()) is some(item) {
-    :event(event) = item else continue
-    collector.count_outcome(event.sensor, :lost)
-    record.missing(event.sensor, [event.counter], :shutdown)
+    if item is :event(event) { collector.report_lost(event, :shutdown) }
   }
 }
 
