@@ -16,10 +16,32 @@ pub spec fn Item.sensor(self) -> SensorName {
 
 spec fn events_in(items: [Item]) -> Int { items.count(item => item is :event(_)) }
 
+// An event that was put back, and when its sensor may go again.
+data Retry { event: Event, rest_end: MonotonicTime }
+
+// One sensor's queue. A retry goes ahead of the items, and doesn't count toward `max_per_sensor`.
 type Queue {
+  retry: Retry? = none,
   items: Deque<Item> = Deque(),
-  event_count: Size = 0,
-  rest_end: MonotonicTime? = none,  // if its first item was put back
+  event_count: Size = 0,  // of the items
+}
+  claim @event_count == events_in(@items.into_list())
+
+spec fn Queue.waiting(self) -> [Item] {
+  if @retry is some(retry) {
+    [Item.event(retry.event)] + @items.into_list()
+  } else {
+    @items.into_list()
+  }
+}
+
+fn Queue.is_empty(self) -> Bool { @retry is none and @items.is_empty() }
+
+fn Queue.pop(edit self) -> Item {
+  if @retry.take() is some(retry) { return :event(retry.event) }
+  item = @items.pop_front() else panic("no queue is empty")
+  if item is :event(_) { @event_count -= 1 }
+  item
 }
 
 data Rest { sensor: SensorName, end: MonotonicTime }
@@ -39,26 +61,32 @@ pub type Outbox {
   // pile up while the collector is away.
   pub readonly unmarked: Set<SensorName> = Set(),
 }
-  claim @size == @queues.values().sum(queue => queue.event_count)
+  claim @size
+    == @queues.values().sum(queue => queue.event_count + if queue.retry is none { 0 } else { 1 })
   claim @size <= @limits.max_events + 1  // An event is put back even if its room has been taken.
   claim is_heap(@passed_over.items(), ends_sooner)
-  claim every _, queue in @queues { queue.event_count == events_in(queue.items.into_list()) }
   claim every sensor, queue in @queues {
-    not queue.items.is_empty()
+    not queue.is_empty()
       and (@rotation.has(sensor)
-        or (queue.rest_end is some(end) and @passed_over.items().has(Rest { sensor, end })))
+        or (queue.retry is some(retry)
+          and @passed_over.items().has(Rest { sensor, end: retry.rest_end })))
       and queue.items.all(item => item.sensor() == sensor)
+      and (queue.retry is not some(retry) or retry.event.sensor == sensor)
   }
 
 pub fn Outbox.new(limits: Limits = Limits {}) -> Outbox { Outbox { limits } }
 
 // A sensor's waiting items, oldest first.
 pub spec fn Outbox.waiting(self, sensor: SensorName) -> [Item] {
-  if @queues.get(sensor) is some(queue) { queue.items.into_list() } else { [] }
+  if @queues.get(sensor) is some(queue) { queue.waiting() } else { [] }
 }
 
-// None unless the sensor's first item was put back.
-pub fn Outbox.rest_end(self, sensor: SensorName) -> MonotonicTime? { @queues.get(sensor)?.rest_end }
+pub fn Outbox.has_retry(self, sensor: SensorName) -> Bool { @queues.get(sensor)?.retry is not none }
+
+// When the sensor may go again, if it has a retry.
+pub fn Outbox.rest_end(self, sensor: SensorName) -> MonotonicTime? {
+  @queues.get(sensor)?.retry?.rest_end
+}
 
 pub spec fn Outbox.is_resting(self, sensor: SensorName, now: MonotonicTime) -> Bool {
   @rest_end(sensor) is some(end) and now < end
@@ -66,12 +94,23 @@ pub spec fn Outbox.is_resting(self, sensor: SensorName, now: MonotonicTime) -> B
 
 pub fn Outbox.is_empty(self) -> Bool { @queues.is_empty() }
 
-// Returns false if there's no room for the event. One that was put back takes none of its sensor's.
+// Returns the sensor's queue, for the caller to add to. A new one joins the rotation, at the back.
+fn queue_for(
+  edit queues: Map<SensorName, Queue>,
+  edit rotation: Deque<SensorName>,
+  sensor: SensorName,
+) -> edit Queue {
+  edit queue = queues.get_or_insert(sensor, Queue {})
+  if queue.is_empty() { rotation.push_back(sensor) }
+  queue
+}
+
+// Returns false if there's no room for the event.
 pub fn Outbox.push(edit self, event: Event) -> Bool {
-  spec put_back = if (old self).rest_end(event.sensor) is none { 0 } else { 1 }
+  spec retry_count = if (old self).has_retry(event.sensor) { 1 } else { 0 }
   claim result
     == (old @size < @limits.max_events
-      and events_in((old self).waiting(event.sensor)) - put_back < @limits.max_per_sensor)
+      and events_in((old self).waiting(event.sensor)) - retry_count < @limits.max_per_sensor)
   claim every sensor: SensorName {
     @waiting(sensor)
       == (old self).waiting(sensor)
@@ -84,19 +123,14 @@ pub fn Outbox.push(edit self, event: Event) -> Bool {
 
   claim every sensor: SensorName { @rest_end(sensor) == (old self).rest_end(sensor) }
 
-  queued = @queues.get(event.sensor)?.room_taken() else 0
+  queued = @queues.get(event.sensor)?.event_count else 0
   if @size >= @limits.max_events or queued >= @limits.max_per_sensor { return false }
-  edit queue = @queues.get_or_insert(event.sensor, Queue {})
-  if queue.items.is_empty() { @rotation.push_back(event.sensor) }
+  edit queue = queue_for(edit @queues, edit @rotation, event.sensor)
   queue.items.push_back(:event(event))
   queue.event_count += 1
   @size += 1
   @unmarked.add(event.sensor)
   true
-}
-
-fn Queue.room_taken(self) -> Int {
-  if @rest_end is none { @event_count } else { @event_count - 1 }
 }
 
 // Takes back the event that left last, and has its sensor rest until `rest_end`.
@@ -112,15 +146,12 @@ pub fn Outbox.put_back(edit self, event: Event, rest_end: MonotonicTime) {
     }
   }
 
-  if @size > @limits.max_events or @rest_end(event.sensor) is not none {
+  if @size > @limits.max_events or @has_retry(event.sensor) {
     panic("only the event that left last is put back")
   }
 
-  edit queue = @queues.get_or_insert(event.sensor, Queue {})
-  if queue.items.is_empty() { @rotation.push_back(event.sensor) }
-  queue.items.push_front(:event(event))
-  queue.event_count += 1
-  queue.rest_end = rest_end
+  edit queue = queue_for(edit @queues, edit @rotation, event.sensor)
+  queue.retry = Retry { event, rest_end }
   @size += 1
 }
 
@@ -139,8 +170,7 @@ pub fn Outbox.forget(edit self, sensor: SensorName) {
   claim every other: SensorName { @rest_end(other) == (old self).rest_end(other) }
 
   if not @unmarked.swap_remove(sensor) { return }
-  edit queue = @queues.get_or_insert(sensor, Queue {})
-  if queue.items.is_empty() { @rotation.push_back(sensor) }
+  edit queue = queue_for(edit @queues, edit @rotation, sensor)
   queue.items.push_back(:forgotten(sensor))
 }
 
@@ -183,14 +213,9 @@ pub fn Outbox.pop(edit self, now: MonotonicTime) -> Item? {
   @pass_over_resting(now)
   sensor = try @rotation.pop_front()
   edit queue = @queues.get(sensor) else panic("a sensor in the rotation has a queue")
-  item = queue.items.pop_front() else panic("no queue is empty")
-  queue.rest_end = none
-  if item is :event(_) {
-    queue.event_count -= 1
-    @size -= 1
-  }
-
-  if queue.items.is_empty() {
+  item = queue.pop()
+  if item is :event(_) { @size -= 1 }
+  if queue.is_empty() {
     _ = @queues.swap_remove(sensor)
   } else if item is :event(_) {
     @rotation.push_back(sensor)
