@@ -1,11 +1,12 @@
-// Hands released events from the task that receives them to the task that forwards them.
+// Hands released events from the task that receives them to the task that forwards them. The rules
+// are in backlog_queues.stet, and this adds the waiting and waking.
 import tasks
+import ./backlog_queues { BacklogQueues, Item, Limits }
 import ./event { Event, SensorName }
-import ./outbox { Item, Limits, Outbox }
 
 const changed = tasks.Notify.new()
 
-pub shared port Backlog = Channel {
+pub shared port Backlog = SharedBacklog {
   push,
   put_back,
   forget,
@@ -16,55 +17,58 @@ pub shared port Backlog = Channel {
   is_done,
 }
 
-pub type Channel { outbox: Outbox, is_closed: Bool = false }
+pub type SharedBacklog { queues: BacklogQueues, is_closed: Bool = false }
 
-pub fn new(limits: Limits = Limits {}) -> Channel { Channel { outbox: Outbox(limits) } }
+pub fn new(limits: Limits = Limits {}) -> SharedBacklog {
+  SharedBacklog { queues: BacklogQueues(limits) }
+}
 
 // Returns false if there's no room for the event.
-pub fn Channel.push(edit self, event: Event) -> Bool {
-  claim Outbox.push.calls.size == 1 and Outbox.push(event: event) returned result
+pub fn SharedBacklog.push(edit self, event: Event) -> Bool {
+  claim BacklogQueues.push.calls.size == 1 and BacklogQueues.push(event: event) returned result
 
   changed.wake_all()
-  @outbox.push(event)
+  @queues.push(event)
 }
 
 // Only the task that takes items calls this, so there's nobody to wake.
-pub fn Channel.put_back(edit self, event: Event, rest_end: MonotonicTime) {
-  claim Outbox.put_back.calls.size == 1 and Outbox.put_back(event: event, rest_end: rest_end) called
+pub fn SharedBacklog.put_back(edit self, event: Event, rest_end: MonotonicTime) {
+  claim BacklogQueues.put_back.calls.size == 1
+    and BacklogQueues.put_back(event: event, rest_end: rest_end) called
 
-  @outbox.put_back(event, rest_end)
+  @queues.put_back(event, rest_end)
 }
 
-pub fn Channel.forget(edit self, sensor: SensorName) {
-  claim Outbox.forget.calls.size == 1 and Outbox.forget(sensor: sensor) called
+pub fn SharedBacklog.forget(edit self, sensor: SensorName) {
+  claim BacklogQueues.forget.calls.size == 1 and BacklogQueues.forget(sensor: sensor) called
 
   changed.wake_all()
-  @outbox.forget(sensor)
+  @queues.forget(sensor)
 }
 
-pub fn Channel.has_mark(self, sensor: SensorName) -> Bool {
-  claim Outbox.has_mark(sensor: sensor) returned result
+pub fn SharedBacklog.has_mark(self, sensor: SensorName) -> Bool {
+  claim BacklogQueues.has_mark(sensor: sensor) returned result
 
-  @outbox.has_mark(sensor)
+  @queues.has_mark(sensor)
 }
 
-pub fn Channel.pop(edit self, now: MonotonicTime) -> Item? {
-  claim Outbox.pop.calls.size == 1 and Outbox.pop(now: now) returned result
+pub fn SharedBacklog.pop(edit self, now: MonotonicTime) -> Item? {
+  claim BacklogQueues.pop.calls.size == 1 and BacklogQueues.pop(now: now) returned result
 
-  @outbox.pop(now)
+  @queues.pop(now)
 }
 
-pub fn Channel.next_due(self) -> MonotonicTime? { @outbox.next_due() }
+pub fn SharedBacklog.next_due(self) -> MonotonicTime? { @queues.next_due() }
 
 // Says that no more events will come.
-pub fn Channel.close(edit self) {
-  claim identical(@outbox, old @outbox)
+pub fn SharedBacklog.close(edit self) {
+  claim identical(@queues, old @queues)
 
   @is_closed = true
   changed.wake_all()
 }
 
-pub fn Channel.is_done(self) -> Bool { @is_closed and @outbox.is_empty() }
+pub fn SharedBacklog.is_done(self) -> Bool { @is_closed and @queues.is_empty() }
 
 // Waits for an item. Returns none once the backlog is closed and empty, or the task is canceled.
 pub fn next() -> Item? {

@@ -6,20 +6,20 @@ import ./event { SensorName }
 const asked = tasks.Notify.new()
 const answered = tasks.Notify.new()
 
-pub shared port Forgets = Channel { push, waiting_since, take_all, answer, take_answer }
+pub shared port Forgets = PendingForgets { push, waiting_since, take_all, answer, take_answer }
 
 pub data Request { ticket: Size, sensor: SensorName, at: MonotonicTime }
 
-pub type Channel {
+pub type PendingForgets {
   next_ticket: Size = 0,
   requests: List<Request> = [],
   answers: Map<Size, Bool> = Map(),
 }
 
-pub fn new() -> Channel { Channel {} }
+pub fn new() -> PendingForgets { PendingForgets {} }
 
 // Returns the request's ticket.
-pub fn Channel.push(edit self, sensor: SensorName) -> Size {
+pub fn PendingForgets.push(edit self, sensor: SensorName) -> Size {
   claim @requests.map(request => (request.ticket, request.sensor))
     == (old @requests).map(request => (request.ticket, request.sensor)) + [(result, sensor)]
 
@@ -30,20 +30,20 @@ pub fn Channel.push(edit self, sensor: SensorName) -> Size {
   ticket
 }
 
-pub fn Channel.waiting_since(self) -> MonotonicTime? { @requests.first()?.at }
+pub fn PendingForgets.waiting_since(self) -> MonotonicTime? { @requests.first()?.at }
 
-pub fn Channel.take_all(edit self) -> List<Request> {
+pub fn PendingForgets.take_all(edit self) -> List<Request> {
   claim result == old @requests and @requests.is_empty()
 
   replace(edit @requests, [])
 }
 
-pub fn Channel.answer(edit self, ticket: Size, was_known: Bool) {
+pub fn PendingForgets.answer(edit self, ticket: Size, was_known: Bool) {
   @answers[ticket] = was_known
   answered.wake_all()
 }
 
-pub fn Channel.take_answer(edit self, ticket: Size) -> Bool? { @answers.swap_remove(ticket) }
+pub fn PendingForgets.take_answer(edit self, ticket: Size) -> Bool? { @answers.swap_remove(ticket) }
 
 // Has the sensor forgotten, and returns whether it was known, or none if the task is canceled.
 pub fn ask(sensor: SensorName) -> Bool? {

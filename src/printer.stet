@@ -7,20 +7,20 @@ const left_out_between_turns = 1000  // about a millisecond of a burst
 
 const changed = tasks.Notify.new()
 
-pub shared port Printer = Channel { push, pop_batch, needs_turn, lift_limit, close, is_ready }
+pub shared port Printer = SharedSpool { push, pop_batch, needs_turn, lift_limit, close, is_ready }
 
-pub type Channel { spool: Spool, is_closed: Bool = false }
+pub type SharedSpool { spool: Spool, is_closed: Bool = false }
 
-pub fn new(take spool: Spool = Spool()) -> Channel { Channel { spool } }
+pub fn new(take spool: Spool = Spool()) -> SharedSpool { SharedSpool { spool } }
 
-pub fn Channel.push(edit self, at: Moment, text: Str) {
+pub fn SharedSpool.push(edit self, at: Moment, text: Str) {
   claim Spool.push.calls.size == 1 and Spool.push(at: at, text: text) called
 
   changed.wake_all()
   @spool.push(at, text)
 }
 
-pub fn Channel.pop_batch(edit self) -> List<Line> {
+pub fn SharedSpool.pop_batch(edit self) -> List<Line> {
   claim Spool.pop_batch.calls.size == 1 and Spool.pop_batch returned result
 
   @spool.pop_batch()
@@ -28,25 +28,25 @@ pub fn Channel.pop_batch(edit self) -> List<Line> {
 
 // If the spool is still full after a turn, the reader is behind. Then a turn for every further line
 // would only hold up the task that makes them, since the status clients get one too.
-pub fn Channel.needs_turn(self) -> Bool {
+pub fn SharedSpool.needs_turn(self) -> Bool {
   @spool.is_full() and @spool.left_out_at_end() % left_out_between_turns == 0
 }
 
-pub fn Channel.lift_limit(edit self) {
+pub fn SharedSpool.lift_limit(edit self) {
   claim Spool.lift_limit called
 
   @spool.lift_limit()
 }
 
 // Says that no more lines will come.
-pub fn Channel.close(edit self) {
+pub fn SharedSpool.close(edit self) {
   claim identical(@spool, old @spool)
 
   @is_closed = true
   changed.wake_all()
 }
 
-pub fn Channel.is_ready(self) -> Bool { not @spool.is_empty() or @is_closed }
+pub fn SharedSpool.is_ready(self) -> Bool { not @spool.is_empty() or @is_closed }
 
 // Runs until the printer is closed and every line has been taken, however long the reader needs.
 // Returns false if a write failed.

@@ -3,9 +3,9 @@ import fake_net
 import system { FakeStdout }
 import tasks
 import /src/backlog { Backlog }
+import /src/backlog_queues
 import /src/forgets { Forgets }
 import /src/monitor { Monitor }
-import /src/outbox
 import /src/pace { Pace }
 import /src/printer { Printer }
 import /src/vitals { Counts }
@@ -123,7 +123,7 @@ test "any traffic is forwarded in order or recorded, and only requests take turn
   answers: Answers,
 )
     with Pace = scarce_turns(64),
-      Backlog = backlog.new(outbox.Limits { max_events: 3, max_per_sensor: 2 }) {
+      Backlog = backlog.new(backlog_queues.Limits { max_events: 3, max_per_sensor: 2 }) {
   datagrams = datagrams_for(steps)
   exchanges = play(steps, datagrams, answers)
   expect 64 - turns_left() == exchanges.size

@@ -1,5 +1,6 @@
-// Released events that are waiting for the collector. Sensors take turns, so one that chatters
-// can't hold up the rest. Nor can one that's resting, after its event was put back.
+// What the backlog holds: the released events that are waiting for the collector, in a queue for
+// each sensor. Sensors take turns, so one that chatters can't hold up the rest. Nor can one that's
+// resting, after its event was put back.
 import ./event { Event, SensorName }
 
 pub data Limits { max_events: Size = 100_000, max_per_sensor: Size = 10_000 }
@@ -48,7 +49,7 @@ data Rest { sensor: SensorName, end: MonotonicTime }
 
 fn ends_sooner(a: Rest, b: Rest) -> Bool { a.end < b.end }
 
-pub type Outbox {
+pub type BacklogQueues {
   limits: Limits,
   queues: Map<SensorName, Queue> = Map(),
   rotation: Deque<SensorName> = Deque(),
@@ -74,25 +75,27 @@ pub type Outbox {
       and (queue.retry is not some(retry) or retry.event.sensor == sensor)
   }
 
-pub fn Outbox.new(limits: Limits = Limits {}) -> Outbox { Outbox { limits } }
+pub fn BacklogQueues.new(limits: Limits = Limits {}) -> BacklogQueues { BacklogQueues { limits } }
 
 // A sensor's waiting items, oldest first.
-pub spec fn Outbox.waiting(self, sensor: SensorName) -> [Item] {
+pub spec fn BacklogQueues.waiting(self, sensor: SensorName) -> [Item] {
   if @queues.get(sensor) is some(queue) { queue.waiting() } else { [] }
 }
 
-pub fn Outbox.has_retry(self, sensor: SensorName) -> Bool { @queues.get(sensor)?.retry is not none }
+pub fn BacklogQueues.has_retry(self, sensor: SensorName) -> Bool {
+  @queues.get(sensor)?.retry is not none
+}
 
 // When the sensor may go again, if it has a retry.
-pub fn Outbox.rest_end(self, sensor: SensorName) -> MonotonicTime? {
+pub fn BacklogQueues.rest_end(self, sensor: SensorName) -> MonotonicTime? {
   @queues.get(sensor)?.retry?.rest_end
 }
 
-pub spec fn Outbox.is_resting(self, sensor: SensorName, now: MonotonicTime) -> Bool {
+pub spec fn BacklogQueues.is_resting(self, sensor: SensorName, now: MonotonicTime) -> Bool {
   @rest_end(sensor) is some(end) and now < end
 }
 
-pub fn Outbox.is_empty(self) -> Bool { @queues.is_empty() }
+pub fn BacklogQueues.is_empty(self) -> Bool { @queues.is_empty() }
 
 // Returns the sensor's queue, for the caller to add to. A new one joins the rotation, at the back.
 fn queue_for(
@@ -106,7 +109,7 @@ fn queue_for(
 }
 
 // Returns false if there's no room for the event.
-pub fn Outbox.push(edit self, event: Event) -> Bool {
+pub fn BacklogQueues.push(edit self, event: Event) -> Bool {
   spec retry_count = if (old self).has_retry(event.sensor) { 1 } else { 0 }
   claim result
     == (old @size < @limits.max_events
@@ -134,7 +137,7 @@ pub fn Outbox.push(edit self, event: Event) -> Bool {
 }
 
 // Takes back the event that left last, and has its sensor rest until `rest_end`.
-pub fn Outbox.put_back(edit self, event: Event, rest_end: MonotonicTime) {
+pub fn BacklogQueues.put_back(edit self, event: Event, rest_end: MonotonicTime) {
   claim identical(@unmarked, old @unmarked)
   claim every sensor: SensorName {
     if sensor == event.sensor {
@@ -156,7 +159,7 @@ pub fn Outbox.put_back(edit self, event: Event, rest_end: MonotonicTime) {
 }
 
 // Puts a mark behind all of the sensor's events so far, including those that have left.
-pub fn Outbox.forget(edit self, sensor: SensorName) {
+pub fn BacklogQueues.forget(edit self, sensor: SensorName) {
   claim every other: SensorName {
     is_marked = other == sensor and (old @unmarked).has(sensor)
     @waiting(other)
@@ -175,17 +178,17 @@ pub fn Outbox.forget(edit self, sensor: SensorName) {
 }
 
 // If it has, the sensor's event that left last is from before it was forgotten.
-pub fn Outbox.has_mark(self, sensor: SensorName) -> Bool {
+pub fn BacklogQueues.has_mark(self, sensor: SensorName) -> Bool {
   claim result == @waiting(sensor).any(item => item is :forgotten(_))
 
   @queues.get(sensor) is some(queue) and queue.items.size > queue.event_count
 }
 
 // When to try again after `pop` has returned none, unless something is added first.
-pub fn Outbox.next_due(self) -> MonotonicTime? { @passed_over.peek()?.end }
+pub fn BacklogQueues.next_due(self) -> MonotonicTime? { @passed_over.peek()?.end }
 
 // Takes the oldest item of the sensor whose turn it is.
-pub fn Outbox.pop(edit self, now: MonotonicTime) -> Item? {
+pub fn BacklogQueues.pop(edit self, now: MonotonicTime) -> Item? {
   // A sensor that's resting gets no turn, and keeps no other from its own.
   claim if result is some(item) { not (old self).is_resting(item.sensor(), now) }
   claim if result is none {
@@ -227,8 +230,13 @@ pub fn Outbox.pop(edit self, now: MonotonicTime) -> Item? {
 }
 
 // Brings the sensor whose turn it is to the front of the rotation, or else leaves that empty.
-fn Outbox.pass_over_resting(edit self, now: MonotonicTime) {
-  claim identical(self, Outbox { ..old self, rotation: @rotation, passed_over: @passed_over })
+fn BacklogQueues.pass_over_resting(edit self, now: MonotonicTime) {
+  claim identical(self, BacklogQueues {
+    ..old self,
+    rotation: @rotation,
+    passed_over: @passed_over,
+  })
+
   claim match @rotation.first() {
     some(sensor) => not @is_resting(sensor, now)
     none => @next_due() is not some(due) or now < due
