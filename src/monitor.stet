@@ -1,4 +1,4 @@
-// Hears what happens to every event, from the tasks that receive and forward them, and works out
+// Is told what happens to every event, by the tasks that receive and forward them, and works out
 // when a sensor has fallen silent.
 import ./event { SensorName }
 import ./roster { Roster }
@@ -8,11 +8,11 @@ pub type Silence = Duration where it > 0s, "must be above zero"
 
 pub shared port Monitor = Watch { note, forget, next_due, next_silent, snapshot }
 
-// A sensor that isn't silent has one timer, however many events it sends. A timer that turns out
-// to be from an earlier event is set again from the latest.
-data Timer { sensor: SensorName, heard_at: MonotonicTime }
+// A sensor that isn't silent has one timer, however many events it sends. It holds the sensor's
+// `quiet_since` from when it was set, and is set again if that turns out to have moved on.
+data Timer { sensor: SensorName, quiet_since: MonotonicTime }
 
-fn is_sooner(a: Timer, b: Timer) -> Bool { a.heard_at < b.heard_at }
+fn is_sooner(a: Timer, b: Timer) -> Bool { a.quiet_since < b.quiet_since }
 
 pub type Watch {
   is_on: Bool = true,
@@ -20,7 +20,7 @@ pub type Watch {
   silence: Silence?,
   timers: Heap<Timer> = Heap(),
 
-  // Forgotten sensors whose timers are still set, and when each was last heard. Finding a timer
+  // Forgotten sensors whose timers are still set, each with its last `quiet_since`. Finding a timer
   // means going through them all, so it's left to run out, or to serve the sensor again.
   leftovers: Map<SensorName, MonotonicTime> = Map(),
 }
@@ -31,15 +31,15 @@ pub type Watch {
     if @silence is not none
         and @roster.get(sensor) is some(known)
         and known.quiet_since() is some(since) {
-      any timer in @timers.items() { timer.sensor == sensor and timer.heard_at <= since }
+      any timer in @timers.items() { timer.sensor == sensor and timer.quiet_since <= since }
     }
   }
 
   // A leftover timer isn't late either, and its sensor isn't one of those.
-  claim every sensor, heard_at in @leftovers {
+  claim every sensor, since in @leftovers {
     @silence is not none
       and @roster.get(sensor) is none
-      and any timer in @timers.items() { timer.sensor == sensor and timer.heard_at <= heard_at }
+      and any timer in @timers.items() { timer.sensor == sensor and timer.quiet_since <= since }
   }
 
 // It has been quiet for the whole silence, but hasn't been marked as silent yet.
@@ -66,11 +66,11 @@ pub fn Watch.note(edit self, sensor: SensorName, fact: Fact) -> ignorable Change
 
   if not @is_on { return none }
   if @silence is not none
-      and fact.arrival() is some(heard_at)
+      and fact.arrival() is some(arrived_at)
       and @roster.get(sensor)?.quiet_since() is none {
     match @leftovers.swap_remove(sensor) {
-      none => @timers.push(Timer { sensor, heard_at }, is_sooner)
-      some(earlier) => if heard_at < earlier { panic("the clock never goes back") }
+      none => @timers.push(Timer { sensor, quiet_since: arrived_at }, is_sooner)
+      some(earlier) => if arrived_at < earlier { panic("the clock never goes back") }
     }
   }
 
@@ -102,7 +102,7 @@ pub fn Watch.next_due(self) -> MonotonicTime? {
     if @is_overdue(sensor, time) { result is some(due) and due <= time }
   }
 
-  (try @timers.peek()).heard_at + (try @silence)
+  (try @timers.peek()).quiet_since + (try @silence)
 }
 
 // Marks one more sensor as silent, if any has been for long enough, and returns it.
@@ -113,8 +113,8 @@ pub fn Watch.next_silent(edit self, now: MonotonicTime) -> SensorName? {
   claim if result is some(sensor) {
     @silence is some(silence)
       and @roster.get(sensor) is some(quiet)
-      and quiet.heard_at + silence <= now
-      and ((old @roster).get(sensor)?.presence == :heard or quiet.arrived_at + silence <= now)
+      and quiet.accepted_at + silence <= now
+      and ((old @roster).get(sensor)?.presence == :active or quiet.arrived_at + silence <= now)
   }
 
   // Nor is any passed over.
@@ -132,14 +132,14 @@ pub fn Watch.next_silent(edit self, now: MonotonicTime) -> SensorName? {
   while @next_due() is some(due) and due <= now {
     timer = @timers.pop(is_sooner) else panic("there's a timer to fire")
     if @leftovers.swap_remove(timer.sensor) is not none { continue }
-    heard_at = @roster.get(timer.sensor)?.quiet_since()
+    quiet_since = @roster.get(timer.sensor)?.quiet_since()
       else panic("any other timer's sensor is known, and isn't silent")
-    if heard_at == timer.heard_at {
+    if quiet_since == timer.quiet_since {
       _ = @roster.note(timer.sensor, :fell_silent)
       return timer.sensor
     }
 
-    @timers.push(Timer { ..timer, heard_at }, is_sooner)
+    @timers.push(Timer { ..timer, quiet_since }, is_sooner)
   }
 
   none

@@ -7,17 +7,17 @@ type Step = accept(Plant) | drop(Plant) | forget(Plant) | wait(Tenths)
 // The model looks at every sensor, every tenth of a second. The watch is only asked when it's due.
 test "each change comes once, when it happens, as in a plain model" (steps: List<Step>) {
   var watch = new(2s), now = 0s
-  var heard_at = Map<Plant, Duration>(), states = Map<Plant, Text>()
+  var accepted_at = Map<Plant, Duration>(), states = Map<Plant, Text>()
   var arrived_at = Map<Plant, Duration>()  // of its latest event, accepted or dropped
   for step in steps {
     match step {
       :accept(plant) => {
         change = watch.note(plant.name, :accepted(:v4(1), at(now)))
         expect change == if states.swap_remove(plant) is none { none } else { some(Change.back) }
-        heard_at[plant] = now
+        accepted_at[plant] = now
         arrived_at[plant] = now
       }
-      :drop(plant) => if heard_at.has(plant) {
+      :drop(plant) => if accepted_at.has(plant) {
         change = watch.note(plant.name, :dropped(:stale, at(now)))
         expect change == if states.get(plant) == "silent" { some(Change.stuck) } else { none }
         if states.has(plant) { states[plant] = "stuck" }
@@ -25,7 +25,7 @@ test "each change comes once, when it happens, as in a plain model" (steps: List
       }
       :forget(plant) => {
         watch.forget(plant.name)
-        _ = heard_at.swap_remove(plant)
+        _ = accepted_at.swap_remove(plant)
         _ = arrived_at.swap_remove(plant)
         _ = states.swap_remove(plant)
         expect watch.roster.get(plant.name) is none
@@ -34,7 +34,7 @@ test "each change comes once, when it happens, as in a plain model" (steps: List
         now += 100ms
         overdue = Plant.all.filter(plant => {
           is_stuck = states.get(plant) == "stuck"
-          heard_at.get(plant) == now - 2s or (is_stuck and arrived_at.get(plant) == now - 2s)
+          accepted_at.get(plant) == now - 2s or (is_stuck and arrived_at.get(plant) == now - 2s)
         })
 
         for plant in overdue { states[plant] = "silent" }
@@ -42,7 +42,7 @@ test "each change comes once, when it happens, as in a plain model" (steps: List
       }
     }
 
-    for plant, _ in heard_at {
+    for plant, _ in accepted_at {
       expect watch.roster.get(plant.name)?.state().name == (states.get(plant) else "ok")
     }
 
@@ -52,7 +52,7 @@ test "each change comes once, when it happens, as in a plain model" (steps: List
     }
 
     silent_count = states.count((_, state) => state == "silent")
-    expect watch.timers.size - watch.leftovers.size == heard_at.size - silent_count
+    expect watch.timers.size - watch.leftovers.size == accepted_at.size - silent_count
   }
 }
 
@@ -65,7 +65,7 @@ fn Watch.silent_by(edit self, time: Duration) -> List<Text> {
   sensors
 }
 
-test "sensors that are overdue together fall silent in the order that they were last heard" {
+test "sensors that are overdue together fall silent in the order of their latest accepted events" {
   var watch = new(2s)
   for i, plant in [Plant.fern, :moss, :ivy, :fern] {
     watch.note(plant.name, :accepted(:v4(1), at(100ms * i)))
@@ -74,7 +74,7 @@ test "sensors that are overdue together fall silent in the order that they were 
   expect watch.silent_by(1h) == ["moss", "ivy", "fern"] and watch.next_due() is none
 }
 
-test "a sensor that's forgotten and heard again falls silent once, from its new event" {
+test "a sensor that's forgotten and then has an event accepted falls silent once, from that event" {
   var watch = new(2s)
   for plant in Plant.all { watch.note(plant.name, :accepted(:v4(1), at(0s))) }
   watch.forget("fern")

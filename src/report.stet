@@ -78,7 +78,7 @@ fn sensor_line(name: SensorName, vitals: Vitals, roster: Roster, now: MonotonicT
   state = vitals.state()
   counts = vitals.counts
   "sensor {name} {state.name} blame={repeater.blame_for(state).word()} via={vitals.via} "
-    + "age={(now - vitals.heard_at).seconds()} loss={vitals.recent_gaps()}/{vitals.recent.size} "
+    + "age={(now - vitals.accepted_at).seconds()} loss={vitals.recent_gaps()}/{vitals.recent.size} "
     + "accepted={counts.accepted} forwarded={counts.forwarded} waiting={counts.waiting} "
     + "lost={counts.lost} gaps={counts.gaps} duplicates={counts.duplicates} stale={counts.stale}\n"
 }

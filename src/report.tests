@@ -2,7 +2,7 @@ import ./vitals { Fact }
 
 const start = MonotonicTime.distant_past()
 
-fn Roster.hear(edit self, sensor: SensorName, via: Str, facts: [Fact] = []) {
+fn Roster.accept(edit self, sensor: SensorName, via: Str, facts: [Fact] = []) {
   @note(sensor, :accepted(addr.parse(via) else panic("it's an address"), start))
   for fact in facts { @note(sensor, fact) }
 }
@@ -17,7 +17,7 @@ fn Roster.ask(self, request: Str, words: Size = 3) -> List<Text> {
 
 test "each of a sensor's numbers has its own place in the line" {
   var roster = Roster()
-  for _ in 0..194 { roster.hear("fern", "10.0.0.2") }
+  for _ in 0..194 { roster.accept("fern", "10.0.0.2") }
   facts: List<(Fact, Int)> = [
     (:released(1), 2),
     (:released(0), 100),
@@ -33,7 +33,7 @@ test "each of a sensor's numbers has its own place in the line" {
   }
 
   for i in 0..9 {
-    roster.hear("bay-{i}", "10.0.0.2", if i == 0 { [] } else { [:fell_silent] })
+    roster.accept("bay-{i}", "10.0.0.2", if i == 0 { [] } else { [:fell_silent] })
   }
 
   line = "sensor fern lossy blame=repeater via=10.0.0.2 age=3 loss=6/100 accepted=194 "
@@ -46,10 +46,10 @@ test "each of a sensor's numbers has its own place in the line" {
 
 test "repeaters and then sensors are in the byte order of what's printed" {
   var roster = Roster()
-  roster.hear("fern-2", "10.0.0.2")
-  roster.hear("fern", "fe80::1")
-  roster.hear("fern-10", "10.0.0.10")
-  roster.hear("Moss", "10.0.0.1")
+  roster.accept("fern-2", "10.0.0.2")
+  roster.accept("fern", "fe80::1")
+  roster.accept("fern-10", "10.0.0.10")
+  roster.accept("Moss", "10.0.0.1")
   expect roster.ask("report", words: 2) == [
     "repeater 10.0.0.1",
     "repeater 10.0.0.10",
@@ -65,8 +65,8 @@ test "repeaters and then sensors are in the byte order of what's printed" {
 
 test "an address stops being a repeater when its last sensor moves" {
   var roster = Roster()
-  roster.hear("fern", "10.0.0.1")
-  roster.hear("fern", "10.0.0.2")
+  roster.accept("fern", "10.0.0.1")
+  roster.accept("fern", "10.0.0.2")
   expect roster.ask("report") == ["repeater 10.0.0.2 ok", "sensor fern ok", "end"]
 }
 
@@ -98,7 +98,7 @@ test "problems and lookups give the report's own lines" (sensors: List<(Few, Tro
       :stuck => [:fell_silent, :dropped(:stale, start)]
     }
 
-    roster.hear("bay-{i}", "10.0.0.{via}", facts)
+    roster.accept("bay-{i}", "10.0.0.{via}", facts)
   }
 
   report = roster.ask("report", words: 99)

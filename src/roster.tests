@@ -26,12 +26,20 @@ test "a forgotten sensor counts from zero, and an earlier snapshot still has it"
 
 type Few = u32 where it <= 3
 type Gaps = Int where 0 <= it <= 6
-type Happening = heard(via: Few) | gaps(Gaps) | recovers | falls_silent | is_dropped | is_forgotten
+
+type Happening =
+  | is_accepted(via: Few)
+  | gaps(Gaps)
+  | recovers
+  | falls_silent
+  | is_dropped
+  | is_forgotten
+
 type Steps = List<(Few, Happening)> where it.size <= 60
 
 fn Happening.facts(self) -> List<Fact> {
   match self {
-    :heard(via) => [:accepted(:v4(via), MonotonicTime.distant_past())]
+    :is_accepted(via) => [:accepted(:v4(via), MonotonicTime.distant_past())]
     :gaps(count) => [:released(count)]
     :recovers => List.filled(100, Fact.released(0))
     :falls_silent => [:fell_silent]
@@ -56,7 +64,7 @@ test "the repeaters' counts are always those of their sensors, in a snapshot too
   var roster = Roster()
   for (number, happening) in steps {
     snapshot = copy roster
-    if happening is :heard(_) or roster.get("bay-{number}") is not none {
+    if happening is :is_accepted(_) or roster.get("bay-{number}") is not none {
       for fact in happening.facts() { roster.note("bay-{number}", fact) }
     }
 

@@ -43,7 +43,7 @@ pub spec fn Sensors.held_count(self) -> Int {
   @sequencers.values().sum(sequencer => sequencer.held.size)
 }
 
-// A sensor that hasn't been heard from is like one with a new sequencer.
+// A sensor that isn't known is like one with a new sequencer.
 pub spec fn Sensors.of_sensor(self, sensor: SensorName) -> Sequencer {
   @sequencers.get(sensor) else Sequencer()
 }

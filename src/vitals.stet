@@ -1,4 +1,4 @@
-// What's known of one sensor: when it was last heard from, and what became of its events.
+// What's known of one sensor: when its latest events came, and what became of them.
 import addr { Addr }
 import ./sequencer { Refusal }
 
@@ -20,8 +20,9 @@ pub fn Fact.arrival(self) -> MonotonicTime? {
   if self is :accepted(_, at) | :dropped(_, at) { at } else { none }
 }
 
-// A stuck sensor has sent something since it fell silent, but nothing that was accepted.
-pub type Presence = heard | silent | stuck
+// A sensor is heard whenever one of its events arrives, whether that's accepted or dropped. A stuck
+// one has been heard since it fell silent, but has had nothing accepted.
+pub type Presence = active | silent | stuck
 
 // A change of presence, as the record words it.
 pub type Change = silent | stuck | back
@@ -40,23 +41,24 @@ pub data Counts {
 
 pub type Vitals {
   pub readonly via: Addr,
-  pub readonly heard_at: MonotonicTime,    // of its latest accepted event
-  pub readonly arrived_at: MonotonicTime,  // of its latest event, accepted or dropped
-  pub readonly presence: Presence = :heard,
+  pub readonly accepted_at: MonotonicTime,  // when its latest accepted event arrived
+  pub readonly arrived_at: MonotonicTime,   // when it was last heard, which may be later
+  pub readonly presence: Presence = :active,
   pub readonly counts: Counts = Counts {},
   pub readonly recent: List<Bool> = [],  // whether each of the latest counters was a gap
 }
   claim @counts.accepted == @counts.forwarded + @counts.waiting + @counts.lost
-  claim @heard_at <= @arrived_at
+  claim @accepted_at <= @arrived_at
 
-pub fn Vitals.new(via: Addr, heard_at: MonotonicTime) -> Vitals {
-  Vitals { via, heard_at, arrived_at: heard_at }
+pub fn Vitals.new(via: Addr, accepted_at: MonotonicTime) -> Vitals {
+  Vitals { via, accepted_at, arrived_at: accepted_at }
 }
 
-// When the silence began that would make it silent, or none if it already is.
+// The time that `--silence` counts from, or none if it's already silent. Only an accepted event
+// keeps a sensor active, but any event keeps one stuck.
 pub fn Vitals.quiet_since(self) -> MonotonicTime? {
   match @presence {
-    :heard => @heard_at
+    :active => @accepted_at
     :stuck => @arrived_at
     :silent => none
   }
@@ -79,9 +81,9 @@ pub spec fn counted(before: Counts, fact: Fact, after: Counts) -> Bool {
 pub fn Vitals.note(edit self, fact: Fact) -> ignorable Change? {
   claim counted(old @counts, fact, @counts)
   claim if fact is :accepted(via, at) {
-    @via == via and @heard_at == at
+    @via == via and @accepted_at == at
   } else {
-    @via == old @via and @heard_at == old @heard_at
+    @via == old @via and @accepted_at == old @accepted_at
   }
 
   claim @arrived_at == (fact.arrival() else old @arrived_at)
@@ -92,7 +94,7 @@ pub fn Vitals.note(edit self, fact: Fact) -> ignorable Change? {
   }
 
   claim @presence == match fact {
-    :accepted(_, _) => Presence.heard
+    :accepted(_, _) => Presence.active
     :dropped(_, _) if old @presence is :silent => :stuck
     :fell_silent => :silent
     else => old @presence
@@ -103,7 +105,7 @@ pub fn Vitals.note(edit self, fact: Fact) -> ignorable Change? {
     none => @presence == old @presence
     some(:silent) => @presence is :silent and old @presence is not :silent
     some(:stuck) => @presence is :stuck and old @presence is not :stuck
-    some(:back) => @presence is :heard and old @presence is not :heard
+    some(:back) => @presence is :active and old @presence is not :active
   }
 
   if fact.arrival() is some(at) {
@@ -114,7 +116,7 @@ pub fn Vitals.note(edit self, fact: Fact) -> ignorable Change? {
   match fact {
     :accepted(via, at) => {
       @via = via
-      @heard_at = at
+      @accepted_at = at
       @counts.accepted += 1
       @counts.waiting += 1
     }
@@ -140,9 +142,9 @@ pub fn Vitals.note(edit self, fact: Fact) -> ignorable Change? {
 }
 
 table transition(presence: Presence, fact: Fact) -> (Presence, Change)? {
-  :heard or :stuck  | :fell_silent    => (:silent, :silent)
+  :active or :stuck | :fell_silent    => (:silent, :silent)
   :silent           | :dropped(_, _)  => (:stuck, :stuck)
-  :silent or :stuck | :accepted(_, _) => (:heard, :back)
+  :silent or :stuck | :accepted(_, _) => (:active, :back)
   _                 | _               => none
 }
 
@@ -151,10 +153,10 @@ pub fn Vitals.recent_gaps(self) -> Int { @recent.count(is_gap => is_gap) }
 pub fn Vitals.state(self) -> State {
   claim (result is :silent) == (@presence is :silent)
     and (result is :stuck) == (@presence is :stuck)
-  claim (result is :lossy) == (@presence is :heard and @recent.count(is_gap => is_gap) >= 5)
+  claim (result is :lossy) == (@presence is :active and @recent.count(is_gap => is_gap) >= 5)
 
   match @presence {
-    :heard => if @recent_gaps() >= min_lossy_gaps { :lossy } else { :ok }
+    :active => if @recent_gaps() >= min_lossy_gaps { :lossy } else { :ok }
     :silent => :silent
     :stuck => :stuck
   }

@@ -11,11 +11,11 @@ test "an accepted event waits until it's forwarded or lost" {
   expect fern.counts == Counts { accepted: 6, forwarded: 2, waiting: 3, lost: 1 }
 }
 
-test "only an accepted event says where and when a sensor was heard" {
+test "only an accepted event changes a sensor's `via` and `accepted_at`" {
   var fern = new_sensor()
   fern.note(:accepted(:v4(2), at(5s)))
   for refusal in [Refusal.stale, :duplicate, :stale] { fern.note(:dropped(refusal, at(6s))) }
-  expect fern.via == :v4(2) and fern.heard_at == at(5s)
+  expect fern.via == :v4(2) and fern.accepted_at == at(5s)
   expect fern.counts == Counts { accepted: 1, waiting: 1, duplicates: 1, stale: 2 }
 }
 
