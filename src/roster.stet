@@ -79,7 +79,7 @@ pub fn Roster.note(edit self, sensor: SensorName, fact: Fact) -> ignorable Chang
   claim vitals.counted((old self).counts_of(sensor), fact, @counts_of(sensor))
   claim every other: SensorName { other == sensor or @get(other) == (old self).get(other) }
 
-  (before, change, after) =
+  Noted { before, after, change } =
     @shards[shard_of(sensor)].edit_value(shard => note_in(edit shard, sensor, fact))
   prove every address: Addr, group: Group {
     true_count(@shards, address, group) + share(before, address, group)
@@ -112,27 +112,25 @@ fn remove_from(edit shard: Map<SensorName, Vitals>, sensor: SensorName) -> Stand
   standing_of(try shard.swap_remove(sensor))
 }
 
-// Returns the change, between the sensor's standing before and after it.
-fn note_in(
-  edit shard: Map<SensorName, Vitals>,
-  sensor: SensorName,
-  fact: Fact,
-) -> (Standing?, Change?, Standing) {
+// What a fact did to its sensor. One that's new had no standing before.
+data Noted { before: Standing?, after: Standing, change: Change? }
+
+fn note_in(edit shard: Map<SensorName, Vitals>, sensor: SensorName, fact: Fact) -> Noted {
   claim every address: Addr, group: Group {
-    count_in(shard, address, group) + share(result.0, address, group)
-      == count_in(old shard, address, group) + share(result.2, address, group)
+    count_in(shard, address, group) + share(result.before, address, group)
+      == count_in(old shard, address, group) + share(result.after, address, group)
   }
 
   if edit shard.get(sensor) is some(known) {
     before = standing_of(known)
     change = known.note(fact)
-    return (before, change, standing_of(known))
+    return Noted { before, after: standing_of(known), change }
   }
 
   :accepted(via, at) = fact else panic("a sensor's first event is accepted")
   edit first = shard.get_or_insert(sensor, Vitals(via, at))
   change = first.note(fact)
-  (none, change, standing_of(first))
+  Noted { before: none, after: standing_of(first), change }
 }
 
 fn recount(edit repeaters: Map<Addr, Repeater>, before: Standing?, after: Standing?) {
