@@ -39,11 +39,6 @@ pub fn Repeater.blame_for(self, state: State) -> Blame {
   claim (result is :repeater) == (is_failing and @is_suspect())
   claim (result is :sensor) == (is_failing and not @is_suspect() and @ok > 0)
 
-  // Nobody is sent to a repeater over one sensor, or to a sensor whose repeater shows no sign of
-  // life.
-  claim if result is :repeater { @failing > 1 }
-  claim if result is :sensor { @ok > 0 }
-
   match state {
     :ok => :nobody
     :stuck => :counter
