@@ -11,10 +11,12 @@ const time_for_readings = 100us
 const listing_time = 1ms
 const listing_time_per_sensor = 1us
 
-pub shared port Steps = semaphore.Semaphore
+// A client holds it while it gives way, so that the clients' sleeps don't overlap.
+pub shared port GiveWayLock = semaphore.Semaphore
+
 pub shared port Listings = Schedule { reserve }
 
-pub fn new_steps() -> semaphore.Semaphore { semaphore.Semaphore.new(1) }
+pub fn new_lock() -> semaphore.Semaphore { semaphore.Semaphore.new(1) }
 
 pub type Schedule { free_at: MonotonicTime }
 
@@ -31,7 +33,9 @@ pub fn Schedule.reserve(edit self, length: Duration) -> Duration {
 // A client's task calls this before each step of its work. The clients sleep one at a time, in the
 // order that they came, so 16 take no more of the thread than one. Returns false if it's canceled.
 pub fn give_way() -> Bool {
-  semaphore.with_permit(Steps, () => tasks.sleep(time_for_readings) is :woke) catch _ { false }
+  semaphore.with_permit(GiveWayLock, () => tasks.sleep(time_for_readings) is :woke) catch _ {
+    false
+  }
 }
 
 // Spaces out the answers that go through every sensor. Returns false if the task is canceled.

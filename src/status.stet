@@ -9,7 +9,7 @@ import ./forgets { Forgets }
 import ./monitor { Monitor }
 import ./pace { Pace }
 import ./printer { Printer }
-import ./priority { Listings, Steps }
+import ./priority { GiveWayLock, Listings }
 import ./report
 
 const max_clients = 16
@@ -38,7 +38,7 @@ pub fn run(listener: net.Conn) {
   claim never uses Forgets except [answer_to]
 
   // With a task to spare, there's always one to turn a further client away.
-  with Seats = SeatCount {}, Steps = priority.new_steps(), Listings = priority.new_listings() {
+  with Seats = SeatCount {}, GiveWayLock = priority.new_lock(), Listings = priority.new_listings() {
     tasks.each_index(max_clients + 1, _ => take_clients(listener))
   }
 
@@ -76,21 +76,21 @@ fn answer_to(request: report.Request) -> Frozen<Text>? {
   claim never uses Forgets except [Forgets.push, Forgets.take_answer]
 
   match request {
-    :query(query) => answer_to_query(query)
+    :query(query) if query.is_long() => answer_with_listing(query)
+    :query(query) => Frozen.of(report.answer(query, Monitor.snapshot(), Clock.monotonic()))
     :forget(sensor) => Frozen.of(report.answer_to_forget(sensor, try forgets.ask(sensor)))
   }
 }
 
 // Going through 100,000 sensors would hold up the relay, so that's left to another thread. A short
-// answer doesn't queue there behind the long ones.
-fn answer_to_query(query: report.Query) -> Frozen<Text>? {
-  if query.is_long() {
-    sensor_count = Monitor.snapshot().sensor_count()
-    if not priority.wait_to_list(sensor_count) { return none }
-  }
+// answer doesn't come here, where it would queue behind the long ones.
+fn answer_with_listing(query: report.Query) -> Frozen<Text>? {
+  // This snapshot is only for the count. Kept through the wait, it would be out of date, and the
+  // readings would pay meanwhile for copying each part of it that they change.
+  sensor_count = Monitor.snapshot().sensor_count()
+  if not priority.wait_to_list(sensor_count) { return none }
 
   roster = Monitor.snapshot()
   now = Clock.monotonic()
-  if not query.is_long() { return Frozen.of(report.answer(query, roster, now)) }
   cores.compute(() => Frozen.of(report.answer(query, roster, now)))
 }
