@@ -21,7 +21,7 @@ const max_catch_up_time = 100ms
 
 pub type End = canceled | socket_failed
 
-// `caught_up` means that a `forget` is waiting, and its turn has come.
+// `caught_up` means that a `forget` is waiting, and needn't wait for any more datagrams.
 type Received = datagram(sender: net.Peer) | caught_up | nothing | socket_failed
 
 // However it ends, it first releases every event that's still held.

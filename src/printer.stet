@@ -3,11 +3,11 @@ import io
 import tasks
 import ./spool { Line, Spool }
 
-const left_out_between_turns = 1000  // about a millisecond of a burst
+const left_out_between_yields = 1000  // about a millisecond of a burst
 
 const changed = tasks.Notify.new()
 
-pub shared port Printer = SharedSpool { push, pop_batch, needs_turn, lift_limit, close, is_ready }
+pub shared port Printer = SharedSpool { push, pop_batch, needs_yield, lift_limit, close, is_ready }
 
 pub type SharedSpool { spool: Spool, is_closed: Bool = false }
 
@@ -26,10 +26,11 @@ pub fn SharedSpool.pop_batch(edit self) -> List<Line> {
   @spool.pop_batch()
 }
 
-// If the spool is still full after a turn, the reader is behind. Then a turn for every further line
-// would only hold up the task that makes them, since the status clients get one too.
-pub fn SharedSpool.needs_turn(self) -> Bool {
-  @spool.is_full() and @spool.left_out_at_end() % left_out_between_turns == 0
+// Whether a task should yield before it adds a line, so that the printer can make room. If the
+// spool is still full after that, the reader is behind. Then a yield for every further line would
+// only hold up the task that makes them, since it lets the status clients run too.
+pub fn SharedSpool.needs_yield(self) -> Bool {
+  @spool.is_full() and @spool.left_out_at_end() % left_out_between_yields == 0
 }
 
 pub fn SharedSpool.lift_limit(edit self) {

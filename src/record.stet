@@ -39,9 +39,9 @@ pub fn endpoint_of(sender: net.Peer) -> addr.Endpoint {
 }
 
 fn write(line: Str) {
-  // A burst of lines mustn't be blamed on the reader, so the printer gets a turn first. For a file
+  // A burst of lines mustn't be blamed on the reader, so the printer gets to run first. For a file
   // it never waits, and so makes room for all of them.
-  if Printer.needs_turn() { _ = tasks.sleep(0s) }
+  if Printer.needs_yield() { _ = tasks.sleep(0s) }
   now = Clock.now()
   Printer.push(now, "{now} {line}")
 }

@@ -198,7 +198,7 @@ test "clients that ask at the same time each see one moment, and change nothing"
   })
 }
 
-test "16 clients that ask without pause each get every answer, in order, and take turns" {
+test "16 clients that ask without pause each get every answer, in order, and none gets ahead" {
   with_status(() => {
     for sensor in 0..50 { send_events("bay-{sensor}", [0]) }
     clients = List.filled_by(16, _ => connect())

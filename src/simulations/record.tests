@@ -310,15 +310,15 @@ test "a stalled reader holds up no `forget`, and its line is counted"
 
 type LineCount = Int where 1 <= it <= 500
 
-test "however many lines a stalled reader misses, other tasks don't get a turn for each" (
+test "however many lines a stalled reader misses, there isn't a yield for each" (
   room: Room,
   count: LineCount,
 ) with Printer = printer.new(Spool(room)) {
-  var turns = 0
+  var yields = 0
   tasks.cancel_when(
-    () => while tasks.sleep(0s) is :woke { turns += 1 },
+    () => while tasks.sleep(0s) is :woke { yields += 1 },
     () => for _ in 0..count { record.forgotten("fern") },
   )
 
-  expect turns <= 2
+  expect yields <= 2
 }
