@@ -1,9 +1,8 @@
 // Checks on real sockets that readings come before status clients that ask without pause.
 import exec
 import net
-import streams
 import tasks
-import ./harness { Client, Relay, confirm, host, keep_asking }
+import ./harness { Client, Greenhouse, host, keep_asking }
 
 type Habit = asks(Text) | connects(Text)
 
@@ -16,36 +15,16 @@ const habits: List<Habit> = [
   :connects("report\n"),
 ]
 
-// A running relay, and the collector's end of its connection.
-type Greenhouse {
-  relay: Relay,
-  status_port: net.Port,
-  collector: net.Conn,
-  requests: streams.LineReader,
-  fern_count: Int = 1,  // how many readings fern has sent
-}
-
-fn Greenhouse.new(rate: Int) -> Greenhouse {
-  var requests = streams.LineReader.new(1024)
-  (relay, status_port, collector) = harness.start_with_status(edit requests, rate: rate)
-  Greenhouse { relay, status_port, collector, requests }
-}
-
-fn Greenhouse.forward(edit self, lines: [Text]) {
-  for line in lines { @relay.send(line) }
-  for line in lines { confirm(@collector, edit @requests, line) }
-}
-
-fn Greenhouse.add_sensors(edit self, count: Int) {
+fn add_sensors(edit greenhouse: Greenhouse, count: Int) {
   lines = List.filled_by(count, sensor => "bay-{sensor} 0 x") + ["moss 0 x"]
-  for batch in lines.chunks(150) { @forward(batch) }
+  for batch in lines.chunks(150) { greenhouse.forward(batch) }
 }
 
 // Sends some of fern's readings and copies of moss's 0 every 10 ms, and returns how late it ended.
 // Each batch waits for the one before it to be forwarded. So a relay that can't keep up makes this
 // late, while a hiccup of the machine's doesn't overflow the socket.
-fn Greenhouse.run(
-  edit self,
+fn send_readings(
+  edit greenhouse: Greenhouse,
   time: Duration,
   readings_per_second: Int,
   copies_per_second: Int = 0,
@@ -53,43 +32,42 @@ fn Greenhouse.run(
   started_at = Clock.monotonic()
   for batch in 1..=time.ms() / 10 {
     _ = tasks.sleep(started_at + 10ms * batch - Clock.monotonic())
-    for _ in 0..copies_per_second / 100 { @relay.send("moss 0 x") }
-    lines = List.filled_by(readings_per_second / 100, i => "fern {(@fern_count + i) % 256} x")
-    @fern_count += lines.size
-    @forward(lines)
+    for _ in 0..copies_per_second / 100 { greenhouse.send("moss 0 x") }
+    greenhouse.forward_fern(readings_per_second / 100)
   }
 
   Clock.monotonic() - started_at - time
 }
 
 // Nobody reads the record, so 110,000 copies leave no room for its lines.
-fn Greenhouse.fill_record(edit self) {
-  _ = @run(4400ms, readings_per_second: 100, copies_per_second: 25_000)
+fn fill_record(edit greenhouse: Greenhouse) {
+  _ = send_readings(edit greenhouse, 4400ms, readings_per_second: 100, copies_per_second: 25_000)
 }
 
 // A flood leaves thousands of connections in the system's queue, and those fill the relay's 16
 // seats until it has worked through them.
-fn Greenhouse.wait_for_seats(self) {
+fn wait_for_seats(greenhouse: Greenhouse) {
   deadline = Clock.monotonic() + 30s
   loop {
-    var client = Client(@status_port)
+    var client = Client(greenhouse.status_port())
     if client.ask("hello") is not none { return }
     if Clock.monotonic() > deadline { panic("the seats stayed taken") }
   }
 }
 
-fn Greenhouse.expect_healthy_fern(self) {
+fn expect_healthy_fern(greenhouse: Greenhouse) {
   _ = tasks.sleep(300ms)  // The last `ok` is still on its way, and other clients are leaving.
-  var client = Client(@status_port)
+  var client = Client(greenhouse.status_port())
   (_, line) = client.ask("sensor fern") else panic("there's no answer")
-  counts = " accepted={@fern_count} forwarded={@fern_count} waiting=0 lost=0 gaps=0 "
+  counts =
+    " accepted={greenhouse.fern_count} forwarded={greenhouse.fern_count} waiting=0 lost=0 gaps=0 "
   if not line.starts_with("sensor fern ok ") or not line.contains(counts) { panic("got {line}") }
 }
 
 // A plain stop would wait for the record to be read.
-fn Greenhouse.kill(self) {
-  harness.signal(@relay.process, :kill)
-  _ = exec.wait_for_end(@relay.process)
+fn kill(greenhouse: Greenhouse) {
+  greenhouse.signal(:kill)
+  _ = exec.wait_for_end(greenhouse.process)
 }
 
 fn expect_on_time(what: Str, lateness: Duration) {
@@ -97,31 +75,31 @@ fn expect_on_time(what: Str, lateness: Duration) {
 }
 
 fn check_stalled_reader() {
-  var greenhouse = Greenhouse(rate: 1000)
-  greenhouse.add_sensors(300)
-  greenhouse.fill_record()
-  port = greenhouse.status_port
+  var greenhouse = Greenhouse.start_with_status(rate: 1000)
+  add_sensors(edit greenhouse, 300)
+  fill_record(edit greenhouse)
+  port = greenhouse.status_port()
   lateness = tasks.cancel_when(
-    () => greenhouse.run(5s, readings_per_second: 100, copies_per_second: 5000),
+    () => send_readings(edit greenhouse, 5s, readings_per_second: 100, copies_per_second: 5000),
     () => tasks.each_index(4, _ => keep_asking(port, "report")),
   )
 
   expect_on_time("a stalled reader and four clients", lateness)
-  greenhouse.expect_healthy_fern()
-  greenhouse.kill()
+  expect_healthy_fern(greenhouse)
+  kill(greenhouse)
 }
 
 fn check_one_client() {
-  var greenhouse = Greenhouse(rate: 5000)
-  port = greenhouse.status_port
+  var greenhouse = Greenhouse.start_with_status(rate: 5000)
+  port = greenhouse.status_port()
   lateness = tasks.cancel_when(
-    () => greenhouse.run(15s, readings_per_second: 2000),
+    () => send_readings(edit greenhouse, 15s, readings_per_second: 2000),
     () => keep_asking(port, "sensor fern"),
   )
 
   expect_on_time("one client", lateness)
-  greenhouse.expect_healthy_fern()
-  greenhouse.relay.stop()
+  expect_healthy_fern(greenhouse)
+  greenhouse.stop()
 }
 
 // Opens one connection after another, and leaves each without its answer.
@@ -135,14 +113,19 @@ fn keep_connecting(status_port: net.Port, text: Str) {
 
 // Whatever one client does, or all 16 with the reader stalled too, the readings keep their pace.
 fn check_every_habit() {
-  var greenhouse = Greenhouse(rate: 1_000_000)
-  greenhouse.add_sensors(600)
-  port = greenhouse.status_port
+  var greenhouse = Greenhouse.start_with_status(rate: 1_000_000)
+  add_sensors(edit greenhouse, 600)
+  port = greenhouse.status_port()
   for (clients, copies_per_second) in [(1, 0), (16, 5000)] {
-    if copies_per_second > 0 { greenhouse.fill_record() }
+    if copies_per_second > 0 { fill_record(edit greenhouse) }
     for habit in habits {
       lateness = tasks.cancel_when(
-        () => greenhouse.run(1s, readings_per_second: 3000, copies_per_second: copies_per_second),
+        () => send_readings(
+          edit greenhouse,
+          1s,
+          readings_per_second: 3000,
+          copies_per_second: copies_per_second,
+        ),
         () => tasks.each_index(clients, _ => match habit {
           :asks(request) => keep_asking(port, request)
           :connects(text) => keep_connecting(port, text)
@@ -150,12 +133,12 @@ fn check_every_habit() {
       )
 
       expect_on_time("{clients} of {habit}", lateness)
-      if habit is :connects(_) { greenhouse.wait_for_seats() }
-      greenhouse.expect_healthy_fern()
+      if habit is :connects(_) { wait_for_seats(greenhouse) }
+      expect_healthy_fern(greenhouse)
     }
   }
 
-  greenhouse.kill()
+  kill(greenhouse)
 }
 
 fn main() {

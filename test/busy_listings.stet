@@ -1,13 +1,12 @@
 // Checks on real sockets that, with a full table, readings come before clients that keep asking for
 // answers that go through every sensor.
-import streams
 import tasks
-import ./harness { confirm, keep_asking }
+import ./harness { Greenhouse, keep_asking }
 
 fn main() {
-  var requests = streams.LineReader.new(1024)
-  var (relay, status_port, collector) = harness.start_with_status(edit requests)
-  harness.fill_table(edit relay, collector, edit requests)
+  var greenhouse = Greenhouse.start_with_status()
+  greenhouse.fill_table()
+  status_port = greenhouse.status_port()
   for round, request in ["problems", "report"] {
     started_at = Clock.monotonic()
     tasks.cancel_when(
@@ -15,8 +14,7 @@ fn main() {
       () => for batch in 0..400 {
         _ = tasks.sleep(started_at + 10ms * batch - Clock.monotonic())
         lines = List.filled_by(50, i => "{(50 * batch + i).zero_pad(63)} {round + 1} x")
-        for line in lines { relay.send(line) }
-        for line in lines { confirm(collector, edit requests, line) }
+        greenhouse.forward(lines)
       },
       () => tasks.each_index(8, _ => keep_asking(status_port, request)),
     )
@@ -25,5 +23,5 @@ fn main() {
     if lateness > 1s { panic("with `{request}`, the readings were {lateness} late") }
   }
 
-  relay.stop()
+  greenhouse.stop()
 }

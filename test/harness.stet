@@ -1,4 +1,5 @@
-// Starts the built relay for the scripts, and plays its sensors, its collector and its reader.
+// Starts the built relay for the scripts, and plays its sensors, its collector and its reader. A
+// script runs in an empty folder, with the program's path in PROGRAM and a free port in PORT.
 import exec
 import net
 import settings
@@ -9,126 +10,147 @@ import unix
 pub const host: Host = "127.0.0.1"
 pub const max_sensors = 100_000
 
-// The relay's port, and the collector's.
-pub fn ports() -> (net.Port, net.Port) {
-  port = settings.port("PORT") else panic("PORT isn't set")
-  (port, net.Port.of(Int(port) + 1) else panic("PORT is too high"))
-}
+pub data Options { hold: Text = "2s", rate: Int = 1_000_000, more: List<Text> = [] }
 
-pub type Relay {
+type Collector = down | listening(net.Conn) | connected(net.Conn)
+
+// A running relay, and all that's around it.
+pub type Greenhouse {
   pub process: exec.Child,
-  output: net.ConnId,
-  lines: streams.LineReader,
   mesh: net.Socket,
+  output: net.ConnId?,  // none if the record doesn't go to a pipe
+  records: streams.LineReader = streams.LineReader.new(1024),
+  collector: Collector = :down,
+  requests: streams.LineReader = streams.LineReader.new(1024),
+  status_port_if_any: net.Port? = none,
+  pub readonly fern_count: Int = 0,  // how many readings `forward_fern` has sent
 }
 
-pub fn command(
-  port: net.Port,
-  collector_port: net.Port,
-  hold: Str,
-  more: [Text] = [],
-  rate: Int = 1_000_000,
-) -> exec.Command {
+fn relay_port() -> net.Port { settings.port("PORT") else panic("PORT isn't set") }
+
+fn collector_port() -> net.Port {
+  net.Port.of(Int(relay_port()) + 1) else panic("PORT is too high")
+}
+
+// Starts the relay, with the collector down, and doesn't wait for it to listen.
+pub fn Greenhouse.launch(options: Options, take output: exec.Stdio) -> Greenhouse {
   program = Env.get("PROGRAM") else panic("PROGRAM isn't set")
   arguments: List<Text> = [
     "--listen",
-    "127.0.0.1:{port}",
+    "127.0.0.1:{relay_port()}",
     "--collector",
-    "127.0.0.1:{collector_port}",
+    "127.0.0.1:{collector_port()}",
     "--rate",
-    "{rate}",
+    "{options.rate}",
     "--hold",
-    hold,
+    options.hold,
   ]
 
-  exec.any_program(program, arguments + more)
+  command = exec.any_program(program, arguments + options.more)
+  :started(process) =
+    exec.start(command, exec.Start { output, error: :inherit }) else panic("the relay didn't start")
+  :ok(mesh) = Udp.connect(host, relay_port()) else panic("there's no socket for the mesh")
+  pipe = Exec.stream(process, :output)
+  Greenhouse { process, mesh, output: pipe }
 }
 
-pub fn Relay.start(
-  port: net.Port,
-  collector_port: net.Port,
-  hold: Str = "2s",
-  more: [Text] = [],
-  rate: Int = 1_000_000,
-) -> Relay {
-  :started(process) = exec.start(command(port, collector_port, hold, more, rate), exec.Start {
-    output: :pipe,
-    error: :inherit,
-  }) else panic("the relay didn't start")
-
-  output = Exec.stream(process, :output) else panic("the output is a pipe")
-  :ok(mesh) = Udp.connect(host, port) else panic("there's no socket for the mesh")
-  var relay = Relay { process, output, lines: streams.LineReader.new(1024), mesh }
-  if relay.next_record() is none { panic("the relay didn't listen") }
-  relay
+// The relay is listening, its record goes to `next_record`, and the collector is down.
+pub fn Greenhouse.start(options: Options = Options {}) -> Greenhouse {
+  var greenhouse = Greenhouse.launch(options, :pipe)
+  if greenhouse.next_record() is none { panic("the relay didn't listen") }
+  greenhouse
 }
 
-// Also returns the status port, and the collector's connection once fern's 0 has been confirmed.
-pub fn start_with_status(
-  edit requests: streams.LineReader,
-  more: [Text] = [],
-  rate: Int = 1_000_000,
-) -> (Relay, net.Port, net.Conn) {
-  (port, collector_port) = ports()
-  listener = net.listen(host, collector_port)
-  options: List<Text> = ["--status", "127.0.0.1:0"]
-  var relay = Relay.start(port, collector_port, hold: "200ms", more: options + more, rate: rate)
-  number = relay.next_record()?.strip_prefix("status on 127.0.0.1:")?.to_int()
+// The relay has a status port and a short hold, and the collector has confirmed fern's 0.
+pub fn Greenhouse.start_with_status(more: [Text] = [], rate: Int = 1_000_000) -> Greenhouse {
+  status: List<Text> = ["--status", "127.0.0.1:0"]
+  var greenhouse = Greenhouse.start(Options { hold: "200ms", rate, more: status + more })
+  number = greenhouse.next_record()?.strip_prefix("status on 127.0.0.1:")?.to_int()
     else panic("there's no status line")
-  relay.send("fern 0 x")
-  :ok(collector) = tasks.limit_waits(30s, () => Net.accept(listener)) else panic("no connection")
-  confirm(collector, edit requests, "fern 0 x")
-  (relay, net.Port.of(number) else panic("it's a port"), collector)
+  greenhouse.status_port_if_any = net.Port.of(number)
+  greenhouse.open_collector()
+  greenhouse.forward_fern(1)
+  greenhouse
 }
 
-pub fn signal(process: exec.Child, kind: unix.SignalKind) {
-  if Exec.signal(process, kind, false) is not :done { panic("the signal failed") }
+pub fn Greenhouse.status_port(self) -> net.Port {
+  @status_port_if_any else panic("the relay has no status port")
 }
 
-pub fn Relay.send(self, datagram: Str) {
+pub fn Greenhouse.signal(self, kind: unix.SignalKind) {
+  if Exec.signal(@process, kind, false) is not :done { panic("the signal failed") }
+}
+
+pub fn Greenhouse.stop(edit self) {
+  if exec.stop(@process, :term, 10s) is not :exited(0) { panic("it didn't stop cleanly") }
+  if @next_record() is some(record) { panic("unexpected record: {record}") }
+}
+
+pub fn Greenhouse.send(self, datagram: Str) {
   if Udp.write(@mesh, datagram) is not :sent { panic("a datagram wasn't sent") }
 }
 
-pub fn Relay.next_record(edit self) -> Text? {
-  if tasks.limit_waits(30s, () => @output.next_line(edit @lines)) {
-    @lines.line().utf8_lossy()
+pub fn Greenhouse.next_record(edit self) -> Text? {
+  output = @output else panic("the record doesn't go to a pipe")
+  if tasks.limit_waits(30s, () => output.next_line(edit @records)) {
+    @records.line().utf8_lossy()
   } else {
     none
   }
 }
 
-pub fn Relay.expect_record(edit self, text: Str) {
+pub fn Greenhouse.expect_record(edit self, text: Str) {
   record = @next_record() else panic("the record ended before {text}")
   if not record.contains(text) { panic("expected {text}, but got {record}") }
 }
 
-pub fn Relay.stop(edit self) {
-  if exec.stop(@process, :term, 10s) is not :exited(0) { panic("it didn't stop cleanly") }
-  if @next_record() is some(record) { panic("unexpected record: {record}") }
+pub fn Greenhouse.open_collector(edit self) {
+  @collector = :listening(net.listen(host, collector_port()))
 }
 
-pub fn confirm(collector: net.Conn, edit requests: streams.LineReader, expected: Str) {
-  has_line = tasks.limit_waits(30s, () => collector.next_line(edit requests))
-  if not has_line or requests.line() != expected.bytes {
+// Has the collector take this request, and answer `ok`. It only ever accepts one connection.
+pub fn Greenhouse.confirm(edit self, expected: Str) {
+  if @collector is :listening(listener) {
+    :ok(accepted) = tasks.limit_waits(30s, () => Net.accept(listener)) else panic("no connection")
+    @collector = :connected(accepted)
+  }
+
+  :connected(connection) = @collector else panic("the collector is down")
+  has_line = tasks.limit_waits(30s, () => connection.next_line(edit @requests))
+  if not has_line or @requests.line() != expected.bytes {
     panic("the collector didn't get {expected}")
   }
 
-  collector.add("ok\n")
+  connection.add("ok\n")
+}
+
+// Sends these events, and waits for the collector to get them. The relay has then read all that was
+// sent before them too, so that can't pile up and overflow the socket's buffer.
+pub fn Greenhouse.forward(edit self, lines: [Text]) {
+  for line in lines { @send(line) }
+  for line in lines { @confirm(line) }
+}
+
+// Forwards that many of fern's next readings.
+pub fn Greenhouse.forward_fern(edit self, count: Size) {
+  lines = List.filled_by(count, i => "fern {(@fern_count + i) % 256} x")
+  @fern_count += count
+  @forward(lines)
 }
 
 // Adds to fern as many sensors as the relay can know, with the longest names.
-pub fn fill_table(edit relay: Relay, collector: net.Conn, edit requests: streams.LineReader) {
+pub fn Greenhouse.fill_table(edit self) {
   lines = List.filled_by(max_sensors - 1, sensor => "{sensor.zero_pad(63)} 0 x")
   for batch in lines.chunks(10_000) {
     for i, line in batch {
-      relay.send(line)
+      @send(line)
       if i % 100 == 99 {
-        relay.send("sync")
-        relay.expect_record(" malformed ")
+        @send("sync")
+        @expect_record(" malformed ")
       }
     }
 
-    for line in batch { confirm(collector, edit requests, line) }
+    for line in batch { @confirm(line) }
   }
 }
 

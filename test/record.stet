@@ -1,47 +1,40 @@
 // Checks the built relay when more than 100,000 of its record's lines would have to wait.
 import exec
 import io
-import net
-import streams
 import tasks
 import time
-import ./harness { Relay, confirm, host }
+import ./harness { Greenhouse, Options }
 
 // The reader takes nothing while the relay reads 150,000 malformed datagrams, and then catches up.
-fn check_stalled_reader(port: net.Port, collector_port: net.Port) {
-  listener = net.listen(host, collector_port)
-  var relay = Relay.start(port, collector_port), requests = streams.LineReader.new(1024)
-  relay.send("fern 0 x")
-  :ok(collector) = tasks.limit_waits(30s, () => Net.accept(listener)) else panic("no connection")
-  confirm(collector, edit requests, "fern 0 x")
+fn check_stalled_reader() {
+  var greenhouse = Greenhouse.start()
+  greenhouse.open_collector()
+  greenhouse.forward_fern(1)
   for number in 1..=1500 {
     sent_at = Clock.monotonic()
-    for _ in 0..100 { relay.send("hello") }
-
-    // Waiting for this one also keeps the socket's buffer from overflowing.
-    relay.send("fern {number % 256} x")
-    confirm(collector, edit requests, "fern {number % 256} x")
+    for _ in 0..100 { greenhouse.send("hello") }
+    greenhouse.forward_fern(1)
     if Clock.monotonic() - sent_at > 3s { panic("reading {number} was held up") }
   }
 
   stall_end = Clock.now()
-  var count = 0, record = relay.next_record() else panic("the record is empty")
+  var count = 0, record = greenhouse.next_record() else panic("the record is empty")
   while record.contains(" malformed ") {
     if time.parse(record.cut(' ').0) is not some(at) or at > stall_end {
       panic("the time is wrong: {record}")
     }
 
     count += 1
-    record = relay.next_record() else panic("the record ended after {count} lines")
+    record = greenhouse.next_record() else panic("the record ended after {count} lines")
   }
 
   if count < 100_000 or count > 110_000 or record.cut(' ').1 != "unrecorded {150_000 - count}" {
     panic("got {count} lines, and then {record}")
   }
 
-  relay.send("hello")
-  relay.expect_record(" malformed ")
-  relay.stop()
+  greenhouse.send("hello")
+  greenhouse.expect_record(" malformed ")
+  greenhouse.stop()
 }
 
 const file: Path = "record.txt"
@@ -57,39 +50,33 @@ fn wait_for_growth(size: Int) {
 }
 
 // Waiting for a malformed one's line keeps the socket's buffer from overflowing.
-fn send_batch(mesh: net.Socket, datagrams: [Text]) {
+fn send_batch(greenhouse: Greenhouse, datagrams: [Text]) {
   size = io.stat(file)?.size else panic("the record is gone")
-  for datagram in datagrams + ["sync"] {
-    if Udp.write(mesh, datagram) is not :sent { panic("a datagram wasn't sent") }
-  }
-
+  for datagram in datagrams + ["sync"] { greenhouse.send(datagram) }
   wait_for_growth(size)
 }
 
 // With the backlog full, 64,000 holds end while the relay is suspended. Nearly all of those events
 // have a gap too, so 127,000 lines come at once.
-fn check_burst_to_file(port: net.Port, collector_port: net.Port) {
-  start = exec.Start { output: :file(file, :truncate), error: :inherit }
-  :started(process) = exec.start(harness.command(port, collector_port, hold: "5s"), start)
-    else panic("the relay didn't start")
-  :ok(mesh) = Udp.connect(host, port) else panic("there's no socket for the mesh")
+fn check_burst_to_file() {
+  greenhouse = Greenhouse.launch(Options { hold: "5s" }, :file(file, :truncate))
   wait_for_growth(0)
   for batch in 0..1000 {
     send_batch(
-      mesh,
+      greenhouse,
       List.filled_by(100, i => "vine-{batch / 100} {(100 * (batch % 100) + i) % 256} x"),
     )
   }
 
   for sensor in 0..1000 {
-    send_batch(mesh, List.filled_by(64, i => "bay-{sensor} {2 * i} x"))
+    send_batch(greenhouse, List.filled_by(64, i => "bay-{sensor} {2 * i} x"))
   }
 
-  harness.signal(process, :stop)
+  greenhouse.signal(:stop)
   _ = tasks.sleep(5s)
-  harness.signal(process, :cont)
-  send_batch(mesh, [])
-  if exec.stop(process, :term, 30s) is not :exited(0) { panic("it didn't stop cleanly") }
+  greenhouse.signal(:cont)
+  send_batch(greenhouse, [])
+  if exec.stop(greenhouse.process, :term, 30s) is not :exited(0) { panic("it didn't stop cleanly") }
   record = io.read_text(file)
   if record.count(" missing ") != 100_000 + 127_000 or record.contains(" unrecorded ") {
     panic("the file lost lines")
@@ -97,7 +84,6 @@ fn check_burst_to_file(port: net.Port, collector_port: net.Port) {
 }
 
 fn main() {
-  (port, collector_port) = harness.ports()
-  check_stalled_reader(port, collector_port)
-  check_burst_to_file(port, collector_port)
+  check_stalled_reader()
+  check_burst_to_file()
 }

@@ -1,12 +1,7 @@
-// Checks the built relay on real sockets, at its largest sizes. It runs in an empty folder, with
-// the program's path in PROGRAM and a free port in PORT.
+// Checks the built relay on real sockets, at its largest sizes.
 import exec
-import net
-import streams
-import tasks
-import ./harness { Relay, confirm, host }
+import ./harness { Greenhouse, Options, max_sensors }
 
-const max_sensors = 100_000
 const max_waiting_per_sensor = 10_000
 
 // The longest name and the longest reading.
@@ -15,83 +10,80 @@ fn event_line(sensor: Int, number: Int) -> Text {
 }
 
 // Three laps of the counter, in batches that are sent backward and twice.
-fn check_reordering(port: net.Port, collector_port: net.Port) {
-  listener = net.listen(host, collector_port)
-  var relay = Relay.start(port, collector_port), requests = streams.LineReader.new(1024)
-  relay.send(event_line(0, 0))
-  :ok(collector) = tasks.limit_waits(30s, () => Net.accept(listener)) else panic("no connection")
-  confirm(collector, edit requests, event_line(0, 0))
+fn check_reordering() {
+  var greenhouse = Greenhouse.start()
+  greenhouse.open_collector()
+  greenhouse.forward([event_line(0, 0)])
   for first in 1..769 by 16 {
     for number in reverse first..first + 16 {
-      relay.send(event_line(0, number))
-      relay.send(event_line(0, number))
+      greenhouse.send(event_line(0, number))
+      greenhouse.send(event_line(0, number))
     }
 
     for number in first..first + 16 {
-      confirm(collector, edit requests, event_line(0, number))
-      relay.expect_record(" duplicate from 127.0.0.1:")
+      greenhouse.confirm(event_line(0, number))
+      greenhouse.expect_record(" duplicate from 127.0.0.1:")
     }
   }
 
-  relay.stop()
+  greenhouse.stop()
 }
 
 // With the collector down, one sensor overfills its room and loses 255 events. Its next one then
 // has the same counter as the last one that the collector gets.
-fn check_order_after_loss(port: net.Port, collector_port: net.Port) {
-  var relay = Relay.start(port, collector_port, hold: "0s"), requests = streams.LineReader.new(1024)
+fn check_order_after_loss() {
+  var greenhouse = Greenhouse.start(Options { hold: "0s" })
   last_kept = max_waiting_per_sensor  // Event 0 has left the queue, and waits for a connection.
   for number in 0..=last_kept {
-    relay.send(event_line(0, number))
+    greenhouse.send(event_line(0, number))
     if number % 50 == 0 {
-      relay.send("sync")
-      relay.expect_record(" malformed ")
+      greenhouse.send("sync")
+      greenhouse.expect_record(" malformed ")
     }
   }
 
   for number in last_kept + 1..last_kept + 256 {
-    relay.send(event_line(0, number))
-    relay.expect_record(" {number % 256} backlog")
+    greenhouse.send(event_line(0, number))
+    greenhouse.expect_record(" {number % 256} backlog")
   }
 
-  listener = net.listen(host, collector_port)
-  :ok(collector) = tasks.limit_waits(30s, () => Net.accept(listener)) else panic("no connection")
-  for number in 0..=last_kept { confirm(collector, edit requests, event_line(0, number)) }
-  relay.send(event_line(0, last_kept + 256))
-  relay.send(event_line(0, last_kept + 257))
-  confirm(collector, edit requests, event_line(0, last_kept + 257))
-  relay.expect_record(" {last_kept % 256} out_of_order")
-  relay.stop()
+  greenhouse.open_collector()
+  for number in 0..=last_kept { greenhouse.confirm(event_line(0, number)) }
+  greenhouse.send(event_line(0, last_kept + 256))
+  greenhouse.send(event_line(0, last_kept + 257))
+  greenhouse.confirm(event_line(0, last_kept + 257))
+  greenhouse.expect_record(" {last_kept % 256} out_of_order")
+  greenhouse.stop()
 }
 
 // With the collector down, fills the sensor table and overfills the backlog. Every event has to be
 // reported missing, exactly once.
-fn check_overload(port: net.Port, collector_port: net.Port) {
-  var relay = Relay.start(port, collector_port), missing = List<Text>()
+fn check_overload() {
+  var greenhouse = Greenhouse.start(), missing = List<Text>()
   for first in 0..max_sensors by 25 {
     for sensor in first..first + 25 {
-      relay.send(event_line(sensor, 0))
-      relay.send(event_line(sensor, 1))
+      greenhouse.send(event_line(sensor, 0))
+      greenhouse.send(event_line(sensor, 1))
     }
 
     // Waiting for this one's record keeps the socket's buffer from overflowing.
-    relay.send("sync")
-    collect_missing(edit relay, edit missing, until: " malformed ")
+    greenhouse.send("sync")
+    collect_missing(edit greenhouse, edit missing, until: " malformed ")
   }
 
-  relay.send(event_line(max_sensors, 0))
-  collect_missing(edit relay, edit missing, until: " too_many_sensors ")
-  harness.signal(relay.process, :term)
-  while relay.next_record() is some(record) { missing.push(missing_event(record)) }
-  if exec.wait_for_end(relay.process) is not :exited(0) { panic("it didn't stop cleanly") }
+  greenhouse.send(event_line(max_sensors, 0))
+  collect_missing(edit greenhouse, edit missing, until: " too_many_sensors ")
+  greenhouse.signal(:term)
+  while greenhouse.next_record() is some(record) { missing.push(missing_event(record)) }
+  if exec.wait_for_end(greenhouse.process) is not :exited(0) { panic("it didn't stop cleanly") }
   if missing.size != 2 * max_sensors or Set.of(missing).size != missing.size {
     panic("{missing.size} events were reported missing, or some were reported twice")
   }
 }
 
-fn collect_missing(edit relay: Relay, edit missing: List<Text>, until: Str) {
+fn collect_missing(edit greenhouse: Greenhouse, edit missing: List<Text>, until: Str) {
   loop {
-    record = relay.next_record() else panic("the record ended before {until}")
+    record = greenhouse.next_record() else panic("the record ended before {until}")
     if record.contains(until) { return }
     missing.push(missing_event(record))
   }
@@ -104,8 +96,7 @@ fn missing_event(record: Str) -> Text {
 }
 
 fn main() {
-  (port, collector_port) = harness.ports()
-  check_reordering(port, collector_port)
-  check_order_after_loss(port, collector_port)
-  check_overload(port, collector_port)
+  check_reordering()
+  check_order_after_loss()
+  check_overload()
 }

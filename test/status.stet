@@ -1,23 +1,18 @@
 // Checks the built relay's status port on real sockets, at its largest sizes.
 import exec
 import net
-import streams
 import tasks
-import ./harness { Client, Relay, confirm, fill_table, max_sensors, start_with_status }
+import ./harness { Client, Greenhouse, max_sensors }
 
 // The record's reader takes nothing, so most of these copies' lines are left out.
 fn check_counts_without_record() {
-  var requests = streams.LineReader.new(1024)
-  var (relay, status_port, collector) = start_with_status(edit requests)
+  var greenhouse = Greenhouse.start_with_status()
   for number in 0..1500 {
-    for _ in 0..100 { relay.send("fern 0 x") }
-
-    // Waiting for this one keeps the socket's buffer from overflowing.
-    relay.send("moss {number % 256} x")
-    confirm(collector, edit requests, "moss {number % 256} x")
+    for _ in 0..100 { greenhouse.send("fern 0 x") }
+    greenhouse.forward(["moss {number % 256} x"])
   }
 
-  var client = Client(status_port)
+  var client = Client(greenhouse.status_port())
   asked_at = Clock.monotonic()
   (_, line) = client.ask("sensor fern") else panic("there's no answer")
   if Clock.monotonic() - asked_at > 1s { panic("the answer was held up") }
@@ -27,10 +22,10 @@ fn check_counts_without_record() {
 
   var record = ""
   while not record.contains(" unrecorded ") {
-    record = relay.next_record() else panic("no line was left out")
+    record = greenhouse.next_record() else panic("no line was left out")
   }
 
-  relay.stop()
+  greenhouse.stop()
 }
 
 // Returns how many reports it got before the relay stopped.
@@ -48,28 +43,29 @@ fn ask_for_reports(status_port: net.Port) -> Int {
 }
 
 // Fern sends 100 readings a second, and the collector has to get each one promptly.
-fn keep_sending(relay: Relay, collector: net.Conn, edit requests: streams.LineReader) {
+fn keep_sending(edit greenhouse: Greenhouse) {
   started_at = Clock.monotonic()
   for number in 1..=500 {
     _ = tasks.sleep(started_at + 10ms * number - Clock.monotonic())
     sent_at = Clock.monotonic()
-    relay.send("fern {number % 256} x")
-    confirm(collector, edit requests, "fern {number % 256} x")
+    greenhouse.forward_fern(1)
     if Clock.monotonic() - sent_at > 500ms { panic("reading {number} was held up") }
   }
 }
 
 // One client reads none of its report, and another asks for one after another.
 fn check_full_table() {
-  var requests = streams.LineReader.new(1024)
-  var (relay, status_port, collector) = start_with_status(edit requests)
-  fill_table(edit relay, collector, edit requests)
+  var greenhouse = Greenhouse.start_with_status()
+  greenhouse.fill_table()
+  status_port = greenhouse.status_port()
   stalled = Client(status_port)
   stalled.connection.add("report\n")
   (_, reports) = tasks.all(
     () => {
-      keep_sending(relay, collector, edit requests)
-      if exec.stop(relay.process, :term, 4s) is not :exited(0) { panic("it didn't stop in time") }
+      keep_sending(edit greenhouse)
+      if exec.stop(greenhouse.process, :term, 4s) is not :exited(0) {
+        panic("it didn't stop in time")
+      }
     },
     () => ask_for_reports(status_port),
   )
@@ -78,30 +74,28 @@ fn check_full_table() {
 }
 
 fn check_freed_place() {
-  var requests = streams.LineReader.new(1024)
-  var (relay, status_port, collector) = start_with_status(edit requests)
-  fill_table(edit relay, collector, edit requests)
-  relay.send("moss 0 x")
-  relay.expect_record(" dropped moss 0 too_many_sensors ")
-  var client = Client(status_port)
+  var greenhouse = Greenhouse.start_with_status()
+  greenhouse.fill_table()
+  greenhouse.send("moss 0 x")
+  greenhouse.expect_record(" dropped moss 0 too_many_sensors ")
+  var client = Client(greenhouse.status_port())
   asked_at = Clock.monotonic()
   client.forget("fern")
   if Clock.monotonic() - asked_at > 1s { panic("the answer was held up") }
-  relay.expect_record(" forgotten fern")
-  relay.send("moss 1 x")
-  confirm(collector, edit requests, "moss 1 x")
-  relay.send("fern 1 x")
-  relay.expect_record(" dropped fern 1 too_many_sensors ")
-  relay.stop()
+  greenhouse.expect_record(" forgotten fern")
+  greenhouse.forward(["moss 1 x"])
+  greenhouse.send("fern 1 x")
+  greenhouse.expect_record(" dropped fern 1 too_many_sensors ")
+  greenhouse.stop()
 }
 
 // Nine clients forget all the other sensors as fast as they can, while the record isn't read.
 fn check_forgetting_all() {
-  var requests = streams.LineReader.new(1024)
-  var (relay, status_port, collector) = start_with_status(edit requests, more: ["--silence", "1h"])
-  fill_table(edit relay, collector, edit requests)
+  var greenhouse = Greenhouse.start_with_status(more: ["--silence", "1h"])
+  greenhouse.fill_table()
+  status_port = greenhouse.status_port()
   _ = tasks.all(
-    () => keep_sending(relay, collector, edit requests),
+    () => keep_sending(edit greenhouse),
     () => {
       tasks.each_index(9, first => {
         var client = Client(status_port)
@@ -113,30 +107,29 @@ fn check_forgetting_all() {
   var client = Client(status_port)
   (count, last) = client.ask("report") else panic("there's no answer")
   if count != 2 or not last.contains(" accepted=501 ") { panic("the report ends with {last}") }
-  for _ in 1..max_sensors { relay.expect_record(" forgotten ") }
-  relay.stop()
+  for _ in 1..max_sensors { greenhouse.expect_record(" forgotten ") }
+  greenhouse.stop()
 }
 
 // The relay wakes to find these datagrams in its socket, and the request that was sent after them.
 fn check_forgetting_when_behind() {
-  var requests = streams.LineReader.new(1024)
-  var (relay, status_port, _collector) = start_with_status(edit requests)
-  var client = Client(status_port)
+  var greenhouse = Greenhouse.start_with_status()
+  var client = Client(greenhouse.status_port())
   _ = client.ask("problems") else panic("there's no answer")
-  harness.signal(relay.process, :stop)
+  greenhouse.signal(:stop)
   _ = tasks.sleep(100ms)
-  for _ in 0..200 { relay.send("fern 0 x") }
+  for _ in 0..200 { greenhouse.send("fern 0 x") }
   _ = tasks.all(
     () => client.forget("fern"),
     () => {
       _ = tasks.sleep(100ms)
-      harness.signal(relay.process, :cont)
+      greenhouse.signal(:cont)
     },
   )
 
-  for _ in 0..200 { relay.expect_record(" dropped fern 0 duplicate ") }
-  relay.expect_record(" forgotten fern")
-  relay.stop()
+  for _ in 0..200 { greenhouse.expect_record(" dropped fern 0 duplicate ") }
+  greenhouse.expect_record(" forgotten fern")
+  greenhouse.stop()
 }
 
 fn main() {
