@@ -2,7 +2,7 @@
 import exec
 import net
 import tasks
-import ./harness { Client, Greenhouse, host, keep_asking }
+import ./harness { Client, Greenhouse, at_steady_pace, expect_on_time, host, keep_asking }
 
 type Habit = asks(Text) | connects(Text)
 
@@ -29,14 +29,10 @@ fn send_readings(
   readings_per_second: Int,
   copies_per_second: Int = 0,
 ) -> Duration {
-  started_at = Clock.monotonic()
-  for batch in 1..=time.ms() / 10 {
-    _ = tasks.sleep(started_at + 10ms * batch - Clock.monotonic())
+  at_steady_pace(time, _ => {
     for _ in 0..copies_per_second / 100 { greenhouse.send("moss 0 x") }
     greenhouse.forward_fern(readings_per_second / 100)
-  }
-
-  Clock.monotonic() - started_at - time
+  })
 }
 
 // Nobody reads the record, so 110,000 copies leave no room for its lines.
@@ -68,10 +64,6 @@ fn expect_healthy_fern(greenhouse: Greenhouse) {
 fn kill(greenhouse: Greenhouse) {
   greenhouse.signal(:kill)
   _ = exec.wait_for_end(greenhouse.process)
-}
-
-fn expect_on_time(what: Str, lateness: Duration) {
-  if lateness > 1s { panic("with {what}, the readings were {lateness} late") }
 }
 
 fn check_stalled_reader() {

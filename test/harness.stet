@@ -90,6 +90,19 @@ pub fn Greenhouse.send(self, datagram: Str) {
   if Udp.write(@mesh, datagram) is not :sent { panic("a datagram wasn't sent") }
 }
 
+// Sends a malformed datagram. Once its line is in the record, the relay has read all that came
+// before it. So waiting for that after each batch keeps the socket's buffer from overflowing.
+pub fn Greenhouse.send_sync(self) { @send("sync") }
+
+// For events that the record should say nothing of.
+pub fn Greenhouse.send_in_batches(edit self, lines: [Text], batch_size: Int) {
+  for batch in lines.chunks(batch_size) {
+    for line in batch { @send(line) }
+    @send_sync()
+    @expect_record(" malformed ")
+  }
+}
+
 pub fn Greenhouse.next_record(edit self) -> Text? {
   output = @output else panic("the record doesn't go to a pipe")
   if tasks.limit_waits(30s, () => output.next_line(edit @records)) {
@@ -142,16 +155,25 @@ pub fn Greenhouse.forward_fern(edit self, count: Size) {
 pub fn Greenhouse.fill_table(edit self) {
   lines = List.filled_by(max_sensors - 1, sensor => "{sensor.zero_pad(63)} 0 x")
   for batch in lines.chunks(10_000) {
-    for i, line in batch {
-      @send(line)
-      if i % 100 == 99 {
-        @send("sync")
-        @expect_record(" malformed ")
-      }
-    }
-
+    @send_in_batches(batch, 100)
     for line in batch { @confirm(line) }
   }
+}
+
+// For that long, calls `send_batch` every 10 ms, or when the call before has returned if that's
+// later. It's given the batch's number, from 0. Returns how late the last one ended.
+pub fn at_steady_pace<E>(time: Duration, send_batch: fn(Int) fails E) -> Duration {
+  started_at = Clock.monotonic()
+  for batch in 0..time.ms() / 10 {
+    _ = tasks.sleep(started_at + 10ms * (batch + 1) - Clock.monotonic())
+    send_batch(batch)
+  }
+
+  Clock.monotonic() - started_at - time
+}
+
+pub fn expect_on_time(what: Str, lateness: Duration) {
+  if lateness > 1s { panic("with {what}, the readings were {lateness} late") }
 }
 
 // A client of the status port.

@@ -49,10 +49,11 @@ fn wait_for_growth(size: Int) {
   }
 }
 
-// Waiting for a malformed one's line keeps the socket's buffer from overflowing.
+// Returns once the sync's line is in the file.
 fn send_batch(greenhouse: Greenhouse, datagrams: [Text]) {
   size = io.stat(file)?.size else panic("the record is gone")
-  for datagram in datagrams + ["sync"] { greenhouse.send(datagram) }
+  for datagram in datagrams { greenhouse.send(datagram) }
+  greenhouse.send_sync()
   wait_for_growth(size)
 }
 

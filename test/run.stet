@@ -34,14 +34,7 @@ fn check_reordering() {
 fn check_order_after_loss() {
   var greenhouse = Greenhouse.start(Options { hold: "0s" })
   last_kept = max_waiting_per_sensor  // Event 0 has left the queue, and waits for a connection.
-  for number in 0..=last_kept {
-    greenhouse.send(event_line(0, number))
-    if number % 50 == 0 {
-      greenhouse.send("sync")
-      greenhouse.expect_record(" malformed ")
-    }
-  }
-
+  greenhouse.send_in_batches(List.filled_by(last_kept + 1, number => event_line(0, number)), 50)
   for number in last_kept + 1..last_kept + 256 {
     greenhouse.send(event_line(0, number))
     greenhouse.expect_record(" {number % 256} backlog")
@@ -66,8 +59,7 @@ fn check_overload() {
       greenhouse.send(event_line(sensor, 1))
     }
 
-    // Waiting for this one's record keeps the socket's buffer from overflowing.
-    greenhouse.send("sync")
+    greenhouse.send_sync()
     collect_missing(edit greenhouse, edit missing, until: " malformed ")
   }
 

@@ -7,13 +7,7 @@ import ./harness { Greenhouse }
 fn relay_with_backlog() -> Greenhouse {
   var greenhouse = Greenhouse.start()
   for sensor in 0..100 {
-    for counter in 0..200 {
-      greenhouse.send("bay-{sensor} {counter} x")
-      if counter % 100 == 99 {
-        greenhouse.send("sync")
-        greenhouse.expect_record(" malformed ")
-      }
-    }
+    greenhouse.send_in_batches(List.filled_by(200, counter => "bay-{sensor} {counter} x"), 100)
   }
 
   greenhouse

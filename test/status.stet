@@ -2,7 +2,7 @@
 import exec
 import net
 import tasks
-import ./harness { Client, Greenhouse, max_sensors }
+import ./harness { Client, Greenhouse, at_steady_pace, max_sensors }
 
 // The record's reader takes nothing, so most of these copies' lines are left out.
 fn check_counts_without_record() {
@@ -44,13 +44,11 @@ fn ask_for_reports(status_port: net.Port) -> Int {
 
 // Fern sends 100 readings a second, and the collector has to get each one promptly.
 fn keep_sending(edit greenhouse: Greenhouse) {
-  started_at = Clock.monotonic()
-  for number in 1..=500 {
-    _ = tasks.sleep(started_at + 10ms * number - Clock.monotonic())
+  _ = at_steady_pace(5s, batch => {
     sent_at = Clock.monotonic()
     greenhouse.forward_fern(1)
-    if Clock.monotonic() - sent_at > 500ms { panic("reading {number} was held up") }
-  }
+    if Clock.monotonic() - sent_at > 500ms { panic("reading {batch + 1} was held up") }
+  })
 }
 
 // One client reads none of its report, and another asks for one after another.
