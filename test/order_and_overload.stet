@@ -1,4 +1,5 @@
-// Checks the built relay on real sockets, at its largest sizes.
+// Checks on real sockets, with the longest events, that the built relay keeps counter order, and
+// that it reports every event when it has too many.
 import exec
 import ./harness { Greenhouse, Options, max_sensors }
 
@@ -33,7 +34,7 @@ fn check_reordering() {
 // has the same counter as the last one that the collector gets.
 fn check_order_after_loss() {
   var greenhouse = Greenhouse.start(Options { hold: "0s" })
-  last_kept = max_waiting_per_sensor  // Event 0 has left the queue, and waits for a connection.
+  last_kept = max_waiting_per_sensor  // Event 0 has left the backlog, and waits for a connection.
   greenhouse.send_in_batches(List.filled_by(last_kept + 1, number => event_line(0, number)), 50)
   for number in last_kept + 1..last_kept + 256 {
     greenhouse.send(event_line(0, number))
