@@ -68,17 +68,19 @@ Order and copies go by the counter alone. README.md has the known limits that fo
 - Lines whose write failed are counted too, in the next write that succeeds, or in a last try at the
   stop. After a full disk, that count may follow a cut-off or empty line, and may include up to 4 KB
   of lines that did get written. Each run of failures gets one warning.
-- Each change to `silent`, `stuck` or `back` is recorded once, when it happens, and none after a stop
-  signal. `back` comes before any gap that its event reveals.
+- Each change to `silent`, `stuck` or `back` is recorded once, when it happens, and none after a
+  stop signal. `back` comes before any gap that its event reveals.
 
 ### The status port
 - Only an accepted event makes a sensor known, so one that was turned away as `too_many_sensors` is
   an unknown sensor.
-- A sensor has `loss=0/0` until its first release. An event that's lost after its release isn't a gap.
+- A sensor has `loss=0/0` until its first release. An event that's lost after its release isn't a
+  gap.
 - A stuck sensor is one of its repeater's `sensors`, but is neither failing nor ok.
 - Addresses sort as they're printed, which puts 10.0.0.10 before 10.0.0.2.
 - A request is matched exactly. `sensor` or `forget` with anything but one space and a valid name is
-  a bad request. Text with no line ending isn't a request, and the 256 bytes don't include the ending.
+  a bad request. Text with no line ending isn't a request, and the 256 bytes don't include the
+  ending.
 - A client may send requests ahead, or close its sending side. A request that's too long closes the
   connection once the relay comes to it. The relay reads up to 64 KB ahead, and doesn't count what's
   sent beyond that as a sign of life.
